@@ -1,0 +1,24 @@
+# Notes
+
+## Open questions about the spec
+SPEC.md is a brief, so these are decisions that the owner may want to change.
+
+- **When do conditions "match"?** When they lie within supplied tolerances of each other, are in
+  the same class of visibility, and reach the same warnings. The bulletin then gives their range.
+- **Who supplies the stretches and the thresholds?** The operator, in a file that is read at
+  startup. The sample's places and numbers are plausible, but aren't any weather service's own.
+- **Who may edit and approve?** Any forecaster who has a token. One may approve their own edits.
+- **Where does an approved bulletin go?** It is saved, and can be read at the console. Nothing
+  broadcasts it.
+
+## Rules that must always hold
+1. A full bulletin tells me about every stretch and every hour exactly once.
+2. Merging never hides a value that reaches a warning threshold. The warning is given for that
+   stretch and hour, and the value lies within the range that is printed.
+3. A wind shift is measured the short way around the compass. From 350° to 10° is a veer of 20°.
+4. A stretch needs an amendment exactly when it has moved by a threshold from what was last issued
+   for it, or has gained or lost a warning. Small edits can't add up unnoticed.
+5. What is issued is word for word what its approver saw in proof, and is issued only once.
+6. An edit or an approval that was confirmed is never lost.
+
+## Other rules
