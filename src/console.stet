@@ -1,0 +1,41 @@
+// Carries out one forecaster's commands. A write gets its reply only once it's on disk.
+import server/rules
+import ./coast { Coast }
+import ./config { Config }
+import ./draft { Selection }
+import ./hours
+import ./protocol
+import ./refusal { Refusal }
+import ./state { database }
+import ./weather { Entry }
+
+// `body` is any number of whole lines, and `status` is what follows the OK.
+pub data Reply { body: Text = "", status: Text }
+
+pub data Session { selection: Selection? = none }
+
+pub fn Session.run(edit self, line: Str, config: Config) -> Reply {
+  now = hours.hour_of(Clock.now())
+  match protocol.parse(line, config.coast, now) {
+    :select(wanted) => {
+      selection = wanted.remaining(now)
+      @selection = selection
+      Reply { status: "selected {describe(selection, config.coast)}" }
+    }
+    :set(change) => @set(change, config.coast)
+  }
+}
+
+fn Session.set(self, change: Entry, coast: Coast) -> Reply {
+  selection = @selection else fail Refusal.unselected
+  changed = database.change(
+    rules.no_caller(),
+    (state, tx) => state.draft.set(coast, selection, change, hours.hour_of(tx.now)),
+  )
+  Reply { status: "set {describe(changed, coast)}" }
+}
+
+fn describe(selection: Selection, coast: Coast) -> Text {
+  Selection { stretches, span } = selection
+  "{coast.name(stretches)}, {hours.text(span.from)} until {hours.text(span.until)}"
+}

@@ -1,0 +1,97 @@
+// Parses a line into a command. README.md describes them.
+import ./coast { Coast, Stretches }
+import ./draft { Selection }
+import ./hours { Hour, Span }
+import ./refusal { Refusal }
+import ./weather { Direction, Entry, Height, Metres, Speed, Visibility, Wind }
+
+pub type Command = select(Selection) | set(Entry)
+
+table Verb | form: Str {
+  select   | "SELECT all|N|N-M FROM UNTIL"
+  set      | "SET [wind DIRECTION M/S | wind calm] [waves METRES] [vis METRES]"
+}
+
+// Case doesn't matter.
+pub fn parse(line: Str, coast: Coast, now: Hour) -> Command {
+  lower = line.lower_ascii()
+  words = lower.words().list()
+  verb = Verb.from_name(words.first() else fail Refusal.unknown) else fail Refusal.unknown
+  match (verb, words[1..]) {
+    (:select, [stretches, from, until]) => :select(Selection {
+      stretches: parse_stretches(stretches, coast),
+      span: parse_span(from, until, now),
+    })
+    (:set, [_, ..]) => :set(parse_entry(words[1..]))
+    else => fail Refusal.usage(verb.form)
+  }
+}
+
+// At the console, stretches are numbered from 1, and a range includes both of its ends.
+fn parse_stretches(word: Str, coast: Coast) -> Stretches {
+  if word == "all" { return Stretches { first: 0, end: coast.size() } }
+  (left, right) = word.cut('-')
+  if left.parse_digits(10) is some(first)
+      and (right else left).parse_digits(10) is some(last)
+      and 1 <= first <= last <= coast.size() {
+    return Stretches { first: first - 1, end: last }
+  }
+
+  fail Refusal.value("all, a stretch from 1 to {coast.size()}, or a rising range such as 1-2")
+}
+
+fn parse_span(from_word: Str, until_word: Str, now: Hour) -> Span {
+  from = parse_hour(from_word, now)
+  until = parse_hour(until_word, now)
+  if until <= from { fail Refusal.value("UNTIL to be later than FROM") }
+  Span { from, until }
+}
+
+fn parse_hour(word: Str, now: Hour) -> Hour {
+  hours.parse(word, now) else fail Refusal.value("an hour such as now, +6 or {hours.text(now)}")
+}
+
+fn parse_entry(words: [Str]) -> Entry {
+  var entry = Entry {}, at = 0
+  while at < words.size {
+    match words[at..] {
+      ["wind", "calm", ..] if entry.wind is none => entry.wind = weather.calm
+      ["wind", direction, speed, ..] if entry.wind is none => {
+        entry.wind = parse_wind(direction, speed)
+        at += 1
+      }
+      ["waves", height, ..] if entry.waves is none => entry.waves = parse_height(height)
+      ["vis", metres, ..] if entry.visibility is none => entry.visibility = parse_visibility(metres)
+      else => fail Refusal.usage(Verb.set.form)
+    }
+
+    at += 2
+  }
+
+  entry
+}
+
+fn parse_wind(direction_word: Str, speed_word: Str) -> Wind {
+  direction =
+    parse_direction(direction_word) else fail Refusal.value("a direction from 0 to 360 degrees")
+  speed = parse_speed(speed_word) else fail Refusal.value("a speed from 0 to 99 m/s")
+  if speed == 0 { weather.calm } else { Wind { direction, speed } }
+}
+
+// Forecasters write north as 360.
+fn parse_direction(word: Str) -> Direction? {
+  degrees = try word.parse_digits(10)
+  if degrees == 360 { 0 } else { Direction.of(degrees) }
+}
+
+fn parse_speed(word: Str) -> Speed? { Speed.of(try word.parse_digits(10)) }
+
+fn parse_height(word: Str) -> Height {
+  if Metres.read(word) is some(metres) and Height.of(metres) is some(height) { return height }
+  fail Refusal.value("waves from 0 to 40 m, with at most one decimal")
+}
+
+fn parse_visibility(word: Str) -> Visibility {
+  if word.parse_digits(10) is some(metres) and Visibility.of(metres) is some(seen) { return seen }
+  fail Refusal.value("a visibility from 0 to 100000 m")
+}

@@ -1,0 +1,16 @@
+// Why a command wasn't carried out. A refused command changes nothing.
+import ./hours
+
+pub type Refusal = unknown | usage(form: Text) | value(expected: Text) | unselected | past | far
+
+// The first word is for programs, and the rest is for people.
+pub fn Refusal.reply(self) -> Text {
+  match self {
+    :unknown => "unknown: that isn't a command"
+    :usage(form) => "usage: {form}"
+    :value(expected) => "value: expected {expected}"
+    :unselected => "unselected: SELECT some stretches and hours first"
+    :past => "past: those hours are over"
+    :far => "far: a forecast reaches at most {hours.max_hours_ahead} hours ahead"
+  }
+}
