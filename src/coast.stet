@@ -28,3 +28,8 @@ pub fn Coast.key(self, stretch: Size) -> StretchKey { (@points[stretch], @points
 pub fn Coast.name(self, stretches: Stretches) -> Text {
   "{@points[stretches.first]} to {@points[stretches.end]}"
 }
+
+// One stretch's name, after the number that selects it at the console.
+pub fn Coast.label(self, stretch: Size) -> Text {
+  "{stretch + 1} {@name(Stretches { first: stretch, end: stretch + 1 })}"
+}

@@ -4,6 +4,7 @@ import ./coast { Coast }
 import ./config { Config }
 import ./draft { Selection }
 import ./hours
+import ./listing
 import ./protocol
 import ./refusal { Refusal }
 import ./state { database }
@@ -17,12 +18,24 @@ pub data Session { selection: Selection? = none }
 pub fn Session.run(edit self, line: Str, config: Config) -> Reply {
   now = hours.hour_of(Clock.now())
   match protocol.parse(line, config.coast, now) {
+    :help => Reply { body: protocol.help(), status: "help" }
+    :coast => Reply {
+      body: listing.stretches(config.coast),
+      status: config.coast.size().with_noun("stretch", "stretches"),
+    }
     :select(wanted) => {
       selection = wanted.remaining(now)
       @selection = selection
       Reply { status: "selected {describe(selection, config.coast)}" }
     }
     :set(change) => @set(change, config.coast)
+    :show => {
+      selection = (@selection else fail Refusal.unselected).remaining(now)
+      Reply {
+        body: listing.values(database.state().draft, config.coast, selection),
+        status: describe(selection, config.coast),
+      }
+    }
   }
 }
 

@@ -1,4 +1,5 @@
 // These tests run the real main on a simulated network, disk and clock.
+import tasks
 import time
 import server/scenarios { checkpoint, move_clock, write_bytes }
 
@@ -36,7 +37,7 @@ test "a forecaster selects stretches and hours, and sets their values" {
       == "OK selected Obrestad to Stad, 2027-01-07T06 until 2027-01-07T12"
     expect send("ann", "SET waves 2")
       == "OK set Obrestad to Stad, 2027-01-07T06 until 2027-01-07T12"
-    expect send("ann", "STE waves 2") == "ERR unknown: that isn't a command"
+    expect send("ann", "STE waves 2") == "ERR unknown: that isn't a command, and HELP lists them"
   })
 }
 
@@ -46,5 +47,64 @@ test "only the week ahead can be selected" {
     expect send("ann", "SELECT all now +169").starts_with("ERR far")
     expect send("ann", "SELECT all 2027-01-07T00 +168")
       == "OK selected Lindesnes to Rørvik, 2027-01-07T06 until 2027-01-14T06"
+  })
+}
+
+// Sends each line, and expects it to succeed.
+fn run(connection: Str, lines: [Str]) {
+  for line in lines {
+    expect send(connection, line).lines().last()?.starts_with("OK") == true
+  }
+}
+
+test "the console lists its commands and its stretches" {
+  with_server(() => {
+    expect send("ann", "HELP").contains("  SELECT all|N|N-M FROM UNTIL ")
+    expect send("ann", "COAST") == """
+        1 Lindesnes to Obrestad
+        2 Obrestad to Fedje
+        3 Fedje to Stad
+        4 Stad to Rørvik
+      OK 4 stretches
+      """
+  })
+}
+
+test "forecasters share the values, and each has their own selection" {
+  with_server(() => {
+    run("ann", ["SELECT 1-2 now +6"])
+    run("bo", ["SELECT 2 +2 +4", "SET wind calm vis 300"])
+    run("ann", ["SET waves 2"])
+    expect send("ann", "SHOW") == """
+        1 Lindesnes to Obrestad
+          2027-01-07T06 2027-01-07T12  wind - waves 2.0 vis -
+        2 Obrestad to Fedje
+          2027-01-07T06 2027-01-07T08  wind - waves 2.0 vis -
+          2027-01-07T08 2027-01-07T10  wind calm waves 2.0 vis 300
+          2027-01-07T10 2027-01-07T12  wind - waves 2.0 vis -
+      OK Lindesnes to Fedje, 2027-01-07T06 until 2027-01-07T12
+      """
+  })
+}
+
+test "edits of one stretch that are made at once are all kept" {
+  with_server(() => {
+    changes = ["wind e 5", "waves 1.5", "vis 9000"]
+    simulate(only: [], () => {
+      _ = tasks.map(changes, change => run(change, ["SELECT 1 now +1", "SET {change}"]))
+    })
+
+    expect send("wind e 5", "SHOW").contains("wind 090 5 waves 1.5 vis 9000")
+  })
+}
+
+test "whatever fails, an edit is saved whole or not at all, and a confirmed one is kept" {
+  with_server(() => {
+    run("ann", ["SELECT all now +2"])
+    reply = simulate(() => send("ann", "SET waves 3"))
+
+    run("bo", ["SELECT all now +2"])
+    saved = send("bo", "SHOW").count("waves 3.0")
+    expect saved == 4 or (saved == 0 and not reply.starts_with("OK"))
   })
 }

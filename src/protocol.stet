@@ -1,15 +1,24 @@
 // Parses a line into a command. README.md describes them.
 import ./coast { Coast, Stretches }
+import ./compass { Direction, Point }
 import ./draft { Selection }
 import ./hours { Hour, Span }
 import ./refusal { Refusal }
-import ./weather { Direction, Entry, Height, Metres, Speed, Visibility, Wind }
+import ./weather { Entry, Height, Metres, Speed, Visibility, Wind }
 
-pub type Command = select(Selection) | set(Entry)
+pub type Command = help | coast | select(Selection) | set(Entry) | show
 
-table Verb | form: Str {
-  select   | "SELECT all|N|N-M FROM UNTIL"
-  set      | "SET [wind DIRECTION M/S | wind calm] [waves METRES] [vis METRES]"
+table Verb | form: Str                              | purpose: Str {
+  help     | "HELP"                                 | "list the commands"
+  coast    | "COAST"                                | "list the stretches"
+  select   | "SELECT all|N|N-M FROM UNTIL"          | "select stretches and hours"
+  set      | "SET [wind DIR M/S] [waves M] [vis M]" | "set the selection's values"
+  show     | "SHOW"                                 | "list the selection's values"
+}
+
+pub fn help() -> Text {
+  Verb.all.map(verb => "{verb.form.pad_end(38)}{verb.purpose}\n").join("")
+    + "An hour is now, +6 or 2027-01-07T18, in UTC. A wind is 225 12, sw 12 or calm.\n"
 }
 
 // Case doesn't matter.
@@ -18,11 +27,14 @@ pub fn parse(line: Str, coast: Coast, now: Hour) -> Command {
   words = lower.words().list()
   verb = Verb.from_name(words.first() else fail Refusal.unknown) else fail Refusal.unknown
   match (verb, words[1..]) {
+    (:help, []) => :help
+    (:coast, []) => :coast
     (:select, [stretches, from, until]) => :select(Selection {
       stretches: parse_stretches(stretches, coast),
       span: parse_span(from, until, now),
     })
     (:set, [_, ..]) => :set(parse_entry(words[1..]))
+    (:show, []) => :show
     else => fail Refusal.usage(verb.form)
   }
 }
@@ -72,16 +84,16 @@ fn parse_entry(words: [Str]) -> Entry {
 }
 
 fn parse_wind(direction_word: Str, speed_word: Str) -> Wind {
-  direction =
-    parse_direction(direction_word) else fail Refusal.value("a direction from 0 to 360 degrees")
+  direction = parse_direction(direction_word)
+    else fail Refusal.value("a direction from 0 to 360 degrees, or a point such as SW")
   speed = parse_speed(speed_word) else fail Refusal.value("a speed from 0 to 99 m/s")
   if speed == 0 { weather.calm } else { Wind { direction, speed } }
 }
 
-// Forecasters write north as 360.
 fn parse_direction(word: Str) -> Direction? {
+  if Point.from_name(word) is some(point) { return point.direction() }
   degrees = try word.parse_digits(10)
-  if degrees == 360 { 0 } else { Direction.of(degrees) }
+  if degrees == 360 { 0 } else { Direction.of(degrees) }  // Forecasters write north as 360.
 }
 
 fn parse_speed(word: Str) -> Speed? { Speed.of(try word.parse_digits(10)) }

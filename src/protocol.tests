@@ -11,6 +11,7 @@ expect read("Select 2-3 NOW +1") == selecting(1, 3, 24, 25)
 expect read("SET vis 800 wind 360 12 waves 2.5")
   == :set(Entry { wind: Wind { direction: 0, speed: 12 }, waves: 2.5, visibility: 800 })
 
+expect read("SET wind SW 12") == :set(Entry { wind: Wind { direction: 225, speed: 12 } })
 expect read(each("SET wind calm", "SET wind 90 0")) == :set(Entry { wind: weather.calm })
 
 test "a value out of its range is refused" {

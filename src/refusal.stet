@@ -6,7 +6,7 @@ pub type Refusal = unknown | usage(form: Text) | value(expected: Text) | unselec
 // The first word is for programs, and the rest is for people.
 pub fn Refusal.reply(self) -> Text {
   match self {
-    :unknown => "unknown: that isn't a command"
+    :unknown => "unknown: that isn't a command, and HELP lists them"
     :usage(form) => "usage: {form}"
     :value(expected) => "value: expected {expected}"
     :unselected => "unselected: SELECT some stretches and hours first"

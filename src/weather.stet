@@ -1,13 +1,13 @@
 // The values that are forecast for one stretch in one hour.
+import ./compass { Direction }
 
 // The ranges are well beyond anything that has been measured at sea.
-pub type Direction = Int where 0 <= it < 360  // where the wind comes from, in degrees
-pub type Speed = Int where 0 <= it <= 99      // in metres per second
+pub type Speed = Int where 0 <= it <= 99  // in metres per second
 pub type Metres = Decimal(1)
 pub type Height = Metres where 0 <= it <= 40        // of the waves
 pub type Visibility = Int where 0 <= it <= 100_000  // in metres
 
-// A calm has no direction, so it's always given the same one.
+// The direction is where the wind comes from. A calm has none, so it's always given the same one.
 pub data Wind { direction: Direction, speed: Speed } where speed > 0 or direction == 0
 
 pub const calm = Wind { direction: 0, speed: 0 }
