@@ -1,7 +1,7 @@
 // Carries out one forecaster's commands. A write gets its reply only once it's on disk.
 import server/rules
 import ./coast { Coast }
-import ./config { Config }
+import ./office { Office }
 import ./draft { Selection }
 import ./hours
 import ./listing
@@ -13,27 +13,27 @@ import ./weather { Entry }
 // `body` is any number of whole lines, and `status` is what follows the OK.
 pub data Reply { body: Text = "", status: Text }
 
-pub data Session { selection: Selection? = none }
+pub data Session { forecaster: Text, selection: Selection? = none }
 
-pub fn Session.run(edit self, line: Str, config: Config) -> Reply {
+pub fn Session.run(edit self, line: Str, office: Office) -> Reply {
   now = hours.hour_of(Clock.now())
-  match protocol.parse(line, config.coast, now) {
+  match protocol.parse(line, office.coast, now) {
     :help => Reply { body: protocol.help(), status: "help" }
     :coast => Reply {
-      body: listing.stretches(config.coast),
-      status: config.coast.size().with_noun("stretch", "stretches"),
+      body: listing.stretches(office.coast),
+      status: office.coast.size().with_noun("stretch", "stretches"),
     }
     :select(wanted) => {
       selection = wanted.remaining(now)
       @selection = selection
-      Reply { status: "selected {describe(selection, config.coast)}" }
+      Reply { status: "selected {describe(selection, office.coast)}" }
     }
-    :set(change) => @set(change, config.coast)
+    :set(change) => @set(change, office.coast)
     :show => {
       selection = (@selection else fail Refusal.unselected).remaining(now)
       Reply {
-        body: listing.values(database.state().draft, config.coast, selection),
-        status: describe(selection, config.coast),
+        body: listing.values(database.state().draft, office.coast, selection),
+        status: describe(selection, office.coast),
       }
     }
   }

@@ -1,14 +1,16 @@
 // composer --listen HOST:PORT --config FILE
 //
-// A console for writing coastal forecasts. It saves its data in the folder that DATA names.
+// A console for writing coastal forecasts. FORECASTERS has their name:token pairs, and DATA names
+// the folder that the data is saved in.
 import cli
 import net
 import settings
 import system
 import tasks
+import server/config { Tokens }
 import server/listener
 import server/saved_state
-import ./config { Config }
+import ./office { Office }
 import ./state { database }
 import ./talk
 
@@ -20,19 +22,20 @@ data Options is cli.Cli {
 fn main() {
   system.private_file_modes()  // so that this machine's other users can't read what it saves
   options = cli.read<Options>("composer")
-  config = settings.json_file<Config>(options.config.path())
+  office = settings.json_file<Office>(options.config.path())
+  tokens = config.tokens_from_env("FORECASTERS")
   with saved_state.Store = database.open() {
-    database.upkeep().run(() => serve(options.listen, config))
+    database.upkeep().run(() => serve(options.listen, office, tokens))
   }
 }
 
-fn serve(address: net.Address, config: Config) {
+fn serve(address: net.Address, office: Office, tokens: Tokens) {
   has_listened = listener.serve(
     address.host,
     address.port,
     talk.options,
     port => Console.line("listening on {address.line_with_port(port)}"),
-    connection => talk.handle_connection(edit connection, config),
+    connection => talk.handle_connection(edit connection, office, tokens),
     talk.send_goodbye,
   )
   if not has_listened { tasks.quit(1) }

@@ -1,7 +1,7 @@
 // These tests run the real main on a simulated network, disk and clock.
 import tasks
 import time
-import server/scenarios { checkpoint, move_clock, write_bytes }
+import server/scenarios { checkpoint, move_clock, wait, write_bytes }
 
 with scenarios
 
@@ -11,15 +11,25 @@ const config_file = """
   }
   """
 
-// Runs `scenario` against a new server, at 06:10 on Thursday 7 January 2027.
+const forecasters = "ann:token-of-ann-0123456789,bo:token-of-bo-0123456789"
+
+// Runs `scenario` against a new server, at 06:10 on Thursday 7 January 2027. The connections "ann"
+// and "bo" are signed in.
 fn with_server(scenario: fn()) {
   scenarios.run(
     main,
-    settings: ["--listen", "127.0.0.1:8090", "--config", "config.json"],
+    settings: [
+      "--listen",
+      "127.0.0.1:8090",
+      "--config",
+      "config.json",
+      "FORECASTERS={forecasters}",
+    ],
     files: [("config.json", config_file)],
     () => {
       morning = time.parse("2027-01-07T06:10:00Z") else panic("that's a time")
       move_clock(morning - Moment.from_ms(checkpoint().at))
+      for name in ["ann", "bo"] { sign_in(name, name) }
       scenario()
     },
   )
@@ -28,6 +38,35 @@ fn with_server(scenario: fn()) {
 // Sends a line on the named connection, which stays open, and returns the reply.
 fn send(connection: Str, line: Str) -> Text {
   write_bytes(connection, "{line}\n", 10s).bytes().utf8_lossy().trim_end()
+}
+
+// Sends each line, and expects it to succeed.
+fn run(connection: Str, lines: [Str]) {
+  for line in lines {
+    expect send(connection, line).lines().last()?.starts_with("OK") == true
+  }
+}
+
+fn sign_in(connection: Str, name: Str) {
+  reply = send(connection, "LOGIN token-of-{name}-0123456789")
+  expect reply.ends_with("OK hello {name}: HELP lists the commands")
+}
+
+test "without a valid token, the connection is closed and nothing is run" {
+  with_server(() => {
+    first_line = each("LOGIN token-of-eve-0123456789", "LOGIN", "SHOW")
+    reply = write_bytes("eve", "{first_line}\nSELECT all now +1\nSET waves 9\n", 1s)
+    expect reply.bytes().ends_with("your token\nERR login: expected LOGIN and a valid token\n")
+    expect reply.is_closed()
+  })
+}
+
+test "a console stays open through a quiet hour, until QUIT" {
+  with_server(() => {
+    wait(1h, jumps: 10)
+    reply = write_bytes("ann", "\r\nquit\r\n", 1s)
+    expect reply.bytes() == "OK goodbye\n" and reply.is_closed()
+  })
 }
 
 test "a forecaster selects stretches and hours, and sets their values" {
@@ -48,13 +87,6 @@ test "only the week ahead can be selected" {
     expect send("ann", "SELECT all 2027-01-07T00 +168")
       == "OK selected Lindesnes to Rørvik, 2027-01-07T06 until 2027-01-14T06"
   })
-}
-
-// Sends each line, and expects it to succeed.
-fn run(connection: Str, lines: [Str]) {
-  for line in lines {
-    expect send(connection, line).lines().last()?.starts_with("OK") == true
-  }
 }
 
 test "the console lists its commands and its stretches" {
@@ -90,6 +122,7 @@ test "forecasters share the values, and each has their own selection" {
 test "edits of one stretch that are made at once are all kept" {
   with_server(() => {
     changes = ["wind e 5", "waves 1.5", "vis 9000"]
+    for change in changes { sign_in(change, "ann") }
     simulate(only: [], () => {
       _ = tasks.map(changes, change => run(change, ["SELECT 1 now +1", "SET {change}"]))
     })
@@ -103,8 +136,9 @@ test "whatever fails, an edit is saved whole or not at all, and a confirmed one 
     run("ann", ["SELECT all now +2"])
     reply = simulate(() => send("ann", "SET waves 3"))
 
-    run("bo", ["SELECT all now +2"])
-    saved = send("bo", "SHOW").count("waves 3.0")
+    sign_in("later", "bo")
+    run("later", ["SELECT all now +2"])
+    saved = send("later", "SHOW").count("waves 3.0")
     expect saved == 4 or (saved == 0 and not reply.starts_with("OK"))
   })
 }

@@ -18,6 +18,7 @@ table Verb | form: Str                              | purpose: Str {
 
 pub fn help() -> Text {
   Verb.all.map(verb => "{verb.form.pad_end(38)}{verb.purpose}\n").join("")
+    + "{"QUIT".pad_end(38)}leave\n"
     + "An hour is now, +6 or 2027-01-07T18, in UTC. A wind is 225 12, sw 12 or calm.\n"
 }
 

@@ -2,8 +2,10 @@
 // OK or ERR.
 import error
 import net
+import server/auth_throttle
+import server/config { Tokens }
 import server/listener
-import ./config { Config }
+import ./office { Office }
 import ./console { Session }
 import ./refusal { Refusal }
 
@@ -11,17 +13,49 @@ const max_line_size = 1024
 
 pub const options = listener.Options { shutdown_timeout: 4s }
 
-pub fn handle_connection(edit connection: listener.Connection, config: Config) {
-  var session = Session {}
+// Once signed in, a forecaster may leave the console open for a whole shift.
+const signed_in_idle_timeout = 12h
+
+pub fn handle_connection(edit connection: listener.Connection, office: Office, tokens: Tokens) {
+  var session = Session { forecaster: sign_in(edit connection, tokens) else return }
+  connection.idle_timeout = signed_in_idle_timeout
   loop {
-    connection.mark_idle()  // A shutdown doesn't wait for a connection that is between requests.
-    line = connection.read_line(max_line_size).utf8_lossy()
-    if not line.is_blank() { connection.send(respond(edit session, line, config)) }
+    line = next_line(edit connection)
+    if line.trim().equals_no_case_ascii("quit") { return connection.send("OK goodbye\n") }
+    if not line.is_blank() { connection.send(respond(edit session, line, office)) }
   }
 }
 
-fn respond(edit session: Session, line: Str, config: Config) -> Text {
-  reply = session.run(line, config) catch e {
+// Returns the forecaster's name, or none if the connection should be closed. A client that doesn't
+// begin with LOGIN may be speaking another protocol, so it gets no second try.
+fn sign_in(edit connection: listener.Connection, tokens: Tokens) -> Text? {
+  connection.send("OK Coastal Forecast Composer: send LOGIN and your token\n")
+  line = next_line(edit connection)
+  outcome = match line.words().list() {
+    [verb, token] if verb.equals_no_case_ascii("login") =>
+      auth_throttle.verify_token_text(connection.socket, token, tokens)
+    else => :invalid
+  }
+
+  match outcome {
+    :valid(name) => {
+      connection.send("OK hello {name}: HELP lists the commands\n")
+      return name
+    }
+    :invalid => connection.send("ERR login: expected LOGIN and a valid token\n")
+    :try_later => connection.send("ERR later: there have been too many wrong tokens\n")
+  }
+
+  none
+}
+
+fn next_line(edit connection: listener.Connection) -> Text {
+  connection.mark_idle()  // A shutdown doesn't wait for a connection that is between requests.
+  connection.read_line(max_line_size).utf8_lossy()
+}
+
+fn respond(edit session: Session, line: Str, office: Office) -> Text {
+  reply = session.run(line, office) catch e {
     match e {
       Refusal(refusal) => return "ERR {refusal.reply()}\n"
       error.Error(failure) => {
