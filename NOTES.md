@@ -22,3 +22,5 @@ SPEC.md is a brief, so these are decisions that the owner may want to change.
 6. An edit or an approval that was confirmed is never lost.
 
 ## Other rules
+- A value reaches a warning's threshold when it equals it, and visibility reaches one by falling.
+- A calm has no direction. It's never merged with a wind, and a speed of 0 is a calm.

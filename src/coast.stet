@@ -3,13 +3,14 @@ import json { Json }
 
 pub const max_stretches = 100
 
-pub type PointName = Text where is_point_name(it), "must be 1 to 40 bytes of printable text"
+// The name of a place or of a warning, which is printed in bulletins.
+pub type Name = Text where is_name(it), "must be 1 to 40 bytes of printable text"
 
-fn is_point_name(name: Str) -> Bool {
+fn is_name(name: Str) -> Bool {
   not name.is_blank() and name.size <= 40 and not name.chars.any(char => char.is_unsafe_to_print())
 }
 
-pub type Points = List<PointName>
+pub type Points = List<Name>
   where 2 <= it.size <= max_stretches + 1 and it.all(name => it.count(other => other == name) == 1),
     "must be 2 to 101 different names"
 

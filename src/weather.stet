@@ -12,6 +12,17 @@ pub data Wind { direction: Direction, speed: Speed } where speed > 0 or directio
 
 pub const calm = Wind { direction: 0, speed: 0 }
 
+pub data Conditions { wind: Wind, waves: Height, visibility: Visibility }
+
+pub type VisibilityClass = very_poor | poor | moderate | good
+
+pub table class_of(visibility: Visibility) -> VisibilityClass {
+  0..=1_000      => :very_poor
+  1_001..=4_000  => :poor
+  4_001..=10_000 => :moderate
+  else           => :good
+}
+
 // What has been entered so far, or the part of it that one command sets.
 pub data Entry { wind: Wind? = none, waves: Height? = none, visibility: Visibility? = none }
 

@@ -1,0 +1,23 @@
+// Values that several modules' tests use.
+import ./compass { Direction }
+import ./summary { Tolerances }
+import ./warning { Warning }
+import ./weather { Conditions, Height, Speed, Visibility, Wind }
+
+pub const tolerances = Tolerances { direction: 30, speed: 3, waves: 0.5 }
+
+pub const warnings: List<Warning> = [
+  Warning { name: "gale", at: :wind(15) },
+  Warning { name: "storm", at: :wind(25) },
+  Warning { name: "high seas", at: :waves(7) },
+  Warning { name: "dense fog", at: :visibility(200) },
+]
+
+pub fn sea(
+  direction: Direction,
+  speed: Speed,
+  waves: Height = 2,
+  visibility: Visibility = 20_000,
+) -> Conditions {
+  Conditions { wind: Wind { direction, speed }, waves, visibility }
+}
