@@ -35,10 +35,14 @@ pub spec fn Summary.includes(self, conditions: Conditions) -> Bool {
     and @visibility.low <= conditions.visibility <= @visibility.high
 }
 
-pub fn Summary.join(self, other: Summary) -> Summary {
-  claim every conditions: Conditions {
-    if @includes(conditions) or other.includes(conditions) { result.includes(conditions) }
+pub spec fn Summary.encloses(self, other: Summary) -> Bool {
+  every conditions: Conditions {
+    if other.includes(conditions) { @includes(conditions) }
   }
+}
+
+pub fn Summary.join(self, other: Summary) -> Summary {
+  claim result.encloses(self) and result.encloses(other)
 
   Summary {
     direction: @direction.join(other.direction),

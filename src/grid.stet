@@ -1,0 +1,5 @@
+import ./weather { Conditions }
+
+// A complete forecast, with a row for each stretch and a column for each hour.
+pub data Grid { hours: Size, rows: List<List<Conditions>> }
+  where hours > 0 and every row in rows { row.size == hours }
