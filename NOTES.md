@@ -24,3 +24,7 @@ SPEC.md is a brief, so these are decisions that the owner may want to change.
 ## Other rules
 - A value reaches a warning's threshold when it equals it, and visibility reaches one by falling.
 - A calm has no direction. It's never merged with a wind, and a speed of 0 is a calm.
+- A trend, such as "increasing" or "veering", is named only if it holds between all the values of
+  the two periods. Ranges that overlap, and a shift of exactly half a turn, get "becoming".
+- A bulletin gives directions as the nearest of sixteen points, and every other value exactly. A
+  period that would read the same as the one before it says "Little change."

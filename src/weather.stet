@@ -14,7 +14,12 @@ pub const calm = Wind { direction: 0, speed: 0 }
 
 pub data Conditions { wind: Wind, waves: Height, visibility: Visibility }
 
-pub type VisibilityClass = very_poor | poor | moderate | good
+pub table VisibilityClass | words: Str {
+  very_poor               | "very poor"
+  poor                    | "poor"
+  moderate                | "moderate"
+  good                    | "good"
+}
 
 pub table class_of(visibility: Visibility) -> VisibilityClass {
   0..=1_000      => :very_poor
