@@ -28,3 +28,4 @@ SPEC.md is a brief, so these are decisions that the owner may want to change.
   the two periods. Ranges that overlap, and a shift of exactly half a turn, get "becoming".
 - A bulletin gives directions as the nearest of sixteen points, and every other value exactly. A
   period that would read the same as the one before it says "Little change."
+- A full bulletin always begins at the current hour, and is refused while any value is missing.

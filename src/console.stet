@@ -1,5 +1,6 @@
 // Carries out one forecaster's commands. A write gets its reply only once it's on disk.
 import server/rules
+import ./bulletin
 import ./coast { Coast }
 import ./office { Office }
 import ./draft { Selection }
@@ -35,6 +36,11 @@ pub fn Session.run(edit self, line: Str, office: Office) -> Reply {
         body: listing.values(database.state().draft, office.coast, selection),
         status: describe(selection, office.coast),
       }
+    }
+    :proof(until) => {
+      span = draft.span_ahead(now, until, now)
+      grid = database.state().draft.grid(office.coast, span)
+      Reply { body: bulletin.full(grid, span, office), status: "proof" }
     }
   }
 }

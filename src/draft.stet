@@ -1,9 +1,10 @@
 // The working values, which all forecasters share.
 import server/store
 import ./coast { Coast, StretchKey, Stretches }
+import ./grid { Grid }
 import ./hours { Hour, Span }
 import ./refusal { Refusal }
-import ./weather { Entry }
+import ./weather { Conditions, Entry }
 
 pub data Selection { stretches: Stretches, span: Span }
 
@@ -12,7 +13,7 @@ pub fn Selection.remaining(self, now: Hour) -> Selection {
   Selection { stretches: @stretches, span: span_ahead(max(@span.from, now), @span.until, now) }
 }
 
-fn span_ahead(from: Hour, until: Hour, now: Hour) -> Span {
+pub fn span_ahead(from: Hour, until: Hour, now: Hour) -> Span {
   if until <= from { fail Refusal.past }
   if until > now + hours.max_hours_ahead { fail Refusal.far }
   Span { from, until }
@@ -52,4 +53,25 @@ pub fn Draft.set(
 pub fn Draft.entries(self, coast: Coast, stretch: Size, span: Span) -> List<Entry> {
   timeline = @timelines.get(coast.key(stretch)) else Timeline {}
   List.filled_by(span.until - span.from, i => timeline.entries.get(span.from + i) else Entry {})
+}
+
+// Fails at the first gap, since nothing is ever assumed in place of a forecaster's value.
+pub fn Draft.grid(self, coast: Coast, span: Span) -> Grid {
+  claim if succeeds {
+    result.rows.size == coast.size() and result.hours == span.until - span.from
+  }
+
+  var rows = List<List<Conditions>>()
+  for stretch in 0..coast.size() {
+    var row = List<Conditions>()
+    for column, entry in @entries(coast, stretch, span) {
+      conditions = entry.conditions()
+        else fail Refusal.gap(coast.label(stretch), span.from + column, entry.missing())
+      row.push(conditions)
+    }
+
+    rows.push(row)
+  }
+
+  Grid { hours: span.until - span.from, rows }
 }

@@ -7,7 +7,9 @@ with scenarios
 
 const config_file = """
   \{
-    "coast": \{ "points": ["Lindesnes", "Obrestad", "Fedje", "Stad", "Rørvik"] }
+    "coast": \{ "points": ["Lindesnes", "Obrestad", "Fedje", "Stad", "Rørvik"] },
+    "warnings": [\{ "name": "gale", "at": \{ "wind": 15 } }],
+    "merge_within": \{ "direction": 30, "speed": 3, "waves": 0.5 }
   }
   """
 
@@ -140,5 +142,45 @@ test "whatever fails, an edit is saved whole or not at all, and a confirmed one 
     run("later", ["SELECT all now +2"])
     saved = send("later", "SHOW").count("waves 3.0")
     expect saved == 4 or (saved == 0 and not reply.starts_with("OK"))
+  })
+}
+
+fn enter_forecast() {
+  run("ann", [
+    "SELECT all now +24",
+    "SET wind sw 8 waves 2 vis 20000",
+    "SELECT 2 now +24",
+    "SET wind sw 10",
+    "SELECT 3-4 +12 +24",
+    "SET wind nw 17 waves 4.5",
+  ])
+}
+
+test "a proof joins matching neighbors, and describes what changes" {
+  with_server(() => {
+    enter_forecast()
+    expect send("bo", "PROOF +24") == """
+        COASTAL FORECAST
+        Valid Thu 2027-01-07 06:00 until Fri 2027-01-08 06:00 UTC.
+
+        Lindesnes to Fedje
+          Thu 06-Fri 06: Wind southwest 8 to 10 m/s. Waves 2 m. Visibility good, 20 km.
+
+        Fedje to Rørvik
+          Thu 06-18: Wind southwest 8 m/s. Waves 2 m. Visibility good, 20 km.
+          Thu 18-Fri 06: WARNING: gale. Wind veering northwest, increasing 17 m/s. Waves building 4.5 m.
+      OK proof
+      """
+  })
+}
+
+test "a bulletin can't be composed with a gap in it" {
+  with_server(() => {
+    enter_forecast()
+    run("ann", ["SELECT 1 +24 +25", "SET waves 2"])
+    expect send("ann", "PROOF +25")
+      == "ERR gap: stretch 1 Lindesnes to Obrestad has no wind or visibility at 2027-01-08T06"
+    expect send("ann", "PROOF now").starts_with("ERR past")
+    expect send("ann", "PROOF +169").starts_with("ERR far")
   })
 }

@@ -6,7 +6,7 @@ import ./hours { Hour, Span }
 import ./refusal { Refusal }
 import ./weather { Entry, Height, Metres, Speed, Visibility, Wind }
 
-pub type Command = help | coast | select(Selection) | set(Entry) | show
+pub type Command = help | coast | select(Selection) | set(Entry) | show | proof(until: Hour)
 
 table Verb | form: Str                              | purpose: Str {
   help     | "HELP"                                 | "list the commands"
@@ -14,6 +14,7 @@ table Verb | form: Str                              | purpose: Str {
   select   | "SELECT all|N|N-M FROM UNTIL"          | "select stretches and hours"
   set      | "SET [wind DIR M/S] [waves M] [vis M]" | "set the selection's values"
   show     | "SHOW"                                 | "list the selection's values"
+  proof    | "PROOF UNTIL"                          | "compose a full bulletin"
 }
 
 pub fn help() -> Text {
@@ -36,6 +37,7 @@ pub fn parse(line: Str, coast: Coast, now: Hour) -> Command {
     })
     (:set, [_, ..]) => :set(parse_entry(words[1..]))
     (:show, []) => :show
+    (:proof, [until]) => :proof(parse_hour(until, now))
     else => fail Refusal.usage(verb.form)
   }
 }

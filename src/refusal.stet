@@ -1,7 +1,14 @@
 // Why a command wasn't carried out. A refused command changes nothing.
-import ./hours
+import ./hours { Hour }
 
-pub type Refusal = unknown | usage(form: Text) | value(expected: Text) | unselected | past | far
+pub type Refusal =
+  | unknown
+  | usage(form: Text)
+  | value(expected: Text)
+  | unselected
+  | past
+  | far
+  | gap(stretch: Text, hour: Hour, missing: List<Text>)
 
 // The first word is for programs, and the rest is for people.
 pub fn Refusal.reply(self) -> Text {
@@ -12,5 +19,7 @@ pub fn Refusal.reply(self) -> Text {
     :unselected => "unselected: SELECT some stretches and hours first"
     :past => "past: those hours are over"
     :far => "far: a forecast reaches at most {hours.max_hours_ahead} hours ahead"
+    :gap(stretch, hour, missing) =>
+      "gap: stretch {stretch} has no {missing.join(" or ")} at {hours.text(hour)}"
   }
 }

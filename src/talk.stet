@@ -1,5 +1,5 @@
-// Handles one connection. A reply is any number of indented lines, and then one that begins with
-// OK or ERR.
+// Handles one connection. A reply is any number of indented or empty lines, and then one that
+// begins with OK or ERR.
 import error
 import net
 import server/auth_throttle
@@ -67,7 +67,10 @@ fn respond(edit session: Session, line: Str, office: Office) -> Text {
   }
 
   var text = ""
-  for body_line in reply.body.lines() { text.add("  {body_line}\n") }
+  for body_line in reply.body.lines() {
+    text.add(if body_line.is_empty() { "\n" } else { "  {body_line}\n" })
+  }
+
   text + "OK {reply.status}\n"
 }
 

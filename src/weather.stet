@@ -31,6 +31,20 @@ pub table class_of(visibility: Visibility) -> VisibilityClass {
 // What has been entered so far, or the part of it that one command sets.
 pub data Entry { wind: Wind? = none, waves: Height? = none, visibility: Visibility? = none }
 
+// Returns none unless every element has been entered.
+pub fn Entry.conditions(self) -> Conditions? {
+  Conditions { wind: try @wind, waves: try @waves, visibility: try @visibility }
+}
+
+// Names the elements that haven't been entered.
+pub fn Entry.missing(self) -> List<Text> {
+  var names = List<Text>()
+  if @wind is none { names.push("wind") }
+  if @waves is none { names.push("waves") }
+  if @visibility is none { names.push("visibility") }
+  names
+}
+
 pub fn Entry.overlay(edit self, change: Entry) {
   @wind = change.wind else @wind
   @waves = change.waves else @waves

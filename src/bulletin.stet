@@ -1,0 +1,31 @@
+// Writes the text of a bulletin.
+import ./grid { Grid }
+import ./hours { Span }
+import ./merge { Area }
+import ./office { Office }
+import ./phrases
+import ./summary { Summary }
+
+// `grid` has a column for each hour of `span`.
+pub fn full(grid: Grid, span: Span, office: Office) -> Text {
+  everywhere = List.filled(grid.rows.size, true)
+  "COASTAL FORECAST\n" + body(grid, everywhere, span, office)
+}
+
+fn body(grid: Grid, wanted: [Bool], span: Span, office: Office) -> Text {
+  var text = "Valid {hours.long_text(span.from)} until {hours.long_text(span.until)} UTC.\n"
+  rules = merge.Rules { tolerances: office.merge_within, warnings: office.warnings }
+  for area in merge.areas(grid, wanted, rules) { text.add("\n{area_text(area, span, office)}") }
+  text
+}
+
+fn area_text(area: Area, span: Span, office: Office) -> Text {
+  var text = "{office.coast.name(area.stretches)}\n", before: Summary? = none
+  for period in area.periods {
+    label = Span { from: span.from + period.first, until: span.from + period.end }.short_text()
+    text.add("  {label}: {phrases.describe(before, period.summary, office.warnings)}\n")
+    before = period.summary
+  }
+
+  text
+}
