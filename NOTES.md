@@ -29,3 +29,7 @@ SPEC.md is a brief, so these are decisions that the owner may want to change.
 - A bulletin gives directions as the nearest of sixteen points, and every other value exactly. A
   period that would read the same as the one before it says "Little change."
 - A full bulletin always begins at the current hour, and is refused while any value is missing.
+- Proof mode ends at APPROVE, at SET, and at any command that gets ERR.
+- An approval is refused if the bulletin would now read differently. That includes a new hour
+  having begun, and someone else having issued one.
+- The latest 1,000 bulletins are kept.

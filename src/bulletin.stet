@@ -7,9 +7,9 @@ import ./phrases
 import ./summary { Summary }
 
 // `grid` has a column for each hour of `span`.
-pub fn full(grid: Grid, span: Span, office: Office) -> Text {
+pub fn full(number: Int, grid: Grid, span: Span, office: Office) -> Text {
   everywhere = List.filled(grid.rows.size, true)
-  "COASTAL FORECAST\n" + body(grid, everywhere, span, office)
+  "COASTAL FORECAST {number}\n" + body(grid, everywhere, span, office)
 }
 
 fn body(grid: Grid, wanted: [Bool], span: Span, office: Office) -> Text {

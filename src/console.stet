@@ -1,11 +1,12 @@
 // Carries out one forecaster's commands. A write gets its reply only once it's on disk.
+import time
 import server/rules
-import ./bulletin
 import ./coast { Coast }
-import ./office { Office }
 import ./draft { Selection }
-import ./hours
+import ./hours { Hour }
+import ./issued { Proof, Request }
 import ./listing
+import ./office { Office }
 import ./protocol
 import ./refusal { Refusal }
 import ./state { database }
@@ -14,9 +15,18 @@ import ./weather { Entry }
 // `body` is any number of whole lines, and `status` is what follows the OK.
 pub data Reply { body: Text = "", status: Text }
 
-pub data Session { forecaster: Text, selection: Selection? = none }
+// A session is in proof mode while it has a proof.
+pub data Session { forecaster: Text, selection: Selection? = none, proof: Proof? = none }
 
+// Any failure ends proof mode, so that an APPROVE after a mistyped PROOF can't issue an older one.
 pub fn Session.run(edit self, line: Str, office: Office) -> Reply {
+  @run_command(line, office) catch e {
+    @proof = none
+    fail e
+  }
+}
+
+fn Session.run_command(edit self, line: Str, office: Office) -> Reply {
   now = hours.hour_of(Clock.now())
   match protocol.parse(line, office.coast, now) {
     :help => Reply { body: protocol.help(), status: "help" }
@@ -37,21 +47,48 @@ pub fn Session.run(edit self, line: Str, office: Office) -> Reply {
         status: describe(selection, office.coast),
       }
     }
-    :proof(until) => {
-      span = draft.span_ahead(now, until, now)
-      grid = database.state().draft.grid(office.coast, span)
-      Reply { body: bulletin.full(grid, span, office), status: "proof" }
-    }
+    :proof(request) => @enter_proof_mode(request, office, now)
+    :approve => @approve(office)
+    :bulletin(number) => read_bulletin(number)
   }
 }
 
-fn Session.set(self, change: Entry, coast: Coast) -> Reply {
+fn Session.set(edit self, change: Entry, coast: Coast) -> Reply {
   selection = @selection else fail Refusal.unselected
+  @proof = none
   changed = database.change(
     rules.no_caller(),
     (state, tx) => state.draft.set(coast, selection, change, hours.hour_of(tx.now)),
   )
   Reply { status: "set {describe(changed, coast)}" }
+}
+
+fn Session.enter_proof_mode(edit self, request: Request, office: Office, now: Hour) -> Reply {
+  state = database.state()
+  proof = state.issued.proof(request, state.draft, office, now)
+  @proof = proof
+  Reply { body: proof.text, status: "proof: APPROVE issues it, and SET goes back to editing" }
+}
+
+fn Session.approve(edit self, office: Office) -> Reply {
+  proof = @proof.take() else fail Refusal.unproofed
+  forecaster = @forecaster
+  number = database.change(
+    rules.no_caller(),
+    (state, tx) => state.issued.approve(proof, state.draft, office, forecaster, tx.now),
+  )
+  Reply { status: "issued bulletin {number}" }
+}
+
+// With no number, reads the latest.
+fn read_bulletin(wanted: Int?) -> Reply {
+  state = database.state()
+  number = wanted else state.issued.last_number
+  bulletin = state.issued.bulletins.get(number) else fail Refusal.missing
+  Reply {
+    body: bulletin.text,
+    status: "bulletin {number}, approved by {bulletin.approved_by} at {time.format(bulletin.approved_at)}",
+  }
 }
 
 fn describe(selection: Selection, coast: Coast) -> Text {

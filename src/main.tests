@@ -1,7 +1,7 @@
 // These tests run the real main on a simulated network, disk and clock.
 import tasks
 import time
-import server/scenarios { checkpoint, move_clock, wait, write_bytes }
+import server/scenarios { checkpoint, move_clock, power_loss, start, wait, write_bytes }
 
 with scenarios
 
@@ -160,7 +160,7 @@ test "a proof joins matching neighbors, and describes what changes" {
   with_server(() => {
     enter_forecast()
     expect send("bo", "PROOF +24") == """
-        COASTAL FORECAST
+        COASTAL FORECAST 1
         Valid Thu 2027-01-07 06:00 until Fri 2027-01-08 06:00 UTC.
 
         Lindesnes to Fedje
@@ -169,7 +169,7 @@ test "a proof joins matching neighbors, and describes what changes" {
         Fedje to Rørvik
           Thu 06-18: Wind southwest 8 m/s. Waves 2 m. Visibility good, 20 km.
           Thu 18-Fri 06: WARNING: gale. Wind veering northwest, increasing 17 m/s. Waves building 4.5 m.
-      OK proof
+      OK proof: APPROVE issues it, and SET goes back to editing
       """
   })
 }
@@ -182,5 +182,62 @@ test "a bulletin can't be composed with a gap in it" {
       == "ERR gap: stretch 1 Lindesnes to Obrestad has no wind or visibility at 2027-01-08T06"
     expect send("ann", "PROOF now").starts_with("ERR past")
     expect send("ann", "PROOF +169").starts_with("ERR far")
+  })
+}
+
+// A reply without its last line.
+fn body_of(reply: Str) -> Text { reply.cut_last('\n').0 }
+
+test "an approved proof is issued word for word, and survives a power failure" {
+  with_server(() => {
+    enter_forecast()
+    expect send("bo", "BULLETIN") == "ERR missing: there's no such bulletin"
+    proof = send("bo", "PROOF +24")
+    run("bo", ["SELECT all now +24", "SHOW"])
+    expect send("bo", "APPROVE") == "OK issued bulletin 1"
+    expect send("bo", "APPROVE").starts_with("ERR unproofed")
+
+    power_loss()
+    start([])
+    sign_in("later", "ann")
+    bulletin = send("later", each("BULLETIN", "BULLETIN 1"))
+    expect body_of(bulletin) == body_of(proof)
+    expect bulletin.contains("OK bulletin 1, approved by bo at 2027-01-07T06:1")
+  })
+}
+
+test "an edit or a refused command ends proof mode" {
+  with_server(() => {
+    enter_forecast()
+    run("ann", ["PROOF +24"])
+    _ = send("ann", each("SET waves 4.5", "PROOF +25", "PROOF +2x"))
+    expect send("ann", "APPROVE").starts_with("ERR unproofed")
+  })
+}
+
+test "a proof goes stale when its text would change, and not otherwise" {
+  with_server(() => {
+    enter_forecast()
+    run("bo", ["PROOF +24"])
+    run("ann", ["SET wind nw 25"])
+    expect send("bo", "APPROVE").starts_with("ERR stale")
+
+    run("bo", ["PROOF +24"])
+    move_clock(1h)
+    expect send("bo", "APPROVE").starts_with("ERR stale")
+
+    run("bo", ["PROOF +6"])
+    run("ann", ["SET wind nw 30"])
+    expect send("bo", "APPROVE") == "OK issued bulletin 1"
+  })
+}
+
+test "when two forecasters approve at once, one bulletin is issued" {
+  with_server(() => {
+    enter_forecast()
+    for name in ["ann", "bo"] { run(name, ["PROOF +24"]) }
+    replies =
+      simulate(only: [], () => tasks.map(["ann", "bo"], name => send(name, "APPROVE"))).sorted()
+    expect replies[0].starts_with("ERR stale") and replies[1] == "OK issued bulletin 1"
   })
 }

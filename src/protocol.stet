@@ -3,10 +3,19 @@ import ./coast { Coast, Stretches }
 import ./compass { Direction, Point }
 import ./draft { Selection }
 import ./hours { Hour, Span }
+import ./issued { Request }
 import ./refusal { Refusal }
 import ./weather { Entry, Height, Metres, Speed, Visibility, Wind }
 
-pub type Command = help | coast | select(Selection) | set(Entry) | show | proof(until: Hour)
+pub type Command =
+  | help
+  | coast
+  | select(Selection)
+  | set(Entry)
+  | show
+  | proof(Request)
+  | approve
+  | bulletin(number: Int?)
 
 table Verb | form: Str                              | purpose: Str {
   help     | "HELP"                                 | "list the commands"
@@ -15,6 +24,8 @@ table Verb | form: Str                              | purpose: Str {
   set      | "SET [wind DIR M/S] [waves M] [vis M]" | "set the selection's values"
   show     | "SHOW"                                 | "list the selection's values"
   proof    | "PROOF UNTIL"                          | "compose a full bulletin"
+  approve  | "APPROVE"                              | "issue the proof"
+  bulletin | "BULLETIN [NUMBER]"                    | "read an issued bulletin, or the latest"
 }
 
 pub fn help() -> Text {
@@ -37,7 +48,10 @@ pub fn parse(line: Str, coast: Coast, now: Hour) -> Command {
     })
     (:set, [_, ..]) => :set(parse_entry(words[1..]))
     (:show, []) => :show
-    (:proof, [until]) => :proof(parse_hour(until, now))
+    (:proof, [until]) => :proof(:full(parse_hour(until, now)))
+    (:approve, []) => :approve
+    (:bulletin, []) => :bulletin(none)
+    (:bulletin, [number]) => :bulletin(parse_bulletin_number(number))
     else => fail Refusal.usage(verb.form)
   }
 }
@@ -64,6 +78,10 @@ fn parse_span(from_word: Str, until_word: Str, now: Hour) -> Span {
 
 fn parse_hour(word: Str, now: Hour) -> Hour {
   hours.parse(word, now) else fail Refusal.value("an hour such as now, +6 or {hours.text(now)}")
+}
+
+fn parse_bulletin_number(word: Str) -> Int {
+  word.parse_digits(10) else fail Refusal.value("a bulletin's number")
 }
 
 fn parse_entry(words: [Str]) -> Entry {

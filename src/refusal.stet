@@ -9,6 +9,9 @@ pub type Refusal =
   | past
   | far
   | gap(stretch: Text, hour: Hour, missing: List<Text>)
+  | unproofed
+  | stale
+  | missing
 
 // The first word is for programs, and the rest is for people.
 pub fn Refusal.reply(self) -> Text {
@@ -21,5 +24,8 @@ pub fn Refusal.reply(self) -> Text {
     :far => "far: a forecast reaches at most {hours.max_hours_ahead} hours ahead"
     :gap(stretch, hour, missing) =>
       "gap: stretch {stretch} has no {missing.join(" or ")} at {hours.text(hour)}"
+    :unproofed => "unproofed: PROOF the bulletin first"
+    :stale => "stale: the bulletin no longer reads as it did, so PROOF it again"
+    :missing => "missing: there's no such bulletin"
   }
 }

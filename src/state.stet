@@ -2,8 +2,9 @@
 import server/saved_state
 import server/store
 import ./draft { Draft }
+import ./issued { Issued }
 
-pub type State { pub draft: Draft = Draft.new() }
+pub type State { pub draft: Draft = Draft.new(), pub issued: Issued = Issued.new() }
 
 pub State is store.Tables
 
