@@ -1,10 +1,19 @@
 // Values that several modules' tests use.
+import ./amendment { Thresholds }
 import ./compass { Direction }
 import ./summary { Tolerances }
 import ./warning { Warning }
 import ./weather { Conditions, Height, Speed, Visibility, Wind }
 
 pub const tolerances = Tolerances { direction: 30, speed: 3, waves: 0.5 }
+
+pub const thresholds = Thresholds {
+  direction: 45,
+  direction_from_speed: 6,
+  speed: 5,
+  waves: 1.5,
+  visibility_steps: [1000, 4000],
+}
 
 pub const warnings: List<Warning> = [
   Warning { name: "gale", at: :wind(15) },

@@ -1,0 +1,143 @@
+// Compares the working values with those that were issued, to decide which stretches to amend.
+import json { Json }
+import ./compass
+import ./grid { Grid }
+import ./warning { Warning }
+import ./weather { Conditions, Height, Speed, Visibility }
+
+// A threshold of 0 would have unchanged values need an amendment for ever.
+pub type ShiftThreshold = Int where 1 <= it <= 180
+pub type SpeedThreshold = Speed where it >= 1
+pub type HeightThreshold = Height where it > 0
+
+// A change of this much, or more, needs an amendment.
+pub data Thresholds is Json {
+  direction: ShiftThreshold,
+  direction_from_speed: Speed,  // A shift counts if the wind is this strong before or after it.
+  speed: SpeedThreshold,
+  waves: HeightThreshold,
+  // Falling to one of these counts, and so does rising above it.
+  visibility_steps: List<Visibility>,
+}
+
+pub data Rules { thresholds: Thresholds, warnings: List<Warning> }
+
+pub type Reason =
+  | gains(warning: Text)
+  | loses(warning: Text)
+  | shift(degrees: Int)
+  | speed(from: Speed, to: Speed)
+  | waves(from: Height, to: Height)
+  | visibility(from: Visibility, to: Visibility)
+
+// The rule, written without the code's helpers.
+spec fn is_significant(issued: Conditions, current: Conditions, rules: Rules) -> Bool {
+  limit = rules.thresholds
+  apart = (issued.wind.direction - current.wind.direction).abs()
+  (min(apart, 360 - apart) >= limit.direction
+      and min(issued.wind.speed, current.wind.speed) > 0
+      and max(issued.wind.speed, current.wind.speed) >= limit.direction_from_speed)
+    or (issued.wind.speed - current.wind.speed).abs() >= limit.speed
+    or (issued.waves.units - current.waves.units).abs() >= limit.waves.units
+    or (any step in limit.visibility_steps {
+      min(issued.visibility, current.visibility)
+        <= step
+        < max(issued.visibility, current.visibility)
+    })
+    or (any warning in rules.warnings { warning.applies_to(issued) != warning.applies_to(current) })
+}
+
+// Why one hour of one stretch needs an amendment. It needs none if this is empty.
+pub fn reasons(issued: Conditions, current: Conditions, rules: Rules) -> List<Reason> {
+  claim result.is_empty() == not is_significant(issued, current, rules)
+
+  var found = rules.warnings.filter_map(warning => warning_change(issued, current, warning))
+  limit = rules.thresholds
+  (before, after) = (issued.wind, current.wind)
+  shift = compass.shift(before.direction, after.direction)
+  has_direction = before != weather.calm and after != weather.calm
+  is_strong =
+    before.speed >= limit.direction_from_speed or after.speed >= limit.direction_from_speed
+  if has_direction and is_strong and shift.abs() >= limit.direction { found.push(:shift(shift)) }
+  if (after.speed - before.speed).abs() >= limit.speed {
+    found.push(:speed(before.speed, after.speed))
+  }
+
+  if (current.waves - issued.waves).abs() >= limit.waves {
+    found.push(:waves(issued.waves, current.waves))
+  }
+
+  if limit.visibility_steps.any(
+    step => (issued.visibility <= step) != (current.visibility <= step)
+  ) {
+    found.push(:visibility(issued.visibility, current.visibility))
+  }
+
+  found
+}
+
+fn warning_change(issued: Conditions, current: Conditions, warning: Warning) -> Reason? {
+  match (warning.applies_to(issued), warning.applies_to(current)) {
+    (false, true) => :gains(warning.name)
+    (true, false) => :loses(warning.name)
+    (false, false) | (true, true) => none
+  }
+}
+
+// `is_needed` has an item for each stretch, and `values` is what stands once they're amended.
+pub data Amendment { is_needed: List<Bool>, values: Grid }
+
+// A stretch that isn't amended keeps its issued values, so later edits are still measured from
+// what was last published for it.
+pub fn plan(issued: Grid, current: Grid, rules: Rules) -> Amendment {
+  require issued.rows.size == current.rows.size and issued.hours == current.hours
+  claim result.is_needed.size == result.values.rows.size == issued.rows.size
+    and result.values.hours == issued.hours
+
+  // **Amendments.** A stretch is amended exactly when one of its hours has changed significantly.
+  claim every stretch in 0..issued.rows.size {
+    result.is_needed[stretch] == (any hour in 0..issued.hours {
+      is_significant(issued.rows[stretch][hour], current.rows[stretch][hour], rules)
+    })
+  }
+
+  claim every stretch in 0..issued.rows.size {
+    result.values.rows[stretch]
+      == if result.is_needed[stretch] { current.rows[stretch] } else { issued.rows[stretch] }
+  }
+
+  // Whatever the thresholds, no warning is left missing or outdated, and no amendment is left due.
+  claim every stretch in 0..issued.rows.size {
+    every hour in 0..issued.hours {
+      not is_significant(result.values.rows[stretch][hour], current.rows[stretch][hour], rules)
+        and every warning in rules.warnings {
+          warning.applies_to(result.values.rows[stretch][hour])
+            == warning.applies_to(current.rows[stretch][hour])
+        }
+    }
+  }
+
+  count = issued.rows.size
+  is_needed = List.filled_by(
+    count,
+    stretch => has_changed(issued.rows[stretch], current.rows[stretch], rules),
+  )
+  rows = List.filled_by(count, stretch => if is_needed[stretch] {
+    current.rows[stretch]
+  } else {
+    issued.rows[stretch]
+  })
+
+  Amendment { is_needed, values: Grid { hours: issued.hours, rows } }
+}
+
+fn has_changed(issued: [Conditions], current: [Conditions], rules: Rules) -> Bool {
+  require issued.size == current.size
+  claim result == any hour in 0..issued.size { is_significant(issued[hour], current[hour], rules) }
+
+  for hour in 0..issued.size {
+    if not reasons(issued[hour], current[hour], rules).is_empty() { return true }
+  }
+
+  false
+}
