@@ -33,3 +33,7 @@ SPEC.md is a brief, so these are decisions that the owner may want to change.
 - An approval is refused if the bulletin would now read differently. That includes a new hour
   having begun, and someone else having issued one.
 - The latest 1,000 bulletins are kept.
+- A full bulletin replaces all earlier ones, even if it ends before they would have.
+- An amendment restates each stretch that needs it, from the current hour to the full bulletin's
+  end. Hours that are over, or lie past that end, never call for one.
+- If the coast or the warnings have been changed since the full bulletin, it can't be amended.

@@ -1,4 +1,5 @@
 // Writes the text of a bulletin.
+import ./amendment { Amendment }
 import ./grid { Grid }
 import ./hours { Span }
 import ./merge { Area }
@@ -12,10 +13,19 @@ pub fn full(number: Int, grid: Grid, span: Span, office: Office) -> Text {
   "COASTAL FORECAST {number}\n" + body(grid, everywhere, span, office)
 }
 
+// `amends` is the number of the full bulletin.
+pub fn amending(number: Int, amends: Int, plan: Amendment, span: Span, office: Office) -> Text {
+  "COASTAL FORECAST {number}, AMENDING {amends}\n"
+    + body(plan.values, plan.is_needed, span, office)
+    + "\nOther stretches are as last issued.\n"
+}
+
 fn body(grid: Grid, wanted: [Bool], span: Span, office: Office) -> Text {
   var text = "Valid {hours.long_text(span.from)} until {hours.long_text(span.until)} UTC.\n"
-  rules = merge.Rules { tolerances: office.merge_within, warnings: office.warnings }
-  for area in merge.areas(grid, wanted, rules) { text.add("\n{area_text(area, span, office)}") }
+  for area in merge.areas(grid, wanted, office.merge_rules()) {
+    text.add("\n{area_text(area, span, office)}")
+  }
+
   text
 }
 

@@ -1,35 +1,89 @@
 // The bulletins that have been approved, and the step from a proof to one of them.
 import server/store
+import ./amendment
 import ./bulletin
+import ./coast { Coast }
 import ./draft { Draft, span_ahead }
-import ./hours { Hour }
+import ./grid { Grid }
+import ./hours { Hour, Span }
 import ./office { Office }
 import ./refusal { Refusal }
+import ./warning { Warning }
 
 const max_bulletins_kept = 1000
 
-pub type Request = full(until: Hour)
+pub type Request = full(until: Hour) | amendment
 
 // What a forecaster asked for, and the text that they were shown.
 pub data Proof { request: Request, text: Text }
 
 pub data Bulletin { text: Text, approved_by: Text, approved_at: Moment }
 
-// Bulletins are numbered from 1.
+// The values behind the latest full bulletin and its amendments, and the settings that it had.
+pub data Baseline { number: Int, coast: Coast, warnings: List<Warning>, span: Span, values: Grid }
+  where values.rows.size == coast.points.size - 1 and values.hours == span.until - span.from
+
+// Every change copies the fields that aren't tables, so the one baseline has a table to itself.
+const baseline_key = 0
+
+// Full bulletins and amendments share one series of numbers, which begins at 1.
 pub type Issued {
   pub readonly last_number: Int = 0,
   pub readonly bulletins: store.Table<Int, Bulletin> = store.Table(),
+  baselines: store.Table<Int, Baseline> = store.Table(),
 }
 
 pub Issued is store.Tables
 
 pub fn Issued.new() -> Issued { Issued {} }
 
+// Returns what's left of the baseline, since hours that are over aren't amended.
+pub fn Issued.in_force(self, office: Office, now: Hour) -> Baseline {
+  baseline = @baselines.get(baseline_key) else fail Refusal.unissued
+  if baseline.span.until <= now { fail Refusal.unissued }
+
+  // An unchanged value may reach a new threshold, and no comparison of values would notice.
+  if baseline.coast != office.coast or baseline.warnings != office.warnings {
+    fail Refusal.outdated
+  }
+
+  span = Span { from: max(baseline.span.from, now), until: baseline.span.until }
+  Baseline {
+    ..baseline,
+    span,
+    values: baseline.values.without_first_hours(span.from - baseline.span.from),
+  }
+}
+
+// A bulletin's text, and the baseline that issuing it would leave.
+data Composed { text: Text, baseline: Baseline }
+
+fn Issued.compose(self, request: Request, draft: Draft, office: Office, now: Hour) -> Composed {
+  number = @last_number + 1
+  match request {
+    :full(until) => {
+      span = span_ahead(now, until, now)
+      values = draft.grid(office.coast, span)
+      Composed {
+        text: bulletin.full(number, values, span, office),
+        baseline: Baseline { number, coast: office.coast, warnings: office.warnings, span, values },
+      }
+    }
+    :amendment => {
+      baseline = @in_force(office, now)
+      current = draft.grid(office.coast, baseline.span)
+      plan = amendment.plan(baseline.values, current, office.amendment_rules())
+      if not plan.is_needed.has(true) { fail Refusal.unneeded }
+      Composed {
+        text: bulletin.amending(number, baseline.number, plan, baseline.span, office),
+        baseline: Baseline { ..baseline, values: plan.values },
+      }
+    }
+  }
+}
+
 pub fn Issued.proof(self, request: Request, draft: Draft, office: Office, now: Hour) -> Proof {
-  :full(until) = request
-  span = span_ahead(now, until, now)
-  grid = draft.grid(office.coast, span)
-  Proof { request, text: bulletin.full(@last_number + 1, grid, span, office) }
+  Proof { request, text: @compose(request, draft, office, now).text }
 }
 
 // Composes the bulletin again, and issues it only if it still reads the same. So an edit by someone
@@ -52,10 +106,11 @@ pub fn Issued.approve(
 
   claim if fails { identical(self, old self) }
 
-  current = @proof(proof.request, draft, office, hours.hour_of(now))
+  current = @compose(proof.request, draft, office, hours.hour_of(now))
   if current.text != proof.text { fail Refusal.stale }
 
   @last_number += 1
+  @baselines.put(baseline_key, current.baseline)
   @bulletins.remove(@last_number - max_bulletins_kept)
   @bulletins.insert(@last_number, Bulletin {
     text: current.text,

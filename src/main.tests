@@ -9,7 +9,10 @@ const config_file = """
   \{
     "coast": \{ "points": ["Lindesnes", "Obrestad", "Fedje", "Stad", "Rørvik"] },
     "warnings": [\{ "name": "gale", "at": \{ "wind": 15 } }],
-    "merge_within": \{ "direction": 30, "speed": 3, "waves": 0.5 }
+    "merge_within": \{ "direction": 30, "speed": 3, "waves": 0.5 },
+    "amend_at": \{
+      "direction": 45, "direction_from_speed": 6, "speed": 5, "waves": 1.5, "visibility_steps": [1000]
+    }
   }
   """
 
@@ -239,5 +242,73 @@ test "when two forecasters approve at once, one bulletin is issued" {
     replies =
       simulate(only: [], () => tasks.map(["ann", "bo"], name => send(name, "APPROVE"))).sorted()
     expect replies[0].starts_with("ERR stale") and replies[1] == "OK issued bulletin 1"
+  })
+}
+
+fn issue_forecast() {
+  enter_forecast()
+  run("ann", ["PROOF +24", "APPROVE"])
+}
+
+test "an amendment has only the stretches that need it, from the current hour on" {
+  with_server(() => {
+    issue_forecast()
+    run("bo", ["SELECT all now +2", "SET waves 9"])
+    move_clock(2h)
+    expect send("bo", "PROOF") == "ERR unneeded: no stretch needs an amendment"
+
+    run("bo", ["SELECT 1-2 +4 +10", "SET wind sw 14", "SELECT 4 now +1", "SET vis 500"])
+    expect body_of(send("bo", "PROOF")) == """
+        COASTAL FORECAST 2, AMENDING 1
+        Valid Thu 2027-01-07 08:00 until Fri 2027-01-08 06:00 UTC.
+
+        Lindesnes to Obrestad
+          Thu 08-12: Wind southwest 8 m/s. Waves 2 m. Visibility good, 20 km.
+          Thu 12-18: Wind increasing 14 m/s.
+          Thu 18-Fri 06: Wind decreasing 8 m/s.
+
+        Stad to Rørvik
+          Thu 08-09: Wind southwest 8 m/s. Waves 2 m. Visibility very poor, 500 m.
+          Thu 09-18: Visibility improving good, 20 km.
+          Thu 18-Fri 06: WARNING: gale. Wind veering northwest, increasing 17 m/s. Waves building 4.5 m.
+
+        Other stretches are as last issued.
+      """
+    expect send("bo", "APPROVE") == "OK issued bulletin 2"
+    expect send("bo", "PROOF").starts_with("ERR unneeded")
+  })
+}
+
+test "small edits add up, even across an amendment of another stretch" {
+  with_server(() => {
+    issue_forecast()
+    run("bo", ["SELECT 1 now +1", "SET waves 3", "SELECT 4 now +1", "SET waves 6"])
+    run("bo", ["PROOF", "APPROVE", "SELECT 1 now +1", "SET waves 3.5"])
+    proof = send("bo", "PROOF")
+    expect proof.contains("3, AMENDING 1") and proof.contains("Lindesnes to Obrestad")
+    expect not proof.contains("Stad")
+  })
+}
+
+test "there's nothing to amend before the first bulletin, or once it has run out" {
+  with_server(() => {
+    expect send("bo", "PROOF").starts_with("ERR unissued")
+    issue_forecast()
+    move_clock(24h)
+    expect send("bo", "PROOF").starts_with("ERR unissued")
+  })
+}
+
+test "whatever fails, an amendment is either issued or still due, and a confirmed one is kept" {
+  with_server(() => {
+    issue_forecast()
+    run("bo", ["SELECT 1 now +1", "SET wind sw 30", "PROOF"])
+    reply = simulate(() => send("bo", "APPROVE"))
+
+    sign_in("later", "bo")
+    is_issued = send("later", "BULLETIN").contains("2, AMENDING 1")
+    expect send("later", "PROOF")
+      .starts_with(if is_issued { "ERR unneeded" } else { "  COASTAL FORECAST 2" })
+    expect is_issued or not reply.starts_with("OK")
   })
 }

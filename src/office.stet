@@ -1,7 +1,22 @@
 // What the forecast office supplies, in the file that --config names.
 import json { Json }
+import ./amendment { Thresholds }
 import ./coast { Coast }
+import ./merge
 import ./summary { Tolerances }
 import ./warning { Warning }
 
-pub data Office is Json { coast: Coast, warnings: List<Warning>, merge_within: Tolerances }
+pub data Office is Json {
+  coast: Coast,
+  warnings: List<Warning>,
+  merge_within: Tolerances,
+  amend_at: Thresholds,
+}
+
+pub fn Office.merge_rules(self) -> merge.Rules {
+  merge.Rules { tolerances: @merge_within, warnings: @warnings }
+}
+
+pub fn Office.amendment_rules(self) -> amendment.Rules {
+  amendment.Rules { thresholds: @amend_at, warnings: @warnings }
+}

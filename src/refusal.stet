@@ -12,6 +12,9 @@ pub type Refusal =
   | unproofed
   | stale
   | missing
+  | unissued
+  | outdated
+  | unneeded
 
 // The first word is for programs, and the rest is for people.
 pub fn Refusal.reply(self) -> Text {
@@ -27,5 +30,8 @@ pub fn Refusal.reply(self) -> Text {
     :unproofed => "unproofed: PROOF the bulletin first"
     :stale => "stale: the bulletin no longer reads as it did, so PROOF it again"
     :missing => "missing: there's no such bulletin"
+    :unissued => "unissued: no bulletin is in force, so PROOF a full one, as in PROOF +24"
+    :outdated => "outdated: the coast or the warnings have changed, so issue a full bulletin"
+    :unneeded => "unneeded: no stretch needs an amendment"
   }
 }
