@@ -4,7 +4,7 @@ import server/rules
 import ./coast { Coast }
 import ./draft { Selection }
 import ./hours { Hour }
-import ./issued { Proof, Request }
+import ./issued { Comparison, Proof, Request }
 import ./listing
 import ./office { Office }
 import ./protocol
@@ -39,7 +39,7 @@ fn Session.run_command(edit self, line: Str, office: Office) -> Reply {
       @selection = selection
       Reply { status: "selected {describe(selection, office.coast)}" }
     }
-    :set(change) => @set(change, office.coast)
+    :set(change) => @set(change, office, now)
     :show => {
       selection = (@selection else fail Refusal.unselected).remaining(now)
       Reply {
@@ -47,20 +47,43 @@ fn Session.run_command(edit self, line: Str, office: Office) -> Reply {
         status: describe(selection, office.coast),
       }
     }
+    :check => {
+      comparison = compare(office, now)
+      Reply { body: listing.reasons(comparison, office), status: verdict(comparison) }
+    }
     :proof(request) => @enter_proof_mode(request, office, now)
     :approve => @approve(office)
     :bulletin(number) => read_bulletin(number)
   }
 }
 
-fn Session.set(edit self, change: Entry, coast: Coast) -> Reply {
+fn Session.set(edit self, change: Entry, office: Office, now: Hour) -> Reply {
   selection = @selection else fail Refusal.unselected
   @proof = none
   changed = database.change(
     rules.no_caller(),
-    (state, tx) => state.draft.set(coast, selection, change, hours.hour_of(tx.now)),
+    (state, tx) => state.draft.set(office.coast, selection, change, hours.hour_of(tx.now)),
   )
-  Reply { status: "set {describe(changed, coast)}" }
+  Reply { body: reminder(office, now), status: "set {describe(changed, office.coast)}" }
+}
+
+// Follows each edit, so that nobody has to remember to CHECK.
+fn reminder(office: Office, now: Hour) -> Text {
+  comparison = compare(office, now) catch refusal {
+    return if refusal is :unissued { "" } else { "{refusal.reply()}\n" }
+  }
+
+  if comparison.plan.is_needed.has(true) { "{verdict(comparison)}: CHECK says why\n" } else { "" }
+}
+
+fn compare(office: Office, now: Hour) -> Comparison {
+  state = database.state()
+  state.issued.compare(state.draft, office, now)
+}
+
+fn verdict(comparison: Comparison) -> Text {
+  count = comparison.plan.is_needed.count(is_needed => is_needed)
+  "{count.with_noun("stretch needs", "stretches need")} an amendment to bulletin {comparison.baseline.number}"
 }
 
 fn Session.enter_proof_mode(edit self, request: Request, office: Office, now: Hour) -> Reply {

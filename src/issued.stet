@@ -1,6 +1,6 @@
 // The bulletins that have been approved, and the step from a proof to one of them.
 import server/store
-import ./amendment
+import ./amendment { Amendment }
 import ./bulletin
 import ./coast { Coast }
 import ./draft { Draft, span_ahead }
@@ -38,7 +38,7 @@ pub Issued is store.Tables
 pub fn Issued.new() -> Issued { Issued {} }
 
 // Returns what's left of the baseline, since hours that are over aren't amended.
-pub fn Issued.in_force(self, office: Office, now: Hour) -> Baseline {
+fn Issued.in_force(self, office: Office, now: Hour) -> Baseline {
   baseline = @baselines.get(baseline_key) else fail Refusal.unissued
   if baseline.span.until <= now { fail Refusal.unissued }
 
@@ -53,6 +53,16 @@ pub fn Issued.in_force(self, office: Office, now: Hour) -> Baseline {
     span,
     values: baseline.values.without_first_hours(span.from - baseline.span.from),
   }
+}
+
+// `current` has the working values for the baseline's hours.
+pub data Comparison { baseline: Baseline, current: Grid, plan: Amendment }
+
+pub fn Issued.compare(self, draft: Draft, office: Office, now: Hour) -> Comparison {
+  baseline = @in_force(office, now)
+  current = draft.grid(office.coast, baseline.span)
+  plan = amendment.plan(baseline.values, current, office.amendment_rules())
+  Comparison { baseline, current, plan }
 }
 
 // A bulletin's text, and the baseline that issuing it would leave.
@@ -70,9 +80,7 @@ fn Issued.compose(self, request: Request, draft: Draft, office: Office, now: Hou
       }
     }
     :amendment => {
-      baseline = @in_force(office, now)
-      current = draft.grid(office.coast, baseline.span)
-      plan = amendment.plan(baseline.values, current, office.amendment_rules())
+      Comparison { baseline, plan, .. } = @compare(draft, office, now)
       if not plan.is_needed.has(true) { fail Refusal.unneeded }
       Composed {
         text: bulletin.amending(number, baseline.number, plan, baseline.span, office),

@@ -1,7 +1,10 @@
-// Lists the coast and the working values, for a forecaster to read.
-import ./coast { Coast, Stretches }
+// Lists the coast, the working values and the reasons for an amendment, for a forecaster to read.
+import ./amendment { Reason }
+import ./coast { Coast }
 import ./draft { Draft, Selection }
-import ./hours
+import ./hours { Hour }
+import ./issued { Comparison }
+import ./office { Office }
 import ./weather { Entry, Wind }
 
 pub fn stretches(coast: Coast) -> Text {
@@ -10,20 +13,58 @@ pub fn stretches(coast: Coast) -> Text {
   text
 }
 
-// Hours in a row that have exactly the same values share a line.
 pub fn values(draft: Draft, coast: Coast, selection: Selection) -> Text {
   var text = ""
   for stretch in selection.stretches.first..selection.stretches.end {
-    text.add("{coast.label(stretch)}\n")
-    var from = selection.span.from
-    for run in draft.entries(coast, stretch, selection.span).chunks_by(entry => entry) {
-      until = from + run.size
-      text.add("  {hours.text(from)} {hours.text(until)}  {entry_text(run[0])}\n")
-      from = until
-    }
+    hourly = draft.entries(coast, stretch, selection.span).map(entry => entry_text(entry))
+    text.add("{coast.label(stretch)}\n{timeline(selection.span.from, hourly)}")
   }
 
   text
+}
+
+pub fn reasons(comparison: Comparison, office: Office) -> Text {
+  Comparison { baseline, current, plan } = comparison
+  rules = office.amendment_rules()
+  var text = ""
+  for stretch, is_needed in plan.is_needed {
+    if not is_needed { continue }
+    hourly = List.filled_by(current.hours, hour => {
+      found =
+        amendment.reasons(baseline.values.rows[stretch][hour], current.rows[stretch][hour], rules)
+      found.map(reason => reason_text(reason)).join(", ")
+    })
+
+    text.add("{office.coast.label(stretch)}\n{timeline(baseline.span.from, hourly)}")
+  }
+
+  text
+}
+
+// Hours in a row that have the same text share a line, and those that have none are left out.
+fn timeline(start: Hour, hourly: [Text]) -> Text {
+  var text = "", from = start
+  for run in hourly.chunks_by(words => words) {
+    until = from + run.size
+    if not run[0].is_empty() {
+      text.add("  {hours.text(from)} {hours.text(until)}  {run[0]}\n")
+    }
+
+    from = until
+  }
+
+  text
+}
+
+fn reason_text(reason: Reason) -> Text {
+  match reason {
+    :gains(warning) => "gains {warning} warning"
+    :loses(warning) => "loses {warning} warning"
+    :shift(degrees) => "wind shifts {degrees.abs()} degrees"
+    :speed(from, to) => "wind {from} -> {to} m/s"
+    :waves(from, to) => "waves {from} -> {to} m"
+    :visibility(from, to) => "visibility {from} -> {to} m"
+  }
 }
 
 // This has the form that SET reads, with a dash for what hasn't been entered.

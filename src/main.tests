@@ -312,3 +312,23 @@ test "whatever fails, an amendment is either issued or still due, and a confirme
     expect is_issued or not reply.starts_with("OK")
   })
 }
+
+test "an edit says when an amendment is due, and CHECK says why" {
+  with_server(() => {
+    issue_forecast()
+    run("bo", ["SELECT 2-3 +10 +14"])
+    expect send("bo", "SET waves 3.4").starts_with("OK set")
+    expect send("bo", "CHECK") == "OK 0 stretches need an amendment to bulletin 1"
+
+    expect body_of(send("bo", "SET wind 10 14 vis 900"))
+      == "  2 stretches need an amendment to bulletin 1: CHECK says why"
+    expect send("ann", "CHECK") == """
+        2 Obrestad to Fedje
+          2027-01-07T16 2027-01-07T20  wind shifts 145 degrees, visibility 20000 -> 900 m
+        3 Fedje to Stad
+          2027-01-07T16 2027-01-07T18  wind shifts 145 degrees, wind 8 -> 14 m/s, visibility 20000 -> 900 m
+          2027-01-07T18 2027-01-07T20  loses gale warning, wind shifts 55 degrees, visibility 20000 -> 900 m
+      OK 2 stretches need an amendment to bulletin 1
+      """
+  })
+}

@@ -13,6 +13,7 @@ pub type Command =
   | select(Selection)
   | set(Entry)
   | show
+  | check
   | proof(Request)
   | approve
   | bulletin(number: Int?)
@@ -23,6 +24,7 @@ table Verb | form: Str                              | purpose: Str {
   select   | "SELECT all|N|N-M FROM UNTIL"          | "select stretches and hours"
   set      | "SET [wind DIR M/S] [waves M] [vis M]" | "set the selection's values"
   show     | "SHOW"                                 | "list the selection's values"
+  check    | "CHECK"                                | "list what needs an amendment, and why"
   proof    | "PROOF [UNTIL]"                        | "compose a full bulletin, or else an amendment"
   approve  | "APPROVE"                              | "issue the proof"
   bulletin | "BULLETIN [NUMBER]"                    | "read an issued bulletin, or the latest"
@@ -48,6 +50,7 @@ pub fn parse(line: Str, coast: Coast, now: Hour) -> Command {
     })
     (:set, [_, ..]) => :set(parse_entry(words[1..]))
     (:show, []) => :show
+    (:check, []) => :check
     (:proof, []) => :proof(:amendment)
     (:proof, [until]) => :proof(:full(parse_hour(until, now)))
     (:approve, []) => :approve
