@@ -1,0 +1,121 @@
+#!/usr/bin/env python3
+"""Runs the built server over real sockets: on the longest coast, with a week in which no two
+neighboring values match, for many forecasters at once, and across a kill."""
+import json
+import os
+import socket
+import subprocess
+import time
+from concurrent.futures import ThreadPoolExecutor
+
+STRETCHES, HOURS = 100, 168
+PORT = int(os.environ["PORT"])
+TOKEN = "a-token-for-this-test-only"
+OFFICE = {
+    "coast": {"points": [f"Point {n}".ljust(40, "x") for n in range(STRETCHES + 1)]},
+    "warnings": [{"name": "gale", "at": {"wind": 15}}, {"name": "fog", "at": {"visibility": 200}}],
+    "merge_within": {"direction": 30, "speed": 3, "waves": 0.5},
+    "amend_at": {
+        "direction": 45, "direction_from_speed": 6, "speed": 5, "waves": 1.5, "visibility_steps": [],
+    },
+}
+VALUES = ["wind nnw 30 waves 12.5 vis 150", "wind sse 10 waves 1.5 vis 12345"]
+
+
+def start():
+    server = subprocess.Popen(
+        [os.environ["PROGRAM"], "--listen", f"127.0.0.1:{PORT}", "--config", "office.json"],
+        env={**os.environ, "FORECASTERS": f"ann:{TOKEN}", "DATA": "data"},
+        stdout=subprocess.PIPE,
+    )
+    assert server.stdout.readline().startswith(b"listening")
+    return server
+
+
+class Console:
+    def __init__(self):
+        self.file = socket.create_connection(("127.0.0.1", PORT), timeout=60).makefile("rw")
+        self.file.readline()
+        self.run(f"LOGIN {TOKEN}")
+
+    def send(self, command):
+        """Returns the reply's body, and its last line."""
+        print(command, file=self.file, flush=True)
+        body = []
+        while (line := self.file.readline()).startswith((" ", "\n")):
+            body.append(line)
+        return "".join(body), line
+
+    def run(self, command):
+        body, status = self.send(command)
+        assert status.startswith("OK"), f"{command}: {status}"
+        return body
+
+    def issue(self, proof):
+        text = self.run(proof)
+        self.run("APPROVE")
+        return text
+
+
+def hour(offset):
+    return time.strftime("%Y-%m-%dT%H", time.gmtime(STARTED + offset * 3600))
+
+
+def fill(console, phase):
+    """Alternates the values by the hour, and the first hour's along the coast."""
+    for offset in range(HOURS):
+        console.run(f"SELECT all {hour(offset)} {hour(offset + 1)}")
+        console.run(f"SET {VALUES[(offset + phase) % 2]}")
+    for stretch in range(1, STRETCHES + 1, 2):
+        console.run(f"SELECT {stretch} {hour(0)} {hour(1)}")
+        console.run("SET wind calm")
+
+
+def check_largest():
+    console = Console()
+    fill(console, 0)
+    assert console.issue(f"PROOF {hour(HOURS)}").count("\n    ") == STRETCHES * HOURS
+
+    fill(console, 1)
+    console.run(f"SELECT all now {hour(HOURS)}")
+    assert console.run("SHOW").count("\n") == STRETCHES * (HOURS + 1)
+    assert console.run("CHECK").count("\n") == STRETCHES * (HOURS + 1)
+
+    consoles = [Console() for _ in range(20)]
+    with ThreadPoolExecutor(len(consoles)) as pool:
+        proofs = set(pool.map(lambda each: each.run("PROOF"), consoles))
+        approvals = list(pool.map(lambda each: each.send("APPROVE")[1], consoles))
+    [amendment] = proofs
+    assert amendment.count("\n    ") == STRETCHES * HOURS
+    assert [status for status in approvals if status.startswith("OK")] == ["OK issued bulletin 2\n"]
+    return amendment
+
+
+def main():
+    global STARTED
+    with open("office.json", "w") as file:
+        json.dump(OFFICE, file)
+
+    # The counts, and the proofs, hold only within one hour of the server's clock.
+    seconds_left = 3600 - time.time() % 3600
+    if seconds_left < 40:
+        time.sleep(seconds_left + 1)
+
+    STARTED = time.time()
+    server = start()
+    try:
+        amendment = check_largest()
+        server.kill()
+        server.wait()
+        server = start()
+        console = Console()
+        assert console.run("BULLETIN") == amendment
+        assert console.run("CHECK") == ""
+
+        server.terminate()
+        assert server.wait(20) == 0
+    finally:
+        server.kill()
+
+
+main()
