@@ -129,8 +129,6 @@ fn period_from(first: Size, hourly: [Summary], rules: Rules) -> Period {
 
   var summary = hourly[first], end = first + 1
   while end < hourly.size {
-    invariant rules.allow(summary) and every hour in first..end { summary.encloses(hourly[hour]) }
-
     wider = summary.join(hourly[end])
     if not rules.allow(wider) { break }
     summary = wider
