@@ -132,7 +132,9 @@ type Stretch = Int where 0 <= it < stretch_count
 type Column = Int where 0 <= it < hour_count
 type Change = wind(Choice, Choice) | waves(Choice) | visibility(Choice)
 data Edit { stretches: (Stretch, Stretch), hours: (Column, Column), change: Change }
-data Round { edits: List<Edit>, is_later: Bool, is_full: Bool }
+
+// Most rounds end in an amendment, so that small edits have time to add up.
+data Round { edits: List<Edit>, is_later: Bool, ending: Choice }
 
 fn entry_for(change: Change) -> Entry {
   match change {
@@ -193,6 +195,11 @@ fn World.issue(edit self, is_full: Bool) {
     expect_true_of(reading, @current[cell])
     @published[cell] = @current[cell]
   }
+
+  // Later edits have to be measured from what was published.
+  for stretch, row in @issued.compare(@draft, bergen, @now).baseline.values.rows {
+    for column, sea in row { expect sea == @published[(stretch, @now + column)] }
+  }
 }
 
 test "each bulletin speaks once of just what's due, and is true of every value" (
@@ -218,6 +225,6 @@ test "each bulletin speaks once of just what's due, and is true of every value" 
       )
     }
 
-    world.issue(round.is_full)
+    world.issue(is_full: round.ending == 5)
   }
 }
