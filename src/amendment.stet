@@ -30,7 +30,7 @@ pub type Reason =
   | waves(from: Height, to: Height)
   | visibility(from: Visibility, to: Visibility)
 
-// The rule, written without the code's helpers.
+// The rule, for claims. It has its own arithmetic, so that a slip in the code can't change it too.
 spec fn is_significant(issued: Conditions, current: Conditions, rules: Rules) -> Bool {
   limit = rules.thresholds
   apart = (issued.wind.direction - current.wind.direction).abs()

@@ -26,7 +26,6 @@ pub data Arc { first: Direction, width: Int } where 0 <= width < 360
 
 pub fn Arc.has(self, direction: Direction) -> Bool { (direction - @first).floor_mod(360) <= @width }
 pub fn Arc.last(self) -> Direction { (@first + @width) % 360 }
-pub fn Arc.middle(self) -> Direction { (@first + @width / 2) % 360 }
 
 // Returns an arc around both. If one of less than half a turn will do, this is the narrowest.
 pub fn Arc.join(self, other: Arc) -> Arc {
@@ -47,7 +46,7 @@ pub proof fn joins_the_short_way(a: Direction, b: Direction) {
 
 test "an arc can cross north" {
   arc = Arc { first: 5, width: 10 }.join(Arc { first: 345, width: 5 })
-  expect arc == Arc { first: 345, width: 30 } and arc.last() == 15 and arc.middle() == 0
+  expect arc == Arc { first: 345, width: 30 } and arc.last() == 15
   expect arc.has(359) and arc.has(0) and not arc.has(16) and not arc.has(344)
 }
 

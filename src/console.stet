@@ -83,7 +83,8 @@ fn compare(office: Office, now: Hour) -> Comparison {
 
 fn verdict(comparison: Comparison) -> Text {
   count = comparison.plan.is_needed.count(is_needed => is_needed)
-  "{count.with_noun("stretch needs", "stretches need")} an amendment to bulletin {comparison.baseline.number}"
+  subject = count.with_noun("stretch needs", "stretches need")
+  "{subject} an amendment to bulletin {comparison.baseline.number}"
 }
 
 fn Session.enter_proof_mode(edit self, request: Request, office: Office, now: Hour) -> Reply {
@@ -108,10 +109,8 @@ fn read_bulletin(wanted: Int?) -> Reply {
   state = database.state()
   number = wanted else state.issued.last_number
   bulletin = state.issued.bulletins.get(number) else fail Refusal.missing
-  Reply {
-    body: bulletin.text,
-    status: "bulletin {number}, approved by {bulletin.approved_by} at {time.format(bulletin.approved_at)}",
-  }
+  approval = "approved by {bulletin.approved_by} at {time.format(bulletin.approved_at)}"
+  Reply { body: bulletin.text, status: "bulletin {number}, {approval}" }
 }
 
 fn describe(selection: Selection, coast: Coast) -> Text {

@@ -25,7 +25,7 @@ table Verb | form: Str                              | purpose: Str {
   set      | "SET [wind DIR M/S] [waves M] [vis M]" | "set the selection's values"
   show     | "SHOW"                                 | "list the selection's values"
   check    | "CHECK"                                | "list what needs an amendment, and why"
-  proof    | "PROOF [UNTIL]"                        | "compose a full bulletin, or else an amendment"
+  proof    | "PROOF [UNTIL]"                        | "compose a bulletin, or an amendment"
   approve  | "APPROVE"                              | "issue the proof"
   bulletin | "BULLETIN [NUMBER]"                    | "read an issued bulletin, or the latest"
 }
