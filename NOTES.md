@@ -37,3 +37,8 @@ SPEC.md is a brief, so these are decisions that the owner may want to change.
 - An amendment restates each stretch that needs it, from the current hour to the full bulletin's
   end. Hours that are over, or lie past that end, never call for one.
 - If the coast or the warnings have been changed since the full bulletin, it can't be amended.
+- Hours that pass after they were selected drop out of the selection, and the reply to SET says
+  which were set. Where two forecasters set the same value, the later one stands.
+- Values belong to a stretch's two points, so they stay with it if the coast is changed elsewhere.
+- A first line that isn't a valid LOGIN closes the connection. So does a line of over 1,024 bytes,
+  and silence for a minute before LOGIN or for 12 hours after it.
