@@ -19,8 +19,13 @@ const bergen = Office {
 
 // ## The reader
 
+type Element = direction | speed | waves | visibility
+
 // What a bulletin says about one stretch in one hour. The ranges are as it prints them.
 data Reading {
+  cells: List<(Int, Int)> = [],    // the stretches and hours of its period
+  earlier: List<(Int, Int)> = [],  // and those of the area's period before that, if there is one
+  verbs: Map<Element, Text> = Map(),
   warnings: List<Text> = [],
   direction: Text = "",
   speed: Text = "",
@@ -40,11 +45,17 @@ fn read(text: Str) -> Map<(Int, Int), Reading> {
       reading = Reading {}
     } else if line.strip_prefix("  Thu ") is some(period) {
       reading.update(period[7..])
+      reading.earlier = replace(edit reading.cells, [])
       for stretch in first..end {
         for hour in number(period[..2])..number(period[3..5]) {
-          expect not readings.has((stretch, hour))
-          readings[(stretch, hour)] = reading
+          reading.cells.push((stretch, hour))
         }
+      }
+
+      if not reading.earlier.is_empty() { reading.verbs = verbs(period[7..]) }
+      for cell in reading.cells {
+        expect not readings.has(cell)
+        readings[cell] = reading
       }
     }
   }
@@ -65,6 +76,24 @@ fn Reading.update(edit self, phrases: Str) {
     points = sentence.replace(",", "").words().filter(word => point_names.has(word))
     if not points.is_empty() { @direction = points.join(" ") }
   }
+}
+
+// The word that introduces each element that a later period mentions, apart from a calm's phrases.
+fn verbs(phrases: Str) -> Map<Element, Text> {
+  var found = Map<Element, Text>()
+  for sentence in phrases.trim_suffix(".").split_text(". ") {
+    match sentence.words().list() {
+      ["Waves", verb, ..] => found[:waves] = verb
+      ["Visibility", verb, ..] => found[:visibility] = verb
+      ["Wind", "falling" | "rising", ..] => {}
+      ["Wind", ..] => for clause in sentence.trim_prefix("Wind ").split_text(", ") {
+        found[if clause.ends_with("m/s") { :speed } else { :direction }] = clause.cut(' ').0
+      }
+      else => {}
+    }
+  }
+
+  found
 }
 
 // The end of a sentence, from its first digit on.
@@ -117,6 +146,40 @@ fn expect_true_of(reading: Reading, sea: Conditions) {
   expect is_within(F64(sea.waves.units) / 10.0, reading.waves)
   expect is_within(F64(sea.visibility), reading.visibility)
   expect sea.wind.speed == 0 or has_direction(reading.direction, sea.wind.direction)
+}
+
+// Positive for a rise or a veer, negative for a fall or a back, and 0 for neither.
+fn movement(element: Element, from: Conditions, to: Conditions) -> Int {
+  match element {
+    :direction => match (to.wind.direction - from.wind.direction).floor_mod(360) {
+      0 | 180 => 0
+      1..=179 => 1
+      else => -1
+    }
+    :speed => to.wind.speed - from.wind.speed
+    :waves => to.waves.units - from.waves.units
+    :visibility => to.visibility - from.visibility
+  }
+}
+
+// Compares every earlier value with every later one, and never looks at a range.
+fn true_verb(element: Element, earlier: [Conditions], later: [Conditions]) -> Text {
+  (up, down) = match element {
+    :direction => ("veering", "backing")
+    :speed => ("increasing", "decreasing")
+    :waves => ("building", "subsiding")
+    :visibility => ("improving", "deteriorating")
+  }
+
+  movements = earlier.flat_map(from => later.map(to => movement(element, from, to)))
+  if movements.all(by => by > 0) { return up }
+  if movements.all(by => by < 0) { down } else { "becoming" }
+}
+
+fn expect_true_trends(reading: Reading, values: Map<(Int, Int), Conditions>) {
+  earlier = reading.earlier.map(cell => values[cell])
+  later = reading.cells.map(cell => values[cell])
+  for element, verb in reading.verbs { expect verb == true_verb(element, earlier, later) }
 }
 
 // ## The steps
@@ -193,6 +256,7 @@ fn World.issue(edit self, is_full: Bool) {
   expect readings.keys().sorted() == due.sorted()
   for cell, reading in readings {
     expect_true_of(reading, @current[cell])
+    expect_true_trends(reading, @current)
     @published[cell] = @current[cell]
   }
 

@@ -4,8 +4,8 @@ import ./summary { Range, Summary }
 import ./warning { Warning }
 import ./weather { Height, Speed, Visibility, VisibilityClass }
 
-// A trend is named only if it holds between every earlier value and every later one. If the two
-// ranges overlap, it's mixed.
+// A trend is named exactly when it holds between every earlier value and every later one. If the
+// two ranges share even one value, it's mixed.
 table Trend | direction: Str | speed: Str   | waves: Str  | visibility: Str {
   up        | "veering"      | "increasing" | "building"  | "improving"
   down      | "backing"      | "decreasing" | "subsiding" | "deteriorating"
@@ -13,16 +13,27 @@ table Trend | direction: Str | speed: Str   | waves: Str  | visibility: Str {
 }
 
 fn trend<T: Ordered + Copy>(before: Range<T>, after: Range<T>) -> Trend {
+  // **Trends.** It's up exactly when all the values rise, and down exactly when they all fall.
+  claim (result is :up) == every from: T, to: T {
+    if before.has(from) and after.has(to) { to > from }
+  }
+
+  claim (result is :down) == every from: T, to: T {
+    if before.has(from) and after.has(to) { to < from }
+  }
+
   if after.low >= before.high { :up } else if after.high <= before.low { :down } else { :mixed }
 }
 
 // Half a turn has no short way round, so it's neither a veer nor a back.
 fn turn(before: Arc, after: Arc) -> Trend {
-  claim every from: Direction, to: Direction {
-    if before.has(from) and after.has(to) {
-      (result is not :up or 0 <= compass.shift(from, to) < 180)
-        and (result is not :down or compass.shift(from, to) <= 0)
-    }
+  // **Turns.** It's up exactly when all the shifts veer, and down exactly when they all back.
+  claim (result is :up) == every from: Direction, to: Direction {
+    if before.has(from) and after.has(to) { 0 < compass.shift(from, to) < 180 }
+  }
+
+  claim (result is :down) == every from: Direction, to: Direction {
+    if before.has(from) and after.has(to) { compass.shift(from, to) < 0 }
   }
 
   offset = compass.shift(before.first, after.first)

@@ -5,7 +5,9 @@ import ./warning { Warning }
 import ./weather { Conditions, Height, Speed, Visibility, Wind }
 
 // Both ends are included.
-pub data Range<T: Ordered + Copy> { low: T, high: T }
+pub data Range<T: Ordered + Copy> { low: T, high: T } where low <= high
+
+pub spec fn Range.has<T: Ordered + Copy>(self, value: T) -> Bool { @low <= value <= @high }
 
 fn Range.join<T: Ordered + Copy>(self, other: Range<T>) -> Range<T> {
   Range { low: min(@low, other.low), high: max(@high, other.high) }
