@@ -20,12 +20,18 @@ SPEC.md is a brief, so these are decisions that the owner may want to change.
    for it, or has gained or lost a warning. Small edits can't add up unnoticed.
 5. What is issued is word for word what its approver saw in proof, and is issued only once.
 6. An edit or an approval that was confirmed is never lost.
+7. A bulletin names a trend only if it is true of every stretch and hour in the two periods.
+8. Where it is true of them all, an element that is mentioned gets its trend, and not "becoming".
 
 ## Other rules
 - A value reaches a warning's threshold when it equals it, and visibility reaches one by falling.
 - A calm has no direction. It's never merged with a wind, and a speed of 0 is a calm.
-- A trend, such as "increasing" or "veering", is named only if it holds between all the values of
-  the two periods. Ranges that overlap, and a shift of exactly half a turn, get "becoming".
+- "Increasing", "building" and "improving" mean that every later value is above every earlier one,
+  and "decreasing", "subsiding" and "deteriorating" that it is below.
+- "Veering" means that every later direction is clockwise of every earlier one, the short way round,
+  and "backing" that it is anticlockwise. That goes by the degrees entered, not the printed points.
+- Ranges that share even one value, and a shift of exactly half a turn, get "becoming". A wind that
+  gives way to a calm, or follows one, is "falling calm" or "rising" instead.
 - A bulletin gives directions as the nearest of sixteen points, and every other value exactly. A
   period that would read the same as the one before it says "Little change."
 - A full bulletin always begins at the current hour, and is refused while any value is missing.

@@ -87,8 +87,10 @@ See norway.json. Directions are in degrees, speeds in m/s, and waves and visibil
   that area's periods.
 - Every value lies within its period's ranges, and a period has a warning exactly when each of its
   values reaches that threshold.
-- A wind shift is the shortest turn between two directions, and a change is classed as a veer or a
-  back only if the short way goes that way.
+- A wind shift is the shortest turn between two directions.
+- Given two ranges, a change is classed as a rise or a fall exactly when every value in the later
+  one is above, or below, every value in the earlier one. It's classed as a veer or a back exactly
+  when every shift between them goes that way, by more than 0° and less than half a turn.
 - Given the issued and the working values, a stretch is picked for an amendment exactly when one of
   its hours has changed by a threshold, or has gained or lost a warning. Once those stretches are
   replaced, every warning is up to date.
@@ -99,6 +101,8 @@ See norway.json. Directions are in degrees, speeds in m/s, and waves and visibil
 
 - The wording, including that the areas, hours, ranges and warnings reach the text intact. Random
   bulletins and amendments are read back from their words and compared with a model.
+- That a trend gets the right word, and is judged from the right two periods, with ranges no wider
+  than their values. The model compares each such word with every pair of values in those periods.
 - That matching neighbors do get joined, within the tolerances, and that the right values and hours
   are handed to the merge and the comparison.
 - Which values count as reaching a threshold, at its exact edge.

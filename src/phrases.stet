@@ -22,7 +22,7 @@ fn trend<T: Ordered + Copy>(before: Range<T>, after: Range<T>) -> Trend {
     if before.has(from) and after.has(to) { to < from }
   }
 
-  if after.low >= before.high { :up } else if after.high <= before.low { :down } else { :mixed }
+  if after.low > before.high { :up } else if after.high < before.low { :down } else { :mixed }
 }
 
 // Half a turn has no short way round, so it's neither a veer nor a back.
@@ -39,7 +39,19 @@ fn turn(before: Arc, after: Arc) -> Trend {
   offset = compass.shift(before.first, after.first)
   least = offset - before.width
   most = offset + after.width
-  if least >= 0 and most < 180 { :up } else if most <= 0 and least > -180 { :down } else { :mixed }
+
+  // A bound that reaches half a turn means that the arcs have two opposite directions.
+  spec opposite_before = (before.first + 180) % 360
+  prove if most >= 180 {
+    after.has(opposite_before) and compass.shift(before.first, opposite_before) == 180
+  }
+
+  spec opposite_after = (after.first + 180) % 360
+  prove if least <= -180 {
+    before.has(opposite_after) and compass.shift(opposite_after, after.first) == 180
+  }
+
+  if least > 0 and most < 180 { :up } else if most < 0 and least > -180 { :down } else { :mixed }
 }
 
 // An area's first period gives every element, and a later one gives those that differ from the
