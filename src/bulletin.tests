@@ -1,123 +1,21 @@
-// Makes random edits and approvals, and reads each bulletin's words as a mariner would. The reader
-// and the model of what needs amending use none of the code that composes them.
+// Makes random edits and approvals, and compares each bulletin's words with a model, which uses
+// none of the code that composes them.
 import ./coast { Coast, Stretches }
 import ./draft { Draft, Selection }
 import ./issued { Issued, Request }
+import ./reader { Cell, Element, Reading, has_direction, is_within }
 import ./refusal { Refusal }
 import ./samples
 import ./weather { Conditions, Entry, Height, Wind }
 
 const stretch_count = 4
-const hour_count = 6
+const slot_count = 6
 
 const bergen = Office {
   coast: Coast { points: ["0", "1", "2", "3", "4"] },
   warnings: samples.warnings,
   merge_within: samples.tolerances,
   amend_at: samples.thresholds,
-}
-
-// ## The reader
-
-type Element = direction | speed | waves | visibility
-
-// What a bulletin says about one stretch in one hour. The ranges are as it prints them.
-data Reading {
-  cells: List<(Int, Int)> = [],    // the stretches and hours of its period
-  earlier: List<(Int, Int)> = [],  // and those of the area's period before that, if there is one
-  verbs: Map<Element, Text> = Map(),
-  warnings: List<Text> = [],
-  direction: Text = "",
-  speed: Text = "",
-  waves: Text = "",
-  visibility: Text = "",
-}
-
-fn number(word: Str) -> Int { word.to_int() else panic("`{word}` isn't a number") }
-
-// Fails the test if the bulletin speaks of a stretch and hour twice.
-fn read(text: Str) -> Map<(Int, Int), Reading> {
-  var readings = Map<(Int, Int), Reading>(), reading = Reading {}, first = 0, end = 0
-  for line in text.lines() {
-    if line.words().list() is [from, "to", to] {
-      first = number(from)
-      end = number(to)
-      reading = Reading {}
-    } else if line.strip_prefix("  Thu ") is some(period) {
-      reading.update(period[7..])
-      reading.earlier = replace(edit reading.cells, [])
-      for stretch in first..end {
-        for hour in number(period[..2])..number(period[3..5]) {
-          reading.cells.push((stretch, hour))
-        }
-      }
-
-      if not reading.earlier.is_empty() { reading.verbs = verbs(period[7..]) }
-      for cell in reading.cells {
-        expect not readings.has(cell)
-        readings[cell] = reading
-      }
-    }
-  }
-
-  readings
-}
-
-// An element that isn't mentioned stays as it was, but a warning doesn't.
-fn Reading.update(edit self, phrases: Str) {
-  @warnings = []
-  for sentence in phrases.trim_suffix(".").split_text(". ") {
-    if sentence.strip_prefix("WARNING: ") is some(name) { @warnings.push(name) }
-    if sentence.starts_with("Waves") { @waves = figures(sentence) }
-    if sentence.starts_with("Visibility") { @visibility = figures(sentence) }
-    if not sentence.starts_with("Wind") { continue }
-    if sentence.ends_with("m/s") { @speed = figures(sentence) }
-    if sentence.ends_with("calm") { @speed = "0 m/s" }
-    points = sentence.replace(",", "").words().filter(word => point_names.has(word))
-    if not points.is_empty() { @direction = points.join(" ") }
-  }
-}
-
-// The word that introduces each element that a later period mentions, apart from a calm's phrases.
-fn verbs(phrases: Str) -> Map<Element, Text> {
-  var found = Map<Element, Text>()
-  for sentence in phrases.trim_suffix(".").split_text(". ") {
-    match sentence.words().list() {
-      ["Waves", verb, ..] => found[:waves] = verb
-      ["Visibility", verb, ..] => found[:visibility] = verb
-      ["Wind", "falling" | "rising", ..] => {}
-      ["Wind", ..] => for clause in sentence.trim_prefix("Wind ").split_text(", ") {
-        found[if clause.ends_with("m/s") { :speed } else { :direction }] = clause.cut(' ').0
-      }
-      else => {}
-    }
-  }
-
-  found
-}
-
-// The end of a sentence, from its first digit on.
-fn figures(sentence: Str) -> Text {
-  sentence[(sentence.bytes.find_where(byte => byte.is_digit()) else panic("no figure"))..]
-}
-
-const point_names: List<Text> = """
-  north north-northeast northeast east-northeast east east-southeast southeast south-southeast
-  south south-southwest southwest west-southwest west west-northwest northwest north-northwest
-  """.words()
-  .map(word => "{word}")
-
-// `range` is such as "2 m" or "1.5 to 4 km".
-fn is_within(value: F64, range: Str) -> Bool {
-  ends = range.words().filter_map(word => word.to_float())
-  scaled = if range.ends_with("km") { value / 1000.0 } else { value }
-  ends[0] <= scaled <= ends[ends.size - 1]
-}
-
-fn has_direction(points: Str, degrees: Int) -> Bool {
-  ends = points.words().filter_map(word => point_names.find(word))
-  nearest = (F64(degrees) / 22.5).round().to_int() else panic("it's small")
-  (nearest - ends[0]).floor_mod(16) <= (ends[ends.size - 1] - ends[0]).floor_mod(16)
 }
 
 // ## The model
@@ -176,9 +74,16 @@ fn true_verb(element: Element, earlier: [Conditions], later: [Conditions]) -> Te
   if movements.all(by => by < 0) { down } else { "becoming" }
 }
 
-fn expect_true_trends(reading: Reading, values: Map<(Int, Int), Conditions>) {
-  earlier = reading.earlier.map(cell => values[cell])
-  later = reading.cells.map(cell => values[cell])
+fn distinct_values(cells: [Cell], values: Map<Cell, Conditions>) -> List<Conditions> {
+  var found = List<Conditions>()
+  for cell in cells { found.push_unique(values[cell]) }
+  found
+}
+
+fn expect_true_period(reading: Reading, values: Map<Cell, Conditions>) {
+  earlier = distinct_values(reading.earlier, values)
+  later = distinct_values(reading.cells, values)
+  for sea in later { expect_true_of(reading, sea) }
   for element, verb in reading.verbs { expect verb == true_verb(element, earlier, later) }
 }
 
@@ -192,9 +97,9 @@ const visibilities = [201, 200, 150, 1000, 1001, 4000, 4001, 30_000]
 
 type Choice = Int where 0 <= it < 8
 type Stretch = Int where 0 <= it < stretch_count
-type Column = Int where 0 <= it < hour_count
+type Slot = Int where 0 <= it < slot_count
 type Change = wind(Choice, Choice) | waves(Choice) | visibility(Choice)
-data Edit { stretches: (Stretch, Stretch), hours: (Column, Column), change: Change }
+data Edit { stretches: (Stretch, Stretch), slots: (Slot, Slot), change: Change }
 
 // Most rounds end in an amendment, so that small edits have time to add up.
 data Round { edits: List<Edit>, is_later: Bool, ending: Choice }
@@ -212,18 +117,36 @@ fn entry_for(change: Change) -> Entry {
   }
 }
 
-// `current` and `published` are the model's.
-type World {
-  draft: Draft = Draft.new(),
-  issued: Issued = Issued.new(),
-  now: Int = 0,
-  current: Map<(Int, Int), Conditions> = Map(),
-  published: Map<(Int, Int), Conditions> = Map(),
+// Edits begin and end between slots, so that they often overlap, even in a forecast for a week.
+data Calendar { day: Choice, hour: HourOfDay, lengths: [Choice; slot_count] }
+type HourOfDay = Int where 0 <= it < 24
+
+// These are counted from 1970. 20,816 is 29 December 2026, and 21,241 is 27 February 2028.
+const first_days = [20_816, 20_818, 21_241, 20_825, 20_826, 20_828, 0, 47_540]
+const slot_lengths = [1, 6, 2, 24, 1, 12, 23, 28]
+
+// The hour at which a slot begins.
+fn Calendar.start(self, slot: Int) -> Int {
+  first_days[@day] * 24 + @hour + @lengths[..slot].sum(choice => slot_lengths[choice])
 }
 
+// The last three fields are the model's.
+type World {
+  calendar: Calendar,
+  slot: Int = 0,  // the one that is beginning
+  draft: Draft = Draft.new(),
+  issued: Issued = Issued.new(),
+  current: Map<Cell, Conditions> = Map(),
+  published: Map<Cell, Conditions> = Map(),
+  titles: List<Text> = [],
+}
+
+fn World.now(self) -> Int { @calendar.start(@slot) }
+fn World.until(self) -> Int { @calendar.start(slot_count) }
+
 fn World.set(edit self, stretches: Stretches, span: Span, entry: Entry) {
-  if span.until <= @now { return }
-  _ = @draft.set(bergen.coast, Selection { stretches, span }, entry, @now)
+  if span.until <= @now() { return }
+  _ = @draft.set(bergen.coast, Selection { stretches, span }, entry, @now())
   for stretch in stretches.first..stretches.end {
     for hour in span.from..span.until {
       edit sea = @current.get_or_insert((stretch, hour), samples.sea(0, 0))
@@ -236,59 +159,84 @@ fn World.set(edit self, stretches: Stretches, span: Span, entry: Entry) {
   }
 }
 
-fn World.is_due(self, stretch: Int) -> Bool {
-  @current.any(
-    (cell, sea) => cell.0 == stretch and cell.1 >= @now and needs_amending(@published[cell], sea)
-  )
+fn World.due_cells(self, is_full: Bool) -> List<Cell> {
+  now = @now()
+  ahead = @current.keys().filter(cell => cell.1 >= now)
+  if is_full { return ahead }
+  changed = ahead.filter(cell => needs_amending(@published[cell], @current[cell]))
+  stretches = Set.of(changed.map(cell => cell.0))
+  ahead.filter(cell => stretches.has(cell.0))
+}
+
+fn World.next_title(self, is_full: Bool) -> Text {
+  title = "COASTAL FORECAST {@titles.size + 1}"
+  if is_full { return title }
+  last_full =
+    @titles.find_last_where(earlier => not earlier.contains(",")) else panic("one is first")
+  "{title}, AMENDING {last_full + 1}"
 }
 
 fn World.issue(edit self, is_full: Bool) {
-  request: Request = if is_full { :full(hour_count) } else { :amendment }
-  due = @current.keys().filter(((stretch, hour)) => hour >= @now and (is_full or @is_due(stretch)))
+  now = @now()
+  request: Request = if is_full { :full(@until()) } else { :amendment }
+  due = @due_cells(is_full)
   if due.is_empty() {
-    expect @issued.proof(request, @draft, bergen, @now) fails Refusal.unneeded
+    expect @issued.proof(request, @draft, bergen, now) fails Refusal.unneeded
     return
   }
 
-  proof = @issued.proof(request, @draft, bergen, @now)
-  _ = @issued.approve(proof, @draft, bergen, "ann", Moment.epoch() + 1h * @now)
-  readings = read(proof.text)
-  expect readings.keys().sorted() == due.sorted()
-  for cell, reading in readings {
-    expect_true_of(reading, @current[cell])
-    expect_true_trends(reading, @current)
-    @published[cell] = @current[cell]
-  }
+  proof = @issued.proof(request, @draft, bergen, now)
+  _ = @issued.approve(proof, @draft, bergen, "ann", Moment.epoch() + 1h * now)
+  heard = reader.read(proof.text)
+  expect (heard.title, heard.from, heard.until) == (@next_title(is_full), now, @until())
+  expect heard.readings.flat_map(reading => reading.cells).sorted() == due.sorted()
+  for reading in heard.readings { expect_true_period(reading, @current) }
+  for cell in due { @published[cell] = @current[cell] }
+  @titles.push(heard.title)
 
   // Later edits have to be measured from what was published.
-  for stretch, row in @issued.compare(@draft, bergen, @now).baseline.values.rows {
-    for column, sea in row { expect sea == @published[(stretch, @now + column)] }
+  for stretch, row in @issued.compare(@draft, bergen, now).baseline.values.rows {
+    for column, sea in row { expect sea == @published[(stretch, now + column)] }
   }
 }
 
-test "each bulletin speaks once of just what's due, and is true of every value" (
-  rounds: List<Round>,
-) {
-  var world = World {}
+fn play(calendar: Calendar, rounds: [Round]) {
+  var world = World { calendar }
   world.set(
     Stretches { first: 0, end: stretch_count },
-    Span { from: 0, until: hour_count },
+    Span { from: world.now(), until: world.until() },
     Entry { wind: Wind { direction: 350, speed: 14 }, waves: 6.9, visibility: 201 },
   )
   world.issue(is_full: true)
 
   for round in rounds {
-    if round.is_later and world.now + 1 < hour_count { world.now += 1 }
+    if round.is_later and world.slot + 1 < slot_count { world.slot += 1 }
     for step in round.edits {
       (a, b) = step.stretches
-      (from, to) = step.hours
+      (from, to) = step.slots
       world.set(
         Stretches { first: min(a, b), end: max(a, b) + 1 },
-        Span { from: min(from, to), until: max(from, to) + 1 },
+        Span { from: calendar.start(min(from, to)), until: calendar.start(max(from, to) + 1) },
         entry_for(step.change),
       )
     }
 
     world.issue(is_full: round.ending == 5)
   }
+}
+
+test "each bulletin speaks once of just what's due, and is true of every value" (
+  calendar: Calendar,
+  rounds: List<Round>,
+) {
+  play(calendar, rounds)
+}
+
+test "a whole week reads truly, whatever hour it begins at" {
+  calendar = Calendar { day: 0, hour: each(0..24), lengths: [7; slot_count] }
+  edits: List<Edit> = [
+    Edit { stretches: (0, 1), slots: (5, 5), change: :wind(2, 7) },
+    Edit { stretches: (1, 2), slots: (1, 2), change: :waves(1) },
+  ]
+  play(calendar, [Round { edits, is_later: false, ending: each(0, 5) }])
 }
