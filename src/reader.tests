@@ -139,15 +139,16 @@ const point_names: List<Text> = """
   """.words()
   .map(word => "{word}")
 
-// `range` is such as "2 m" or "1.5 to 4 km".
-pub fn is_within(value: F64, range: Str) -> Bool {
-  ends = range.words().filter_map(word => word.to_float())
-  scaled = if range.ends_with("km") { value / 1000.0 } else { value }
-  ends[0] <= scaled <= ends[ends.size - 1]
+// The ends of a range such as "2 m" or "1.5 to 4 km", with kilometres turned into metres.
+pub fn ends(range: Str) -> (F64, F64) {
+  values = range.words()
+    .filter_map(word => word.to_float())
+    .map(value => if range.ends_with("km") { (value * 1000.0).round() } else { value })
+  (values[0], values[values.size - 1])
 }
 
 pub fn has_direction(points: Str, degrees: Int) -> Bool {
-  ends = points.words().filter_map(word => point_names.find(word))
+  named = points.words().filter_map(word => point_names.find(word))
   nearest = (F64(degrees) / 22.5).round().to_int() else panic("it's small")
-  (nearest - ends[0]).floor_mod(16) <= (ends[ends.size - 1] - ends[0]).floor_mod(16)
+  (nearest - named[0]).floor_mod(16) <= (named[named.size - 1] - named[0]).floor_mod(16)
 }
