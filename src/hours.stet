@@ -24,7 +24,8 @@ pub fn parse(word: Str, now: Hour) -> Hour? {
 }
 
 fn date(hour: Hour) -> time.Date { time.date(Moment.from_seconds(hour * seconds_per_hour)) }
-fn weekday(hour: Hour) -> Str { weekdays[date(hour).weekday() - 1] }
+fn day(hour: Hour) -> Int { hour.floor_div(24) }
+fn weekday(hour: Hour) -> Str { weekdays[(day(hour) + 3).floor_mod(7)] }
 fn of_day(hour: Hour) -> Text { hour.floor_mod(24).zero_pad(2) }
 
 // As in "2027-01-07T14".
@@ -35,9 +36,41 @@ pub fn long_text(hour: Hour) -> Text { "{weekday(hour)} {date(hour)} {of_day(hou
 
 // As in "Thu 06-12", "Thu 18-24" or "Thu 18-Fri 06".
 pub fn Span.short_text(self) -> Text {
+  claim result == label(@from, @until)
+
   last = @until - 1
-  last_day = if date(last) == date(@from) { "" } else { "{weekday(last)} " }
+  last_day = if day(last) == day(@from) { "" } else { "{weekday(last)} " }
   "{weekday(@from)} {of_day(@from)}-{last_day}{(last.floor_mod(24) + 1).zero_pad(2)}"
+}
+
+// How a bulletin names a period, for claims. Midnight at its end is hour 24 of the day before.
+pub spec fn label(from: Int, until: Int) -> [u8] {
+  first_day = from.floor_div(24)
+  last_day = (until - 1).floor_div(24)
+  start = day_name(first_day) + " " + two_digits(from - 24 * first_day) + "-"
+  end = two_digits(until - 24 * last_day)
+  if last_day == first_day { start + end } else { start + day_name(last_day) + " " + end }
+}
+
+// 1970 began on a Thursday.
+spec fn day_name(days: Int) -> [u8] {
+  match days.floor_mod(7) {
+    0 => "Thu"
+    1 => "Fri"
+    2 => "Sat"
+    3 => "Sun"
+    4 => "Mon"
+    5 => "Tue"
+    else => "Wed"
+  }
+}
+
+spec fn two_digits(n: Int) -> [u8] { [u8(48 + (n / 10).floor_mod(10)), u8(48 + n.floor_mod(10))] }
+
+// A label has no date, but no two periods of one forecast can be mistaken for each other.
+pub proof fn labels_differ(a: Span, b: Span) {
+  require max(a.until, b.until) - min(a.from, b.from) <= max_hours_ahead
+  claim if label(a.from, a.until) == label(b.from, b.until) { a == b }
 }
 
 expect long_text(25) == "Fri 1970-01-02 01:00"
