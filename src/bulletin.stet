@@ -2,40 +2,53 @@
 import ./amendment { Amendment }
 import ./grid { Grid }
 import ./hours { Span }
+import ./layout
 import ./merge { Area }
 import ./office { Office }
 import ./phrases
-import ./summary { Summary }
 
 // `grid` has a column for each hour of `span`.
 pub fn full(number: Int, grid: Grid, span: Span, office: Office) -> Text {
+  require grid.rows.size == office.coast.size() and grid.hours == span.until - span.from
+  claim layout.is_full(result, number, grid, span, office)
+
   everywhere = List.filled(grid.rows.size, true)
   "COASTAL FORECAST {number}\n" + body(grid, everywhere, span, office)
 }
 
 // `amends` is the number of the full bulletin.
 pub fn amending(number: Int, amends: Int, plan: Amendment, span: Span, office: Office) -> Text {
+  require plan.values.rows.size == office.coast.size()
+    and plan.values.hours == span.until - span.from
+  claim layout.is_amendment(result, number, amends, plan, span, office)
+
   "COASTAL FORECAST {number}, AMENDING {amends}\n"
     + body(plan.values, plan.is_needed, span, office)
     + "\nOther stretches are as last issued.\n"
 }
 
 fn body(grid: Grid, wanted: [Bool], span: Span, office: Office) -> Text {
-  var text = "Valid {hours.long_text(span.from)} until {hours.long_text(span.until)} UTC.\n"
-  for area in merge.areas(grid, wanted, office.merge_rules()) {
-    text.add("\n{area_text(area, span, office)}")
-  }
+  require grid.rows.size == office.coast.size() and grid.hours == span.until - span.from
+  claim layout.tells(result, grid, wanted, span, office)
 
-  text
+  areas = merge.areas(grid, wanted, office.merge_rules())
+  paragraphs = areas.map(area => area_text(area, span, office))
+  "Valid {hours.long_text(span.from)} until {hours.long_text(span.until)} UTC.\n"
+    + paragraphs.join("")
 }
 
 fn area_text(area: Area, span: Span, office: Office) -> Text {
-  var text = "{office.coast.name(area.stretches)}\n", before: Summary? = none
-  for period in area.periods {
-    label = Span { from: span.from + period.first, until: span.from + period.end }.short_text()
-    text.add("  {label}: {phrases.describe(before, period.summary, office.warnings)}\n")
-    before = period.summary
-  }
+  claim layout.is_paragraph(result, area, span, office)
 
-  text
+  lines = List.filled_by(area.periods.size, at => period_text(area, at, span, office))
+  "\n{office.coast.name(area.stretches)}\n" + lines.join("")
+}
+
+fn period_text(area: Area, at: Size, span: Span, office: Office) -> Text {
+  claim layout.is_line(result, area, at, span, office)
+
+  period = area.periods[at]
+  before = area.periods.get(at - 1)?.summary
+  label = Span { from: span.from + period.first, until: span.from + period.end }.short_text()
+  "  {label}: {phrases.describe(before, period.summary, office.warnings)}\n"
 }

@@ -17,15 +17,15 @@ pub data Rules { tolerances: Tolerances, warnings: List<Warning> }
 
 fn Rules.allow(self, summary: Summary) -> Bool { summary.is_uniform(@tolerances, @warnings) }
 
-spec fn Area.has(self, stretch: Int) -> Bool { @stretches.first <= stretch < @stretches.end }
-spec fn Period.has(self, hour: Int) -> Bool { @first <= hour < @end }
+pub spec fn Area.has(self, stretch: Int) -> Bool { @stretches.first <= stretch < @stretches.end }
+pub spec fn Period.has(self, hour: Int) -> Bool { @first <= hour < @end }
 
-spec fn Area.has_each_hour_once(self, grid: Grid) -> Bool {
+pub spec fn Area.has_each_hour_once(self, grid: Grid) -> Bool {
   every hour in 0..grid.hours { @periods.count(period => period.has(hour)) == 1 }
 }
 
 // Each value is within its period's ranges, and has exactly its period's warnings.
-spec fn Area.hides_nothing(self, grid: Grid, warnings: [Warning]) -> Bool {
+pub spec fn Area.hides_nothing(self, grid: Grid, warnings: [Warning]) -> Bool {
   @stretches.end <= grid.rows.size and every period in @periods {
     period.first < period.end <= grid.hours and every stretch in @stretches.first..@stretches.end {
       every hour in period.first..period.end {

@@ -54,12 +54,30 @@ fn turn(before: Arc, after: Arc) -> Trend {
   if least > 0 and most < 180 { :up } else if most < 0 and least > -180 { :down } else { :mixed }
 }
 
-// An area's first period gives every element, and a later one gives those that differ from the
-// period before. Warnings are repeated for as long as they hold.
+// Warnings come first, and are repeated for as long as they hold.
 pub fn describe(before: Summary?, summary: Summary, warnings: [Warning]) -> Text {
-  in_force = warnings.filter(warning => summary.reaches(warning))
+  claim result == warning_words(summary, warnings) + weather_words(before, summary)
+
+  var text = ""
+  for warning in warnings {
+    if summary.reaches(warning) { text.add("WARNING: {warning.name}. ") }
+  }
+
+  text + weather_words(before, summary)
+}
+
+// Each warning that the period reaches, and no other.
+pub spec fn warning_words(summary: Summary, warnings: [Warning]) -> [u8] {
+  warnings.flat_map(warning => if summary.reaches(warning) { notice(warning) } else { "" })
+}
+
+pub spec fn notice(warning: Warning) -> [u8] { "WARNING: " + warning.name.bytes + ". " }
+
+// An area's first period gives every element, and a later one gives those that differ from the
+// period before.
+pub fn weather_words(before: Summary?, summary: Summary) -> Text {
   sentences = if before is some(earlier) { changes(earlier, summary) } else { opening(summary) }
-  (in_force.map(warning => "WARNING: {warning.name}.") + sentences).join(" ")
+  sentences.join(" ")
 }
 
 fn opening(summary: Summary) -> List<Text> {

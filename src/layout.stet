@@ -1,0 +1,89 @@
+// What it means for a text to be a true bulletin. Only claims use this, and none of it runs.
+import ./amendment { Amendment }
+import ./grid { Grid }
+import ./hours { Span }
+import ./merge { Area }
+import ./office { Office }
+import ./phrases
+
+// A full bulletin tells of every stretch on the coast.
+pub spec fn is_full(text: [u8], number: Int, grid: Grid, span: Span, office: Office) -> Bool {
+  any body: Text, wanted: List<Bool> {
+    text == title(number) + "\n" + body.bytes
+      and (every is_wanted in wanted { is_wanted })
+      and tells(body, grid, wanted, span, office)
+  }
+}
+
+// An amendment tells of the stretches that need it, and of no others.
+pub spec fn is_amendment(
+  text: [u8],
+  number: Int,
+  amends: Int,
+  plan: Amendment,
+  span: Span,
+  office: Office,
+) -> Bool {
+  any body: Text {
+    text
+        == title(number)
+          + ", AMENDING "
+          + signed_decimal(amends)
+          + "\n"
+          + body.bytes
+          + "\nOther stretches are as last issued.\n"
+      and tells(body, plan.values, plan.is_needed, span, office)
+  }
+}
+
+spec fn title(number: Int) -> [u8] { "COASTAL FORECAST " + signed_decimal(number) }
+
+spec fn validity(span: Span) -> [u8] {
+  "Valid "
+    + hours.long_text(span.from).bytes
+    + " until "
+    + hours.long_text(span.until).bytes
+    + " UTC.\n"
+}
+
+// After the line that says when it's valid, the text has a paragraph for each area, and nothing
+// else. The areas have each wanted stretch once, each hour once, and hide no warning.
+pub spec fn tells(text: [u8], grid: Grid, wanted: [Bool], span: Span, office: Office) -> Bool {
+  wanted.size == grid.rows.size == office.coast.points.size - 1
+    and grid.hours == span.until - span.from
+    and any areas: List<Area>, paragraphs: List<Text> {
+      text == validity(span) + paragraphs.join("")
+        and paragraphs.size == areas.size
+        and (every at in 0..areas.size { is_paragraph(paragraphs[at], areas[at], span, office) })
+        and (every stretch in 0..wanted.size {
+          areas.count(area => area.has(stretch)) == if wanted[stretch] { 1 } else { 0 }
+        })
+        and every area in areas {
+          area.has_each_hour_once(grid) and area.hides_nothing(grid, office.warnings)
+        }
+    }
+}
+
+// A paragraph names the area's two ends, and has a line for each of its periods.
+pub spec fn is_paragraph(text: [u8], area: Area, span: Span, office: Office) -> Bool {
+  office.coast.points.get(area.stretches.first) is some(first)
+    and office.coast.points.get(area.stretches.end) is some(last)
+    and any lines: List<Text> {
+      text == "\n" + first.bytes + " to " + last.bytes + "\n" + lines.join("")
+        and lines.size == area.periods.size
+        and every at in 0..lines.size { is_line(lines[at], area, at, span, office) }
+    }
+}
+
+// A line has the period's hours, its warnings, and its weather as compared with the line before.
+pub spec fn is_line(text: [u8], area: Area, at: Int, span: Span, office: Office) -> Bool {
+  period = area.periods.get(at) else return false
+  before = area.periods.get(at - 1)?.summary
+  text
+    == "  "
+      + hours.label(span.from + period.first, span.from + period.end)
+      + ": "
+      + phrases.warning_words(period.summary, office.warnings)
+      + phrases.weather_words(before, period.summary).bytes
+      + "\n"
+}
