@@ -1,10 +1,14 @@
 // What it means for a text to be a true bulletin. Only claims use this, and none of it runs.
+part layout_lemmas
+
 import ./amendment { Amendment }
 import ./grid { Grid }
 import ./hours { Span }
 import ./merge { Area }
 import ./office { Office }
 import ./phrases
+import ./summary { Summary }
+import ./warning { Warning }
 
 // A full bulletin tells of every stretch on the coast.
 pub spec fn is_full(text: [u8], number: Int, grid: Grid, span: Span, office: Office) -> Bool {
@@ -46,8 +50,7 @@ spec fn validity(span: Span) -> [u8] {
     + " UTC.\n"
 }
 
-// After the line that says when it's valid, the text has a paragraph for each area, and nothing
-// else. The areas have each wanted stretch once, each hour once, and hide no warning.
+// After the line that says when it's valid, the text has a paragraph for each area, and no more.
 pub spec fn tells(text: [u8], grid: Grid, wanted: [Bool], span: Span, office: Office) -> Bool {
   wanted.size == grid.rows.size == office.coast.points.size - 1
     and grid.hours == span.until - span.from
@@ -55,24 +58,33 @@ pub spec fn tells(text: [u8], grid: Grid, wanted: [Bool], span: Span, office: Of
       text == validity(span) + paragraphs.join("")
         and paragraphs.size == areas.size
         and (every at in 0..areas.size { is_paragraph(paragraphs[at], areas[at], span, office) })
-        and (every stretch in 0..wanted.size {
-          areas.count(area => area.has(stretch)) == if wanted[stretch] { 1 } else { 0 }
-        })
-        and every area in areas {
-          area.has_each_hour_once(grid) and area.hides_nothing(grid, office.warnings)
-        }
+        and covers(areas, grid, wanted, office)
+    }
+}
+
+// The areas have each wanted stretch once and each hour once, and hide no warning.
+spec fn covers(areas: [Area], grid: Grid, wanted: [Bool], office: Office) -> Bool {
+  (every stretch in 0..wanted.size {
+    areas.count(area => area.has(stretch)) == if wanted[stretch] { 1 } else { 0 }
+  })
+    and every area in areas {
+      area.has_each_hour_once(grid) and area.hides_nothing(grid, office.warnings)
     }
 }
 
 // A paragraph names the area's two ends, and has a line for each of its periods.
 pub spec fn is_paragraph(text: [u8], area: Area, span: Span, office: Office) -> Bool {
-  office.coast.points.get(area.stretches.first) is some(first)
-    and office.coast.points.get(area.stretches.end) is some(last)
-    and any lines: List<Text> {
-      text == "\n" + first.bytes + " to " + last.bytes + "\n" + lines.join("")
-        and lines.size == area.periods.size
-        and every at in 0..lines.size { is_line(lines[at], area, at, span, office) }
-    }
+  area.stretches.end < office.coast.points.size and any lines: List<Text> {
+    text == heading(area, office) + lines.join("")
+      and lines.size == area.periods.size
+      and every at in 0..lines.size { is_line(lines[at], area, at, span, office) }
+  }
+}
+
+spec fn heading(area: Area, office: Office) -> [u8] {
+  first = office.coast.points.get(area.stretches.first) else return ""
+  last = office.coast.points.get(area.stretches.end) else return ""
+  "\n" + first.bytes + " to " + last.bytes + "\n"
 }
 
 // A line has the period's hours, its warnings, and its weather as compared with the line before.
@@ -86,4 +98,36 @@ pub spec fn is_line(text: [u8], area: Area, at: Int, span: Span, office: Office)
       + phrases.warning_words(period.summary, office.warnings)
       + phrases.weather_words(before, period.summary).bytes
       + "\n"
+}
+
+// **Harm.** No bulletin is silent about a warning that a value on one of its stretches reaches.
+pub proof fn no_warning_is_left_out(
+  text: Text,
+  grid: Grid,
+  wanted: [Bool],
+  span: Span,
+  office: Office,
+  stretch: Size,
+  hour: Size,
+  warning: Warning,
+) {
+  require tells(text, grid, wanted, span, office)
+  require stretch < wanted.size and wanted[stretch] and hour < grid.hours
+  require office.warnings.has(warning) and warning.applies_to(grid.rows[stretch][hour])
+  claim text.bytes.contains(phrases.notice(warning))
+
+  prove every areas: List<Area>, paragraphs: List<Text> {
+    if paragraphs.size == areas.size
+        and (every at in 0..areas.size { is_paragraph(paragraphs[at], areas[at], span, office) })
+        and covers(areas, grid, wanted, office) {
+      (validity(span) + paragraphs.join("")).contains(phrases.notice(warning))
+    }
+  } by {
+    prove areas.count(area => area.has(stretch)) == 1
+    if areas.find_where(area => area.has(stretch)) is some(at) {
+      area_warns(areas[at], grid, office.warnings, stretch, hour, warning)
+      paragraph_warns(paragraphs[at], areas[at], span, office, warning)
+      join_contains(validity(span), paragraphs, at, phrases.notice(warning))
+    }
+  }
 }

@@ -1,0 +1,57 @@
+// Follows a warning from a value to its period, its line, its paragraph and the whole text.
+part of layout
+
+proof fn area_warns(
+  area: Area,
+  grid: Grid,
+  warnings: [Warning],
+  stretch: Size,
+  hour: Size,
+  warning: Warning,
+) {
+  require area.has_each_hour_once(grid) and area.hides_nothing(grid, warnings)
+  require area.has(stretch) and hour < grid.hours
+  require warnings.has(warning) and warning.applies_to(grid.rows[stretch][hour])
+  claim any period in area.periods { period.summary.reaches(warning) }
+
+  prove area.periods.count(period => period.has(hour)) == 1
+
+  if area.periods.first_where(period => period.has(hour)) is some(period) {
+    prove period.summary.reaches(warning)
+  }
+}
+
+proof fn paragraph_warns(text: [u8], area: Area, span: Span, office: Office, warning: Warning) {
+  require is_paragraph(text, area, span, office) and office.warnings.has(warning)
+  require any period in area.periods { period.summary.reaches(warning) }
+  claim text.contains(phrases.notice(warning))
+
+  if area.periods.find_where(period => period.summary.reaches(warning)) is some(at) {
+    prove every lines: List<Text> {
+      if at < lines.size and is_line(lines[at], area, at, span, office) {
+        (heading(area, office) + lines.join("")).contains(phrases.notice(warning))
+      }
+    } by {
+      line_warns(lines[at], area, at, span, office, warning)
+      join_contains(heading(area, office), lines, at, phrases.notice(warning))
+    }
+  }
+}
+
+proof fn line_warns(text: [u8], area: Area, at: Int, span: Span, office: Office, warning: Warning) {
+  require is_line(text, area, at, span, office) and office.warnings.has(warning)
+  require area.periods[at].summary.reaches(warning)
+  claim text.contains(phrases.notice(warning))
+
+  words_warn(area.periods[at].summary, office.warnings, warning)
+}
+
+proof fn words_warn(summary: Summary, warnings: [Warning], warning: Warning) {
+  require warnings.has(warning) and summary.reaches(warning)
+  claim phrases.warning_words(summary, warnings).contains(phrases.notice(warning))
+}
+
+proof fn join_contains(start: [u8], parts: [Text], at: Int, words: [u8]) {
+  require 0 <= at < parts.size and parts[at].bytes.contains(words)
+  claim (start + parts.join("")).contains(words)
+}
