@@ -26,6 +26,12 @@ pub type StretchKey = (Text, Text)
 
 pub fn Coast.key(self, stretch: Size) -> StretchKey { (@points[stretch], @points[stretch + 1]) }
 
+// So an edit of one stretch never lands on another.
+pub proof fn keys_differ(coast: Coast, a: Size, b: Size) {
+  require a < b < coast.size()
+  claim coast.key(a) != coast.key(b)
+}
+
 pub fn Coast.name(self, stretches: Stretches) -> Text {
   "{@points[stretches.first]} to {@points[stretches.end]}"
 }

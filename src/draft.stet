@@ -21,11 +21,34 @@ pub fn span_ahead(from: Hour, until: Hour, now: Hour) -> Span {
 
 data Timeline { entries: Map<Hour, Entry> = Map() }
 
+spec fn Timeline.entry(self, hour: Hour) -> Entry { @entries.get(hour) else Entry {} }
+
+// Also drops the hours that are over.
+fn Timeline.set(edit self, span: Span, change: Entry, now: Hour) {
+  claim every hour: Hour {
+    if hour >= now {
+      if span.from <= hour < span.until {
+        @entry(hour).is_overlay((old self).entry(hour), change)
+      } else {
+        @entry(hour) == (old self).entry(hour)
+      }
+    }
+  }
+
+  @entries.retain((hour, _) => hour >= now)
+  for hour in span.from..span.until { @entries.get_or_insert(hour, Entry {}).overlay(change) }
+}
+
 pub type Draft { timelines: store.Table<StretchKey, Timeline> = store.Table() }
 
 pub Draft is store.Tables
 
 pub fn Draft.new() -> Draft { Draft {} }
+
+// What has been entered for a stretch and an hour.
+pub spec fn Draft.entry(self, key: StretchKey, hour: Hour) -> Entry {
+  if @timelines.row(key) is some(timeline) { timeline.entry(hour) } else { Entry {} }
+}
 
 // Returns the hours that were set, which leave out any that have passed since they were selected.
 pub fn Draft.set(
@@ -35,14 +58,28 @@ pub fn Draft.set(
   change: Entry,
   now: Hour,
 ) -> Selection {
+  require selection.stretches.end <= coast.size()
+  claim succeeds == (now < selection.span.until <= now + hours.max_hours_ahead)
+  claim if fails { identical(self, old self) }
+
+  // **Edits.** The selection takes the new values, and nothing else that's still to come changes.
+  claim every key: StretchKey, hour: Hour {
+    if succeeds and hour >= now {
+      if selection.span.from <= hour < selection.span.until
+          and any stretch in selection.stretches.first..selection.stretches.end {
+            key == coast.key(stretch)
+          } {
+        @entry(key, hour).is_overlay((old self).entry(key, hour), change)
+      } else {
+        @entry(key, hour) == (old self).entry(key, hour)
+      }
+    }
+  }
+
   target = selection.remaining(now)
   for stretch in target.stretches.first..target.stretches.end {
     var timeline = @timelines.get(coast.key(stretch)) else Timeline {}
-    timeline.entries.retain((hour, _) => hour >= now)
-    for hour in target.span.from..target.span.until {
-      timeline.entries.get_or_insert(hour, Entry {}).overlay(change)
-    }
-
+    timeline.set(target.span, change, now)
     @timelines.put(coast.key(stretch), timeline)
   }
 
@@ -51,14 +88,38 @@ pub fn Draft.set(
 
 // Returns one entry for each hour of the span.
 pub fn Draft.entries(self, coast: Coast, stretch: Size, span: Span) -> List<Entry> {
+  claim result.size == span.until - span.from
+  claim every i, entry in result { entry == @entry(coast.key(stretch), span.from + i) }
+
   timeline = @timelines.get(coast.key(stretch)) else Timeline {}
   List.filled_by(span.until - span.from, i => timeline.entries.get(span.from + i) else Entry {})
 }
 
+// The working values of a stretch in an hour, or none if an element hasn't been entered.
+pub spec fn Draft.at(self, coast: Coast, stretch: Int, hour: Int) -> Conditions? {
+  if not 0 <= stretch < coast.points.size - 1 { return none }
+  @entry((coast.points[stretch], coast.points[stretch + 1]), try Hour.of(hour)).conditions()
+}
+
+pub spec fn Draft.is_complete(self, coast: Coast, from: Int, until: Int) -> Bool {
+  every stretch in 0..coast.size() {
+    every hour in from..until { @at(coast, stretch, hour) is not none }
+  }
+}
+
 // Fails at the first gap, since nothing is ever assumed in place of a forecaster's value.
 pub fn Draft.grid(self, coast: Coast, span: Span) -> Grid {
+  claim succeeds == @is_complete(coast, span.from, span.until)
   claim if succeeds {
     result.rows.size == coast.size() and result.hours == span.until - span.from
+  }
+
+  claim if succeeds {
+    every stretch in 0..coast.size() {
+      every column in 0..result.hours {
+        @at(coast, stretch, span.from + column) == result.rows[stretch][column]
+      }
+    }
   }
 
   var rows = List<List<Conditions>>()

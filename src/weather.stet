@@ -33,6 +33,11 @@ pub data Entry { wind: Wind? = none, waves: Height? = none, visibility: Visibili
 
 // Returns none unless every element has been entered.
 pub fn Entry.conditions(self) -> Conditions? {
+  claim (result is none) == (@wind is none or @waves is none or @visibility is none)
+  claim if result is some(sea) {
+    @wind == sea.wind and @waves == sea.waves and @visibility == sea.visibility
+  }
+
   Conditions { wind: try @wind, waves: try @waves, visibility: try @visibility }
 }
 
@@ -45,7 +50,17 @@ pub fn Entry.missing(self) -> List<Text> {
   names
 }
 
+// The elements that `change` gives are new, and the others are as they were.
+pub spec fn Entry.is_overlay(self, earlier: Entry, change: Entry) -> Bool {
+  @wind == (if change.wind is none { earlier.wind } else { change.wind })
+    and @waves == (if change.waves is none { earlier.waves } else { change.waves })
+    and @visibility
+      == (if change.visibility is none { earlier.visibility } else { change.visibility })
+}
+
 pub fn Entry.overlay(edit self, change: Entry) {
+  claim @is_overlay(old self, change)
+
   @wind = change.wind else @wind
   @waves = change.waves else @waves
   @visibility = change.visibility else @visibility
