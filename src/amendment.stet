@@ -31,7 +31,7 @@ pub type Reason =
   | visibility(from: Visibility, to: Visibility)
 
 // The rule, for claims. It has its own arithmetic, so that a slip in the code can't change it too.
-spec fn is_significant(issued: Conditions, current: Conditions, rules: Rules) -> Bool {
+pub spec fn is_significant(issued: Conditions, current: Conditions, rules: Rules) -> Bool {
   limit = rules.thresholds
   apart = (issued.wind.direction - current.wind.direction).abs()
   (min(apart, 360 - apart) >= limit.direction

@@ -9,6 +9,7 @@ import ./hours { Hour, Span }
 import ./office { Office }
 import ./refusal { Refusal }
 import ./warning { Warning }
+import ./weather { Conditions }
 
 const max_bulletins_kept = 1000
 
@@ -22,6 +23,34 @@ pub data Bulletin { text: Text, approved_by: Text, approved_at: Moment }
 // The values behind the latest full bulletin and its amendments, and the settings that it had.
 pub data Baseline { number: Int, coast: Coast, warnings: List<Warning>, span: Span, values: Grid }
   where values.rows.size == coast.points.size - 1 and values.hours == span.until - span.from
+
+// What was last issued for a stretch and an hour, if anything.
+pub spec fn Baseline.at(self, stretch: Int, hour: Int) -> Conditions? {
+  (try @values.rows.get(stretch)).get(hour - @span.from)
+}
+
+// Rule 4: in an hour that's still to come, the stretch has moved from what was last issued for it.
+pub spec fn Baseline.is_due(self, stretch: Int, draft: Draft, office: Office, now: Hour) -> Bool {
+  rules = amendment.Rules { thresholds: office.amend_at, warnings: office.warnings }
+  any hour in max(@span.from, now)..@span.until {
+    @at(stretch, hour) is some(issued)
+      and draft.at(office.coast, stretch, hour) is some(current)
+      and amendment.is_significant(issued, current, rules)
+  }
+}
+
+spec fn Baseline.is_in_force(self, office: Office, now: Hour) -> Bool {
+  now < @span.until and @coast == office.coast and @warnings == office.warnings
+}
+
+// It's for the same full bulletin as `earlier`, and leaves out just the hours that are over.
+spec fn Baseline.continues(self, earlier: Baseline, now: Hour) -> Bool {
+  @number == earlier.number
+    and @coast == earlier.coast
+    and @warnings == earlier.warnings
+    and @span.from == max(earlier.span.from, now)
+    and @span.until == earlier.span.until
+}
 
 // Every change copies the fields that aren't tables, so the one baseline has a table to itself.
 const baseline_key = 0
@@ -37,8 +66,19 @@ pub Issued is store.Tables
 
 pub fn Issued.new() -> Issued { Issued {} }
 
+pub spec fn Issued.baseline(self) -> Baseline? { @baselines.row(baseline_key) }
+
 // Returns what's left of the baseline, since hours that are over aren't amended.
 fn Issued.in_force(self, office: Office, now: Hour) -> Baseline {
+  claim succeeds == (@baseline() is some(stored) and stored.is_in_force(office, now))
+  claim if succeeds and @baseline() is some(stored) {
+    result.continues(stored, now) and every stretch in 0..office.coast.size() {
+      every hour in result.span.from..result.span.until {
+        result.at(stretch, hour) == stored.at(stretch, hour)
+      }
+    }
+  }
+
   baseline = @baselines.get(baseline_key) else fail Refusal.unissued
   if baseline.span.until <= now { fail Refusal.unissued }
 
@@ -58,7 +98,40 @@ fn Issued.in_force(self, office: Office, now: Hour) -> Baseline {
 // `current` has the working values for the baseline's hours.
 pub data Comparison { baseline: Baseline, current: Grid, plan: Amendment }
 
+spec fn Issued.can_compare(self, draft: Draft, office: Office, now: Hour) -> Bool {
+  @baseline() is some(stored)
+    and stored.is_in_force(office, now)
+    and draft.is_complete(office.coast, max(stored.span.from, now), stored.span.until)
+}
+
 pub fn Issued.compare(self, draft: Draft, office: Office, now: Hour) -> Comparison {
+  claim succeeds == @can_compare(draft, office, now)
+
+  // **Comparison.** The stretches that are picked are those that are due, by the stored baseline.
+  claim if succeeds and @baseline() is some(stored) {
+    result.baseline.continues(stored, now)
+      and result.plan.is_needed.size == office.coast.size()
+      and every stretch, is_needed in result.plan.is_needed {
+        is_needed == stored.is_due(stretch, draft, office, now)
+      }
+  }
+
+  claim if succeeds and @baseline() is some(stored) {
+    Span { from, until } = result.baseline.span
+    result.plan.values.rows.size == office.coast.size()
+      and result.plan.values.hours == until - from
+      and every stretch, is_needed in result.plan.is_needed {
+        every hour in from..until {
+          some(result.plan.values.rows[stretch][hour - from])
+            == if is_needed {
+              draft.at(office.coast, stretch, hour)
+            } else {
+              stored.at(stretch, hour)
+            }
+        }
+      }
+  }
+
   baseline = @in_force(office, now)
   current = draft.grid(office.coast, baseline.span)
   plan = amendment.plan(baseline.values, current, office.amendment_rules())
