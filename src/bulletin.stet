@@ -12,7 +12,7 @@ pub fn full(number: Int, grid: Grid, span: Span, office: Office) -> Text {
   require grid.rows.size == office.coast.size() and grid.hours == span.until - span.from
   claim layout.is_full(result, number, grid, span, office)
 
-  everywhere = List.filled(grid.rows.size, true)
+  everywhere = grid.rows.map(_ => true)
   "COASTAL FORECAST {number}\n" + body(grid, everywhere, span, office)
 }
 
@@ -20,7 +20,7 @@ pub fn full(number: Int, grid: Grid, span: Span, office: Office) -> Text {
 pub fn amending(number: Int, amends: Int, plan: Amendment, span: Span, office: Office) -> Text {
   require plan.values.rows.size == office.coast.size()
     and plan.values.hours == span.until - span.from
-  claim layout.is_amendment(result, number, amends, plan, span, office)
+  claim layout.is_amendment(result, number, amends, plan.values, plan.is_needed, span, office)
 
   "COASTAL FORECAST {number}, AMENDING {amends}\n"
     + body(plan.values, plan.is_needed, span, office)
@@ -33,8 +33,10 @@ fn body(grid: Grid, wanted: [Bool], span: Span, office: Office) -> Text {
 
   areas = merge.areas(grid, wanted, office.merge_rules())
   paragraphs = areas.map(area => area_text(area, span, office))
-  "Valid {hours.long_text(span.from)} until {hours.long_text(span.until)} UTC.\n"
+  text = "Valid {hours.long_text(span.from)} until {hours.long_text(span.until)} UTC.\n"
     + paragraphs.join("")
+  proof layout.tells_by(text, areas, paragraphs, grid, wanted, span, office)
+  text
 }
 
 fn area_text(area: Area, span: Span, office: Office) -> Text {

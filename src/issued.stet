@@ -1,4 +1,6 @@
 // The bulletins that have been approved, and the step from a proof to one of them.
+part issued_terms
+
 import server/store
 import ./amendment { Amendment }
 import ./bulletin
@@ -6,6 +8,7 @@ import ./coast { Coast }
 import ./draft { Draft, span_ahead }
 import ./grid { Grid }
 import ./hours { Hour, Span }
+import ./layout
 import ./office { Office }
 import ./refusal { Refusal }
 import ./warning { Warning }
@@ -24,34 +27,6 @@ pub data Bulletin { text: Text, approved_by: Text, approved_at: Moment }
 pub data Baseline { number: Int, coast: Coast, warnings: List<Warning>, span: Span, values: Grid }
   where values.rows.size == coast.points.size - 1 and values.hours == span.until - span.from
 
-// What was last issued for a stretch and an hour, if anything.
-pub spec fn Baseline.at(self, stretch: Int, hour: Int) -> Conditions? {
-  (try @values.rows.get(stretch)).get(hour - @span.from)
-}
-
-// Rule 4: in an hour that's still to come, the stretch has moved from what was last issued for it.
-pub spec fn Baseline.is_due(self, stretch: Int, draft: Draft, office: Office, now: Hour) -> Bool {
-  rules = amendment.Rules { thresholds: office.amend_at, warnings: office.warnings }
-  any hour in max(@span.from, now)..@span.until {
-    @at(stretch, hour) is some(issued)
-      and draft.at(office.coast, stretch, hour) is some(current)
-      and amendment.is_significant(issued, current, rules)
-  }
-}
-
-spec fn Baseline.is_in_force(self, office: Office, now: Hour) -> Bool {
-  now < @span.until and @coast == office.coast and @warnings == office.warnings
-}
-
-// It's for the same full bulletin as `earlier`, and leaves out just the hours that are over.
-spec fn Baseline.continues(self, earlier: Baseline, now: Hour) -> Bool {
-  @number == earlier.number
-    and @coast == earlier.coast
-    and @warnings == earlier.warnings
-    and @span.from == max(earlier.span.from, now)
-    and @span.until == earlier.span.until
-}
-
 // Every change copies the fields that aren't tables, so the one baseline has a table to itself.
 const baseline_key = 0
 
@@ -66,17 +41,12 @@ pub Issued is store.Tables
 
 pub fn Issued.new() -> Issued { Issued {} }
 
-pub spec fn Issued.baseline(self) -> Baseline? { @baselines.row(baseline_key) }
-
 // Returns what's left of the baseline, since hours that are over aren't amended.
 fn Issued.in_force(self, office: Office, now: Hour) -> Baseline {
   claim succeeds == (@baseline() is some(stored) and stored.is_in_force(office, now))
   claim if succeeds and @baseline() is some(stored) {
-    result.continues(stored, now) and every stretch in 0..office.coast.size() {
-      every hour in result.span.from..result.span.until {
-        result.at(stretch, hour) == stored.at(stretch, hour)
-      }
-    }
+    result.continues(stored, now)
+      and every stretch in 0..office.coast.size() { result.has_values_of(stretch, stored) }
   }
 
   baseline = @baselines.get(baseline_key) else fail Refusal.unissued
@@ -97,12 +67,6 @@ fn Issued.in_force(self, office: Office, now: Hour) -> Baseline {
 
 // `current` has the working values for the baseline's hours.
 pub data Comparison { baseline: Baseline, current: Grid, plan: Amendment }
-
-spec fn Issued.can_compare(self, draft: Draft, office: Office, now: Hour) -> Bool {
-  @baseline() is some(stored)
-    and stored.is_in_force(office, now)
-    and draft.is_complete(office.coast, max(stored.span.from, now), stored.span.until)
-}
 
 pub fn Issued.compare(self, draft: Draft, office: Office, now: Hour) -> Comparison {
   claim succeeds == @can_compare(draft, office, now)
@@ -142,6 +106,12 @@ pub fn Issued.compare(self, draft: Draft, office: Office, now: Hour) -> Comparis
 data Composed { text: Text, baseline: Baseline }
 
 fn Issued.compose(self, request: Request, draft: Draft, office: Office, now: Hour) -> Composed {
+  claim succeeds == @can_compose(request, draft, office, now)
+  claim if succeeds { @leaves(result.baseline, request, draft, office, now) }
+  claim if succeeds {
+    @is_text_of(result.text, result.baseline, request, draft, office, now)
+  }
+
   number = @last_number + 1
   match request {
     :full(until) => {
@@ -164,6 +134,9 @@ fn Issued.compose(self, request: Request, draft: Draft, office: Office, now: Hou
 }
 
 pub fn Issued.proof(self, request: Request, draft: Draft, office: Office, now: Hour) -> Proof {
+  claim succeeds == @can_compose(request, draft, office, now)
+  claim if succeeds { result.request == request }
+
   Proof { request, text: @compose(request, draft, office, now).text }
 }
 
@@ -183,12 +156,37 @@ pub fn Issued.approve(
     result == @last_number == old @last_number + 1
       and @bulletins.get(result) is some(issued)
       and issued.text == proof.text
+      and issued.approved_by == forecaster
+      and issued.approved_at == now
   }
 
   claim if fails { identical(self, old self) }
 
+  // **Acceptance.** A proof is accepted exactly when asking for it again would give the same text.
+  spec hour = hours.hour_of(now)
+  claim if succeeds { (old self).can_compose(proof.request, draft, office, hour) }
+  claim if (old self).proof(proof.request, draft, office, hour) returns fresh {
+    succeeds == (fresh.text == proof.text)
+  }
+
+  // **Baseline.** Later edits are measured from the values that the text tells of.
+  claim if succeeds {
+    @baseline() is some(next)
+      and (old self).leaves(next, proof.request, draft, office, hour)
+      and (old self).is_text_of(proof.text, next, proof.request, draft, office, hour)
+  }
+
+  // **Harm.** An approval leaves no amendment due, and no warning missing or outdated.
+  claim if succeeds {
+    @baseline() is some(next) and next.is_up_to_date(draft, office, hour)
+  }
+
   current = @compose(proof.request, draft, office, hours.hour_of(now))
   if current.text != proof.text { fail Refusal.stale }
+
+  spec composed = current.baseline
+  prove @is_text_of(proof.text, composed, proof.request, draft, office, hour)
+  proof settles(self, composed, proof.request, draft, office, hour)
 
   @last_number += 1
   @baselines.put(baseline_key, current.baseline)
@@ -199,5 +197,6 @@ pub fn Issued.approve(
     approved_at: now,
   })
 
+  prove @baseline() is some(next) and identical(next, composed)
   @last_number
 }

@@ -1,7 +1,6 @@
 // What it means for a text to be a true bulletin. Only claims use this, and none of it runs.
 part layout_lemmas
 
-import ./amendment { Amendment }
 import ./grid { Grid }
 import ./hours { Span }
 import ./merge { Area }
@@ -12,37 +11,29 @@ import ./warning { Warning }
 
 // A full bulletin tells of every stretch on the coast.
 pub spec fn is_full(text: [u8], number: Int, grid: Grid, span: Span, office: Office) -> Bool {
-  any body: Text, wanted: List<Bool> {
-    text == title(number) + "\n" + body.bytes
-      and (every is_wanted in wanted { is_wanted })
-      and tells(body, grid, wanted, span, office)
-  }
+  body = text.strip_prefix(title(number) + "\n") else return false
+  tells(body, grid, grid.rows.map(_ => true), span, office)
 }
 
-// An amendment tells of the stretches that need it, and of no others.
+// An amendment tells of the stretches that are wanted, and of no others.
 pub spec fn is_amendment(
   text: [u8],
   number: Int,
   amends: Int,
-  plan: Amendment,
+  grid: Grid,
+  wanted: [Bool],
   span: Span,
   office: Office,
 ) -> Bool {
-  any body: Text {
-    text
-        == title(number)
-          + ", AMENDING "
-          + signed_decimal(amends)
-          + "\n"
-          + body.bytes
-          + "\nOther stretches are as last issued.\n"
-      and tells(body, plan.values, plan.is_needed, span, office)
-  }
+  rest = text.strip_prefix(title(number) + ", AMENDING " + signed_decimal(amends) + "\n")
+    else return false
+  body = rest.strip_suffix("\nOther stretches are as last issued.\n") else return false
+  tells(body, grid, wanted, span, office)
 }
 
 spec fn title(number: Int) -> [u8] { "COASTAL FORECAST " + signed_decimal(number) }
 
-spec fn validity(span: Span) -> [u8] {
+pub spec fn validity(span: Span) -> [u8] {
   "Valid "
     + hours.long_text(span.from).bytes
     + " until "
@@ -52,18 +43,23 @@ spec fn validity(span: Span) -> [u8] {
 
 // After the line that says when it's valid, the text has a paragraph for each area, and no more.
 pub spec fn tells(text: [u8], grid: Grid, wanted: [Bool], span: Span, office: Office) -> Bool {
+  opaque
   wanted.size == grid.rows.size == office.coast.points.size - 1
     and grid.hours == span.until - span.from
     and any areas: List<Area>, paragraphs: List<Text> {
       text == validity(span) + paragraphs.join("")
-        and paragraphs.size == areas.size
-        and (every at in 0..areas.size { is_paragraph(paragraphs[at], areas[at], span, office) })
+        and are_paragraphs(paragraphs, areas, span, office)
         and covers(areas, grid, wanted, office)
     }
 }
 
+pub spec fn are_paragraphs(texts: [Text], areas: [Area], span: Span, office: Office) -> Bool {
+  texts.size == areas.size
+    and every at in 0..areas.size { is_paragraph(texts[at], areas[at], span, office) }
+}
+
 // The areas have each wanted stretch once and each hour once, and hide no warning.
-spec fn covers(areas: [Area], grid: Grid, wanted: [Bool], office: Office) -> Bool {
+pub spec fn covers(areas: [Area], grid: Grid, wanted: [Bool], office: Office) -> Bool {
   (every stretch in 0..wanted.size {
     areas.count(area => area.has(stretch)) == if wanted[stretch] { 1 } else { 0 }
   })
@@ -116,10 +112,9 @@ pub proof fn no_warning_is_left_out(
   require office.warnings.has(warning) and warning.applies_to(grid.rows[stretch][hour])
   claim text.bytes.contains(phrases.notice(warning))
 
+  unfold tells(text, grid, wanted, span, office)
   prove every areas: List<Area>, paragraphs: List<Text> {
-    if paragraphs.size == areas.size
-        and (every at in 0..areas.size { is_paragraph(paragraphs[at], areas[at], span, office) })
-        and covers(areas, grid, wanted, office) {
+    if are_paragraphs(paragraphs, areas, span, office) and covers(areas, grid, wanted, office) {
       (validity(span) + paragraphs.join("")).contains(phrases.notice(warning))
     }
   } by {

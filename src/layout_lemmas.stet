@@ -1,6 +1,24 @@
 // Follows a warning from a value to its period, its line, its paragraph and the whole text.
 part of layout
 
+pub proof fn tells_by(
+  text: [u8],
+  areas: List<Area>,
+  paragraphs: List<Text>,
+  grid: Grid,
+  wanted: [Bool],
+  span: Span,
+  office: Office,
+) {
+  require wanted.size == grid.rows.size == office.coast.points.size - 1
+  require grid.hours == span.until - span.from
+  require text == validity(span) + paragraphs.join("")
+  require are_paragraphs(paragraphs, areas, span, office), covers(areas, grid, wanted, office)
+  claim tells(text, grid, wanted, span, office)
+
+  unfold tells(text, grid, wanted, span, office)
+}
+
 proof fn area_warns(
   area: Area,
   grid: Grid,

@@ -1,0 +1,143 @@
+// The terms that issued.stet's claims use. None of this runs.
+part of issued
+
+// What was last issued for a stretch and an hour, if anything.
+pub spec fn Baseline.at(self, stretch: Int, hour: Int) -> Conditions? {
+  (try @values.rows.get(stretch)).get(hour - @span.from)
+}
+
+spec fn Baseline.has_working_values(self, stretch: Int, draft: Draft) -> Bool {
+  every hour in @span.from..@span.until { @at(stretch, hour) == draft.at(@coast, stretch, hour) }
+}
+
+spec fn Baseline.has_values_of(self, stretch: Int, earlier: Baseline) -> Bool {
+  every hour in @span.from..@span.until { @at(stretch, hour) == earlier.at(stretch, hour) }
+}
+
+// Rule 4: in an hour that's still to come, the stretch has moved from what was last issued for it.
+pub spec fn Baseline.is_due(self, stretch: Int, draft: Draft, office: Office, now: Hour) -> Bool {
+  rules = amendment.Rules { thresholds: office.amend_at, warnings: office.warnings }
+  any hour in max(@span.from, now)..@span.until {
+    @at(stretch, hour) is some(issued)
+      and draft.at(office.coast, stretch, hour) is some(current)
+      and amendment.is_significant(issued, current, rules)
+  }
+}
+
+spec fn Baseline.is_in_force(self, office: Office, now: Hour) -> Bool {
+  now < @span.until and @coast == office.coast and @warnings == office.warnings
+}
+
+// It's for the same full bulletin as `earlier`, and leaves out just the hours that are over.
+spec fn Baseline.continues(self, earlier: Baseline, now: Hour) -> Bool {
+  @number == earlier.number
+    and @coast == earlier.coast
+    and @warnings == earlier.warnings
+    and @span.from == max(earlier.span.from, now)
+    and @span.until == earlier.span.until
+}
+
+pub spec fn Issued.baseline(self) -> Baseline? { @baselines.row(baseline_key) }
+
+spec fn Issued.can_compare(self, draft: Draft, office: Office, now: Hour) -> Bool {
+  @baseline() is some(stored)
+    and stored.is_in_force(office, now)
+    and draft.is_complete(office.coast, max(stored.span.from, now), stored.span.until)
+}
+
+spec fn Issued.can_compose(
+  self,
+  request: Request,
+  draft: Draft,
+  office: Office,
+  now: Hour,
+) -> Bool {
+  match request {
+    :full(until) =>
+      now < until <= now + hours.max_hours_ahead and draft.is_complete(office.coast, now, until)
+    :amendment => @can_compare(draft, office, now)
+      and @baseline() is some(stored)
+      and any stretch in 0..office.coast.size() { stored.is_due(stretch, draft, office, now) }
+  }
+}
+
+// A full bulletin leaves the working values of every stretch as the baseline, and an amendment
+// leaves those of the stretches that were due. The others keep what was issued for them before.
+spec fn Issued.leaves(
+  self,
+  next: Baseline,
+  request: Request,
+  draft: Draft,
+  office: Office,
+  now: Hour,
+) -> Bool {
+  next.coast == office.coast and next.warnings == office.warnings and match request {
+    :full(until) => next.number == @last_number + 1
+      and next.span.from == now
+      and next.span.until == until
+      and every stretch in 0..office.coast.size() { next.has_working_values(stretch, draft) }
+    :amendment => @baseline() is some(stored)
+      and next.continues(stored, now)
+      and every stretch in 0..office.coast.size() {
+        if stored.is_due(stretch, draft, office, now) {
+          next.has_working_values(stretch, draft)
+        } else {
+          next.has_values_of(stretch, stored)
+        }
+      }
+  }
+}
+
+// The text is the next bulletin, and tells of `next`: all of it, or the stretches that were due.
+spec fn Issued.is_text_of(
+  self,
+  text: Text,
+  next: Baseline,
+  request: Request,
+  draft: Draft,
+  office: Office,
+  now: Hour,
+) -> Bool {
+  match request {
+    :full(_) => layout.is_full(text, @last_number + 1, next.values, next.span, office)
+    :amendment => {
+      stored = @baseline() else return false
+      due = range_list(0, office.coast.size())
+        .map(stretch => stored.is_due(stretch, draft, office, now))
+      layout.is_amendment(
+        text,
+        @last_number + 1,
+        stored.number,
+        next.values,
+        due,
+        next.span,
+        office,
+      )
+    }
+  }
+}
+
+spec fn Baseline.is_up_to_date(self, draft: Draft, office: Office, now: Hour) -> Bool {
+  every stretch in 0..office.coast.size() {
+    not @is_due(stretch, draft, office, now) and every hour in @span.from..@span.until {
+      @at(stretch, hour) is some(told)
+        and draft.at(office.coast, stretch, hour) is some(entered)
+        and every warning in office.warnings {
+          warning.applies_to(told) == warning.applies_to(entered)
+        }
+    }
+  }
+}
+
+proof fn settles(
+  issued: Issued,
+  next: Baseline,
+  request: Request,
+  draft: Draft,
+  office: Office,
+  now: Hour,
+) {
+  require issued.can_compose(request, draft, office, now)
+  require issued.leaves(next, request, draft, office, now)
+  claim next.is_up_to_date(draft, office, now)
+}
