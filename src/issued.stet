@@ -158,6 +158,7 @@ pub fn Issued.approve(
       and issued.text == proof.text
       and issued.approved_by == forecaster
       and issued.approved_at == now
+      and layout.has_number(issued.text, result)
   }
 
   claim if fails { identical(self, old self) }

@@ -33,6 +33,21 @@ pub spec fn is_amendment(
 
 spec fn title(number: Int) -> [u8] { "COASTAL FORECAST " + signed_decimal(number) }
 
+// The title is followed by the end of its line, or by what the bulletin amends.
+pub spec fn has_number(text: [u8], number: Int) -> Bool {
+  text.starts_with(title(number) + "\n") or text.starts_with(title(number) + ",")
+}
+
+// **Once.** Each approval takes a new number, so no text can be issued under two of them.
+pub proof fn has_one_number(text: [u8], a: Int, b: Int) {
+  require has_number(text, a) and has_number(text, b)
+  require a >= 0 and b >= 0
+  claim a == b
+
+  number_reads_back_at(text, 17, a)
+  number_reads_back_at(text, 17, b)
+}
+
 pub spec fn validity(span: Span) -> [u8] {
   "Valid "
     + hours.long_text(span.from).bytes
