@@ -201,3 +201,26 @@ pub fn Issued.approve(
   prove @baseline() is some(next) and identical(next, composed)
   @last_number
 }
+
+// ## Rules for every change, which State.rules applies
+
+// Bulletins are added one at a time under the next number, are never edited, and are dropped only
+// once 1,000 later ones have been issued.
+pub fn Issued.keeps_bulletins(self, before: Issued) -> Bool {
+  is_issuing = @last_number != before.last_number
+  if is_issuing and not (@last_number - 1 == before.last_number and @bulletins.has(@last_number)) {
+    return false
+  }
+
+  @bulletins.all_changes(before.bulletins, (number, earlier, later) => match (earlier, later) {
+    (none, _) => is_issuing and number == @last_number
+    (some(_), none) => is_issuing and number <= @last_number - 1000
+    (some(a), some(b)) => a == b
+  })
+}
+
+// Otherwise an edit could move what later edits are measured from, with nobody being told.
+pub fn Issued.keeps_baseline(self, before: Issued) -> Bool {
+  @last_number != before.last_number
+    or @baselines.all_changes(before.baselines, (_, earlier, later) => earlier == later)
+}

@@ -117,15 +117,27 @@ spec fn Issued.is_text_of(
   }
 }
 
+spec fn Baseline.has_current_warnings(self, stretch: Int, draft: Draft) -> Bool {
+  every hour in @span.from..@span.until {
+    @at(stretch, hour) is some(told)
+      and draft.at(@coast, stretch, hour) is some(entered)
+      and every warning in @warnings { warning.applies_to(told) == warning.applies_to(entered) }
+  }
+}
+
 spec fn Baseline.is_up_to_date(self, draft: Draft, office: Office, now: Hour) -> Bool {
   every stretch in 0..office.coast.size() {
-    not @is_due(stretch, draft, office, now) and every hour in @span.from..@span.until {
-      @at(stretch, hour) is some(told)
-        and draft.at(office.coast, stretch, hour) is some(entered)
-        and every warning in office.warnings {
-          warning.applies_to(told) == warning.applies_to(entered)
-        }
-    }
+    not @is_due(stretch, draft, office, now) and @has_current_warnings(stretch, draft)
+  }
+}
+
+// Each stretch of the baseline has its working values or those that it had before, and either way
+// has the warnings that its working values call for.
+pub spec fn Issued.has_true_baseline(self, before: Issued, draft: Draft) -> Bool {
+  @baseline() is some(next) and every stretch in 0..next.coast.size() {
+    next.has_current_warnings(stretch, draft)
+      and (next.has_working_values(stretch, draft)
+        or (before.baseline() is some(stored) and next.has_values_of(stretch, stored)))
   }
 }
 

@@ -9,7 +9,23 @@ pub type State { pub draft: Draft = Draft.new(), pub issued: Issued = Issued.new
 pub State is store.Tables
 
 pub State is saved_state.Stored {
-  fn rules(_before: State, _after: State, edit _tx: saved_state.Tx) {}
+  // These run after every change, and are proved of every command, including any that's added.
+  fn rules(before: State, after: State, edit tx: saved_state.Tx) {
+    State { draft, issued } = after  // A new field won't compile until it's listed here.
+
+    kept_bulletins =
+      tx.keeps_rule("issued bulletins stay as they are", issued.keeps_bulletins(before.issued))
+    proved require kept_bulletins
+
+    kept_baseline =
+      tx.keeps_rule("only a bulletin moves the baseline", issued.keeps_baseline(before.issued))
+    proved require kept_baseline
+
+    // This one reads the whole forecast, so it's proved and never run.
+    if issued.last_number != before.issued.last_number {
+      proved require issued.has_true_baseline(before.issued, draft)
+    }
+  }
 }
 
 pub const database = saved_state.Database<State>.new()
