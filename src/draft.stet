@@ -136,3 +136,10 @@ pub fn Draft.grid(self, coast: Coast, span: Span) -> Grid {
 
   Grid { hours: span.until - span.from, rows }
 }
+
+// A rule for every change: a value for an hour that isn't over may be replaced, but never erased.
+pub spec fn Draft.keeps_values(self, before: Draft, now: Hour) -> Bool {
+  every key: StretchKey, hour: Hour {
+    if hour >= now { @entry(key, hour).has_elements_of(before.entry(key, hour)) }
+  }
+}

@@ -2,6 +2,7 @@
 import server/saved_state
 import server/store
 import ./draft { Draft }
+import ./hours
 import ./issued { Issued }
 
 pub type State { pub draft: Draft = Draft.new(), pub issued: Issued = Issued.new() }
@@ -21,7 +22,8 @@ pub State is saved_state.Stored {
       tx.keeps_rule("only a bulletin moves the baseline", issued.keeps_baseline(before.issued))
     proved require kept_baseline
 
-    // This one reads the whole forecast, so it's proved and never run.
+    // These two read the whole forecast, so they're proved and never run.
+    proved require draft.keeps_values(before.draft, hours.hour_of(tx.now))
     if issued.last_number != before.issued.last_number {
       proved require issued.has_true_baseline(before.issued, draft)
     }

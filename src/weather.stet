@@ -58,6 +58,12 @@ pub spec fn Entry.is_overlay(self, earlier: Entry, change: Entry) -> Bool {
       == (if change.visibility is none { earlier.visibility } else { change.visibility })
 }
 
+pub spec fn Entry.has_elements_of(self, earlier: Entry) -> Bool {
+  (@wind is not none or earlier.wind is none)
+    and (@waves is not none or earlier.waves is none)
+    and (@visibility is not none or earlier.visibility is none)
+}
+
 pub fn Entry.overlay(edit self, change: Entry) {
   claim @is_overlay(old self, change)
 
