@@ -39,7 +39,7 @@ fn Session.run_command(edit self, line: Str, office: Office) -> Reply {
       @selection = selection
       Reply { status: "selected {describe(selection, office.coast)}" }
     }
-    :set(change) => @set(change, office, now)
+    :set(change) => @set(change, office)
     :show => {
       selection = (@selection else fail Refusal.unselected).remaining(now)
       Reply {
@@ -57,13 +57,17 @@ fn Session.run_command(edit self, line: Str, office: Office) -> Reply {
   }
 }
 
-fn Session.set(edit self, change: Entry, office: Office, now: Hour) -> Reply {
+fn Session.set(edit self, change: Entry, office: Office) -> Reply {
   selection = @selection else fail Refusal.unselected
   @proof = none
-  changed = database.change(
-    rules.no_caller(),
-    (state, tx) => state.draft.set(office.coast, selection, change, hours.hour_of(tx.now)),
-  )
+  (changed, saved_in) = database.change(rules.no_caller(), (state, tx) => {
+    hour = hours.hour_of(tx.now)
+    (state.draft.set(office.coast, selection, change, hour), hour)
+  })
+
+  // An edit drops the hours that are over, so comparing from an earlier one would find a gap. The
+  // hour may have turned during the save, and the store's time stands still if the clock goes back.
+  now = max(saved_in, hours.hour_of(Clock.now()))
   Reply { body: reminder(office, now), status: "set {describe(changed, office.coast)}" }
 }
 

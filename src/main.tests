@@ -1,7 +1,9 @@
 // These tests run the real main on a simulated network, disk and clock.
 import tasks
 import time
-import server/scenarios { checkpoint, move_clock, power_loss, start, wait, write_bytes }
+import server/scenarios {
+  checkpoint, move_clock, power_loss, set_disk_fault, start, wait, write_bytes,
+}
 
 with scenarios
 
@@ -332,6 +334,43 @@ test "an edit says when an amendment is due, and CHECK says why" {
           2027-01-07T18 2027-01-07T20  loses gale warning, wind shifts 55 degrees, visibility 20000 -> 900 m
       OK 2 stretches need an amendment to bulletin 1
       """
+  })
+}
+
+const one_is_due = "  1 stretch needs an amendment to bulletin 1: CHECK says why"
+
+fn set_clock(to: Str) {
+  move_clock((time.parse(to) else panic("that's a time")) - Moment.from_ms(checkpoint().at))
+}
+
+test "an edit that's being saved as the hour turns still says that an amendment is due" {
+  with_server(() => {
+    issue_forecast()
+    names = List.filled_by(8, at => "console {at}")
+    for name in names {
+      sign_in(name, "ann")
+      run(name, ["SELECT 1 now +6"])
+    }
+
+    // The later edits drop the hour that has just ended, and are saved along with earlier ones.
+    set_disk_fault(:slow(2s))
+    set_clock("2027-01-07T06:59:59Z")
+    replies = tasks.map_index(names.size, at => {
+      _ = tasks.sleep(200ms * at)
+      send(names[at], "SET wind sw 30")
+    })
+
+    for reply in replies { expect body_of(reply) == one_is_due }
+  })
+}
+
+test "so does an edit that's made once the clock has been put back across the hour" {
+  with_server(() => {
+    issue_forecast()
+    set_clock("2027-01-07T07:00:05Z")
+    run("bo", ["SELECT 1 now +6", "SET waves 2"])
+    move_clock(-20s)
+    expect body_of(send("bo", "SET wind sw 30")) == one_is_due
   })
 }
 
