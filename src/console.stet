@@ -1,10 +1,11 @@
 // Carries out one forecaster's commands. A write gets its reply only once it's on disk.
 import time
 import server/rules
+import server/saved_state
 import ./coast { Coast }
-import ./draft { Selection }
+import ./draft { Draft, Selection }
 import ./hours { Hour }
-import ./issued { Comparison, Proof, Request }
+import ./issued { Comparison, Issued, Proof, Request }
 import ./listing
 import ./office { Office }
 import ./protocol
@@ -20,6 +21,14 @@ pub data Session { forecaster: Text, selection: Selection? = none, proof: Proof?
 
 // Any failure ends proof mode, so that an APPROVE after a mistyped PROOF can't issue an older one.
 pub fn Session.run(edit self, line: Str, office: Office) -> Reply {
+  claim if fails { @proof is none }
+
+  // **Proof mode.** A session only holds a proof that a reply has shown, and only approves that.
+  claim if succeeds and @proof is some(held) { old @proof == held or result.body == held.text }
+  claim before Issued.approve(_, proof, _, _, forecaster, _) {
+    old @proof == proof and forecaster == old @forecaster
+  }
+
   @run_command(line, office) catch e {
     @proof = none
     fail e
@@ -58,6 +67,17 @@ fn Session.run_command(edit self, line: Str, office: Office) -> Reply {
 }
 
 fn Session.set(edit self, change: Entry, office: Office) -> Reply {
+  // **Confirmation.** The reply is OK only once the store has saved this edit of this selection.
+  claim if succeeds {
+    saved_state.Database.change returned _ and Draft.set returned _
+  }
+
+  claim before Draft.set(_, coast, selection, entry, _) {
+    coast == office.coast and old @selection == selection and entry == change
+  }
+
+  claim if succeeds { @proof is none }
+
   selection = @selection else fail Refusal.unselected
   @proof = none
   (changed, saved_in) = database.change(rules.no_caller(), (state, tx) => {
@@ -99,6 +119,12 @@ fn Session.enter_proof_mode(edit self, request: Request, office: Office, now: Ho
 }
 
 fn Session.approve(edit self, office: Office) -> Reply {
+  claim if succeeds {
+    saved_state.Database.change returned _ and Issued.approve returned _
+  }
+
+  claim @proof is none
+
   proof = @proof.take() else fail Refusal.unproofed
   forecaster = @forecaster
   number = database.change(

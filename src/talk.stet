@@ -17,6 +17,11 @@ pub const options = listener.Options { shutdown_timeout: 4s }
 const signed_in_idle_timeout = 12h
 
 pub fn handle_connection(edit connection: listener.Connection, office: Office, tokens: Tokens) {
+  // **Sign-in.** No command runs without a valid token, or under anyone else's name.
+  claim before Session.run(session, _, _) {
+    auth_throttle.verify_token_text returned :valid(session.forecaster)
+  }
+
   var session = Session { forecaster: sign_in(edit connection, tokens) else return }
   connection.idle_timeout = signed_in_idle_timeout
   loop {
