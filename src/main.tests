@@ -78,6 +78,29 @@ test "a console stays open through a quiet hour, until QUIT" {
   })
 }
 
+test "silence closes a connection after a minute, or after 12 hours once it has signed in" {
+  with_server(() => {
+    expect not write_bytes("eve", "", 1s).is_closed()
+    wait(50s)
+    expect not write_bytes("eve", "", 1s).is_closed()
+    wait(15s)
+    expect send("eve", "").ends_with("ERR idle: nothing was sent for too long")
+
+    wait(11h + 55m, jumps: 10)
+    run("ann", ["COAST"])
+    wait(10m, jumps: 2)
+    expect write_bytes("bo", "", 1s).is_closed()
+  })
+}
+
+test "a line of over 1,024 bytes closes the connection" {
+  with_server(() => {
+    run("ann", ["COAST".pad_end(1024)])
+    reply = write_bytes("ann", "{"COAST".pad_end(1025)}\n", 1s)
+    expect reply.bytes() == "ERR long: a line is at most 1024 bytes\n" and reply.is_closed()
+  })
+}
+
 test "a forecaster selects stretches and hours, and sets their values" {
   with_server(() => {
     expect send("ann", "SET waves 2") == "ERR unselected: SELECT some stretches and hours first"
@@ -334,6 +357,67 @@ test "an edit says when an amendment is due, and CHECK says why" {
           2027-01-07T18 2027-01-07T20  loses gale warning, wind shifts 55 degrees, visibility 20000 -> 900 m
       OK 2 stretches need an amendment to bulletin 1
       """
+  })
+}
+
+test "after a power failure, edits are still measured from what was issued" {
+  with_server(() => {
+    issue_forecast()
+    run("bo", ["SELECT 1 now +1", "SET waves 3", "SELECT 2 +20 +21", "SET wind sw 14"])
+    power_loss()
+    start([])
+    sign_in("later", "ann")
+    run("later", ["SELECT 1 now +1", "SET waves 3.5", "SELECT 2 +20 +21", "SET wind sw 15"])
+    expect send("later", "CHECK") == """
+        1 Lindesnes to Obrestad
+          2027-01-07T06 2027-01-07T07  waves 2.0 -> 3.5 m
+        2 Obrestad to Fedje
+          2027-01-08T02 2027-01-08T03  gains gale warning, wind 10 -> 15 m/s
+      OK 2 stretches need an amendment to bulletin 1
+      """
+  })
+}
+
+test "once a warning's threshold is changed, each edit asks for a full bulletin" {
+  with_server(() => {
+    issue_forecast()
+    power_loss()
+    scenarios.write_file("config.json", config_file.replace(`"wind": 15`, `"wind": 10`))
+    start([])
+    sign_in("later", "ann")
+    run("later", ["SELECT 1 now +1"])
+    expect send("later", "SET waves 2").starts_with("  outdated: ")
+    expect send("later", each("CHECK", "PROOF")).starts_with("ERR outdated: ")
+    expect send("later", "PROOF +24")
+      .contains("Obrestad to Fedje\n    Thu 06-Fri 06: WARNING: gale.")
+    run("later", ["APPROVE", "CHECK"])
+  })
+}
+
+test "a shorter full bulletin replaces a longer one, and hours past its end need no amendment" {
+  with_server(() => {
+    issue_forecast()
+    run("bo", ["PROOF +6", "APPROVE", "SELECT 1 +6 +24", "SET wind sw 30"])
+    expect send("bo", "CHECK") == "OK 0 stretches need an amendment to bulletin 2"
+    run("bo", ["SELECT 1 +5 +6"])
+    expect send("bo", "SET wind sw 30").starts_with("  1 stretch needs an amendment to bulletin 2")
+  })
+}
+
+test "an edit that races an approval either stops it, or is due for an amendment" {
+  with_server(() => {
+    enter_forecast()
+    run("ann", ["SELECT 1 now +1"])
+    proof = send("bo", "PROOF +24")
+    commands = [("ann", "SET wind sw 30"), ("bo", "APPROVE")]
+    replies = simulate(only: [], () => tasks.map(commands, ((name, line)) => send(name, line)))
+    expect replies[0].contains("OK set")
+    if replies[1].starts_with("ERR stale") {
+      expect send("bo", "BULLETIN").starts_with("ERR missing")
+    } else {
+      expect replies[1] == "OK issued bulletin 1" and body_of(replies[0]) == one_is_due
+      expect body_of(send("bo", "BULLETIN")) == body_of(proof)
+    }
   })
 }
 
