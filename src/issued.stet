@@ -185,9 +185,7 @@ pub fn Issued.approve(
   current = @compose(proof.request, draft, office, hours.hour_of(now))
   if current.text != proof.text { fail Refusal.stale }
 
-  spec composed = current.baseline
-  prove @is_text_of(proof.text, composed, proof.request, draft, office, hour)
-  proof settles(self, composed, proof.request, draft, office, hour)
+  proof settles(self, current.baseline, proof.request, draft, office, hour)
 
   @last_number += 1
   @baselines.put(baseline_key, current.baseline)
@@ -198,7 +196,6 @@ pub fn Issued.approve(
     approved_at: now,
   })
 
-  prove @baseline() is some(next) and identical(next, composed)
   @last_number
 }
 

@@ -43,9 +43,6 @@ pub proof fn has_one_number(text: [u8], a: Int, b: Int) {
   require has_number(text, a) and has_number(text, b)
   require a >= 0 and b >= 0
   claim a == b
-
-  number_reads_back_at(text, 17, a)
-  number_reads_back_at(text, 17, b)
 }
 
 pub spec fn validity(span: Span) -> [u8] {

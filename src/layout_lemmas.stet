@@ -1,6 +1,7 @@
-// Follows a warning from a value to its period, its line, its paragraph and the whole text.
+// The steps that the proofs about a bulletin's layout need.
 part of layout
 
+// Names the areas and the paragraphs that `tells` says exist.
 pub proof fn tells_by(
   text: [u8],
   areas: List<Area>,
@@ -19,6 +20,8 @@ pub proof fn tells_by(
   unfold tells(text, grid, wanted, span, office)
 }
 
+// The rest follow a warning from a value to its period, its line, its paragraph and the whole text.
+
 proof fn area_warns(
   area: Area,
   grid: Grid,
@@ -33,10 +36,6 @@ proof fn area_warns(
   claim any period in area.periods { period.summary.reaches(warning) }
 
   prove area.periods.count(period => period.has(hour)) == 1
-
-  if area.periods.first_where(period => period.has(hour)) is some(period) {
-    prove period.summary.reaches(warning)
-  }
 }
 
 proof fn paragraph_warns(text: [u8], area: Area, span: Span, office: Office, warning: Warning) {
@@ -51,6 +50,8 @@ proof fn paragraph_warns(text: [u8], area: Area, span: Span, office: Office, war
       }
     } by {
       line_warns(lines[at], area, at, span, office, warning)
+
+      // What's in one line is in the paragraph.
       join_contains(heading(area, office), lines, at, phrases.notice(warning))
     }
   }
