@@ -70,13 +70,15 @@ pub spec fn are_paragraphs(texts: [Text], areas: [Area], span: Span, office: Off
     and every at in 0..areas.size { is_paragraph(texts[at], areas[at], span, office) }
 }
 
-// The areas have each wanted stretch once and each hour once, and hide no warning.
+// The areas have each wanted stretch once and each hour once and in order, and hide no warning.
 pub spec fn covers(areas: [Area], grid: Grid, wanted: [Bool], office: Office) -> Bool {
   (every stretch in 0..wanted.size {
     areas.count(area => area.has(stretch)) == if wanted[stretch] { 1 } else { 0 }
   })
     and every area in areas {
-      area.has_each_hour_once(grid) and area.hides_nothing(grid, office.warnings)
+      area.has_each_hour_once(grid)
+        and merge.are_in_order(area.periods)
+        and area.hides_nothing(grid, office.warnings)
     }
 }
 

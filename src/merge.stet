@@ -24,6 +24,11 @@ pub spec fn Area.has_each_hour_once(self, grid: Grid) -> Bool {
   every hour in 0..grid.hours { @periods.count(period => period.has(hour)) == 1 }
 }
 
+// A trend is judged from the period before, so each has to begin where that one ends.
+pub spec fn are_in_order(periods: [Period]) -> Bool {
+  every at in 1..periods.size { periods[at - 1].end == periods[at].first }
+}
+
 // Each value is within its period's ranges, and has exactly its period's warnings.
 pub spec fn Area.hides_nothing(self, grid: Grid, warnings: [Warning]) -> Bool {
   @stretches.end <= grid.rows.size and every period in @periods {
@@ -46,7 +51,7 @@ pub fn areas(grid: Grid, wanted: [Bool], rules: Rules) -> List<Area> {
     result.count(area => area.has(stretch)) == if wanted[stretch] { 1 } else { 0 }
   }
 
-  claim every area in result { area.has_each_hour_once(grid) }
+  claim every area in result { area.has_each_hour_once(grid) and are_in_order(area.periods) }
 
   // **Warnings.** Merging never hides a value that reaches a threshold.
   claim every area in result { area.hides_nothing(grid, rules.warnings) }
@@ -74,7 +79,7 @@ fn area_from(first: Size, grid: Grid, wanted: [Bool], rules: Rules) -> Area {
   require first < wanted.size == grid.rows.size and wanted[first]
   claim result.stretches.first == first and result.stretches.end <= wanted.size
   claim every stretch in first..result.stretches.end { wanted[stretch] }
-  claim result.has_each_hour_once(grid)
+  claim result.has_each_hour_once(grid) and are_in_order(result.periods)
   claim result.hides_nothing(grid, rules.warnings)
 
   var hourly = grid.rows[first].map(conditions => Summary.of(conditions)), end = first + 1
@@ -108,12 +113,15 @@ fn periods(hourly: [Summary], rules: Rules) -> List<Period> {
   proved require every summary in hourly { rules.allow(summary) }
   claim every hour in 0..hourly.size { result.count(period => period.has(hour)) == 1 }
   claim every period in result { period.summarizes(hourly, rules) }
+  claim are_in_order(result)
 
   var found = List<Period>(), next = 0
   while next < hourly.size {
     invariant every hour in 0..hourly.size {
       found.count(period => period.has(hour)) == if hour < next { 1 } else { 0 }
     }
+
+    invariant are_in_order(found) and (found.last()?.end else 0) == next
 
     period = period_from(next, hourly, rules)
     next = period.end
