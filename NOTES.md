@@ -18,7 +18,8 @@ SPEC.md is a brief, so these are decisions that the owner may want to change.
 3. A wind shift is measured the short way around the compass. From 350° to 10° is a veer of 20°.
 4. A stretch needs an amendment exactly when it has moved by a threshold from what was last issued
    for it, or has gained or lost a warning. Small edits can't add up unnoticed.
-5. What is issued is word for word what its approver saw in proof, and is issued only once.
+5. What is issued is word for word what its approver saw in proof, and is issued only once. It's
+   never changed afterward.
 6. An edit or an approval that was confirmed is never lost.
 7. A bulletin names a trend only if it is true of every stretch and hour in the two periods.
 8. Where it is true of them all, an element that is mentioned gets its trend, and not "becoming".

@@ -83,29 +83,64 @@ See norway.json. Directions are in degrees, speeds in m/s, and waves and visibil
 
 ## What's proved
 
-- Merging puts each stretch that it's given in exactly one area, and each hour in exactly one of
-  that area's periods.
-- Every value lies within its period's ranges, and a period has a warning exactly when each of its
-  values reaches that threshold.
+These hold for every call that returns. They take the store's tables and transactions on trust, and
+"reaches a threshold" is as `Warning.applies_to` defines it.
+
+**A bulletin's text** (src/layout.stet)
+- A full bulletin has a paragraph for each area, headed by the names of its two ends, and a line for
+  each of its periods, in order. Every stretch of the coast is in exactly one area, and every hour
+  in exactly one of that area's periods. An amendment is the same, for just the stretches that are
+  due.
+- A line's label names its period's hours, and no other hours in the same week have that label.
+- The label is followed by exactly the warnings that the period's values reach. So no bulletin is
+  silent about a warning that a value on one of its stretches reaches.
+- The rest of the line is worded from that period's ranges, which every value lies within, and from
+  those of the line before. The proof stops short of those words.
 - A wind shift is the shortest turn between two directions.
 - Given two ranges, a change is classed as a rise or a fall exactly when every value in the later
   one is above, or below, every value in the earlier one. It's classed as a veer or a back exactly
   when every shift between them goes that way, by more than 0° and less than half a turn.
-- Given the issued and the working values, a stretch is picked for an amendment exactly when one of
-  its hours has changed by a threshold, or has gained or lost a warning. Once those stretches are
-  replaced, every warning is up to date.
-- An approval that succeeds stores exactly the text of its proof, and one that's refused changes
-  nothing. This takes the store's tables on trust.
+
+**Edits and approvals** (src/draft.stet and src/issued.stet)
+- An edit sets its own elements, stretches and hours, and changes nothing else that's still to come.
+  It's refused only if its hours are over, or reach more than a week ahead.
+- A full bulletin is composed from the values as they were entered. It can be composed exactly when
+  it ends within the week ahead, and none of its values is missing.
+- A stretch is picked for an amendment exactly when, in an hour that's still to come, it has changed
+  by a threshold from the stored baseline, or has gained or lost a warning.
+- An approval is accepted exactly when asking for its proof again would give the same text. It
+  stores that text under the next number, and the same text can't be issued under another. One
+  that's refused changes nothing.
+- The baseline that it stores has the values that the text tells of. A stretch that an amendment
+  leaves out keeps its issued values. No amendment is left due, and no warning is left outdated.
+
+**Every change to the saved data,** including any command that's added later (src/state.stet)
+- A bulletin is never edited, and is dropped only once 1,000 later ones have been issued. Their
+  numbers rise by one. The baseline moves only when a bulletin is issued. These are also checked at
+  run time, where a change that broke one would be refused.
+- In a new baseline, each stretch has its working values or those that it had before, and has the
+  warnings that its working values call for.
+- A value for an hour that isn't over may be replaced, but is never erased.
+
+**The console** (src/console.stet and src/talk.stet)
+- No command runs until the library has accepted a token, and it runs under that token's name.
+- A session only approves a proof that was the body of one of its replies, and a refused command
+  ends proof mode. The proof stops before that body is indented and sent.
+- SET and APPROVE succeed only once the store has said that their change is saved.
 
 ## What's only tested
 
-- The wording, including that the areas, hours, ranges and warnings reach the text intact. Random
-  bulletins and amendments are read back from their words and compared with a model.
-- That a trend gets the right word, and is judged from the right two periods, with ranges no wider
-  than their values. The model compares each such word with every pair of values in those periods.
-- That matching neighbors do get joined, within the tolerances, and that the right values and hours
-  are handed to the merge and the comparison.
+Random edits and approvals are played under random coasts, warnings, tolerances and thresholds, from
+any hour of the day and for up to a week. Each bulletin is read back from its words, and compared
+with a model. That's what checks these:
+- That the ranges are printed truly, are no wider than their values, and are left out only when
+  they read as before. The dates on the line that says when it's valid are checked there too.
+- That a trend gets the right word. The model compares it with every pair of values in its periods.
+- That what's merged is within the tolerances, and that matching neighbors do get joined.
+
+Other tests cover these:
 - Which values count as reaching a threshold, at its exact edge.
-- Parsing, sign-in, proof mode, and forecasters who edit or approve at the same time.
+- Parsing, the reading of the clock, the lists that SHOW and CHECK give, the reminder after SET,
+  timeouts, and forecasters who edit or approve at the same time.
 - That confirmed edits and approvals survive crashes, power failures and a bad disk.
 - The largest forecast, which is 100 stretches for a week with nothing to merge.
