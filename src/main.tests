@@ -236,6 +236,16 @@ test "an approved proof is issued word for word, and survives a power failure" {
   })
 }
 
+test "a SET after a mistyped SELECT doesn't overwrite the gale that was selected before" {
+  with_server(() => {
+    enter_forecast()
+    proof = send("bo", "PROOF +24")
+    expect send("ann", each("SELECT 5 now +6", "SELCT 1 now +6")).starts_with("ERR")
+    expect send("ann", "SET wind calm").starts_with("ERR unselected")
+    expect send("bo", "PROOF +24") == proof
+  })
+}
+
 test "an edit or a refused command ends proof mode" {
   with_server(() => {
     enter_forecast()
