@@ -246,6 +246,43 @@ test "a SET after a mistyped SELECT doesn't overwrite the gale that was selected
   })
 }
 
+// Each way to type the line with one character dropped, doubled or replaced.
+fn slips(line: Str) -> List<Text> {
+  var found = List<Text>()
+  for at in 0..line.size {
+    for typed in ["", line[at..at + 1].repeat(2), " ", "x", "6"] {
+      found.push_unique("{line[..at]}{typed}{line[at + 1..]}")
+    }
+  }
+
+  found
+}
+
+test "however a SELECT is mistyped, the next SET changes what its reply named, or nothing" {
+  with_server(() => {
+    for line in slips(each("SELECT 3-4 +12 +24", "select all 2027-01-06T12 2027-01-07T18")) {
+      run("ann", ["SELECT 2 +100 +101"])
+      expected = match send("ann", line).strip_prefix("OK selected ") {
+        some(named) => "OK set {named}"
+        none => "ERR unselected: SELECT some stretches and hours first"
+      }
+
+      expect send("ann", "SET waves 2") == expected
+    }
+  })
+}
+
+test "another command that's refused leaves the selection, so that it can be typed again" {
+  with_server(() => {
+    run("ann", ["SELECT 2 now +1"])
+    for line in ["SET waves 2,5", "set wind sw", "SHOW all", "CHECK", "PROOF +1", "APPROVE"] {
+      expect send("ann", line).starts_with("ERR")
+      expect send("ann", "SET waves 2")
+        == "OK set Obrestad to Fedje, 2027-01-07T06 until 2027-01-07T07"
+    }
+  })
+}
+
 test "an edit or a refused command ends proof mode" {
   with_server(() => {
     enter_forecast()
