@@ -37,6 +37,8 @@ SPEC.md is a brief, so these are decisions that the owner may want to change.
   period that would read the same as the one before it says "Little change."
 - A full bulletin always begins at the current hour, and is refused while any value is missing.
 - Proof mode ends at APPROVE, at SET, and at any command that gets ERR.
+- A SELECT that gets ERR leaves nothing selected, and so does an unknown command, which may be a
+  misspelled one. Any other command that gets ERR leaves the selection as it was.
 - An approval is refused if the bulletin would now read differently. That includes a new hour
   having begun, and someone else having issued one.
 - The latest 1,000 bulletins are kept.

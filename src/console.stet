@@ -20,6 +20,7 @@ pub data Reply { body: Text = "", status: Text }
 pub data Session { forecaster: Text, selection: Selection? = none, proof: Proof? = none }
 
 // Any failure ends proof mode, so that an APPROVE after a mistyped PROOF can't issue an older one.
+// Likewise, a SET after a mistyped SELECT has no older selection to overwrite.
 pub fn Session.run(edit self, line: Str, office: Office) -> Reply {
   claim if fails { @proof is none }
 
@@ -31,6 +32,7 @@ pub fn Session.run(edit self, line: Str, office: Office) -> Reply {
 
   @run_command(line, office) catch e {
     @proof = none
+    if protocol.may_mean_select(line) { @selection = none }
     fail e
   }
 }

@@ -36,11 +36,16 @@ pub fn help() -> Text {
     + "An hour is now, +6 or 2027-01-07T18, in UTC. A wind is 225 12, sw 12 or calm.\n"
 }
 
+fn verb_of(line: Str) -> Verb? { Verb.from_name((try line.words().first()).lower_ascii()) }
+
+// A line that begins with no command's name may be a misspelled SELECT.
+pub fn may_mean_select(line: Str) -> Bool { verb_of(line) is none | some(:select) }
+
 // Case doesn't matter.
 pub fn parse(line: Str, coast: Coast, now: Hour) -> Command {
+  verb = verb_of(line) else fail Refusal.unknown
   lower = line.lower_ascii()
   words = lower.words().list()
-  verb = Verb.from_name(words.first() else fail Refusal.unknown) else fail Refusal.unknown
   match (verb, words[1..]) {
     (:help, []) => :help
     (:coast, []) => :coast

@@ -1,4 +1,4 @@
-// Why a command wasn't carried out. A refused command changes nothing.
+// Why a command wasn't carried out. A refused command changes nothing that's saved.
 import ./hours { Hour }
 
 pub type Refusal =
