@@ -505,6 +505,18 @@ test "so does an edit that's made once the clock has been put back across the ho
   })
 }
 
+test "an edit made while the clock is fast loses none of the forecast" {
+  with_server(() => {
+    issue_forecast()
+    proof = send("bo", "PROOF +24")
+    move_clock(12h)
+    run("bo", ["SELECT all now +1", "SET vis 20000"])
+    move_clock(-12h)
+    expect send("bo", "PROOF +24") == proof
+    expect send("bo", "CHECK") == "OK 0 stretches need an amendment to bulletin 1"
+  })
+}
+
 // ## Trends
 
 const sample_config: Str = embed "../norway.json"
