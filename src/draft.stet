@@ -26,7 +26,7 @@ spec fn Timeline.entry(self, hour: Hour) -> Entry { @entries.get(hour) else Entr
 // Also drops the hours that are over.
 fn Timeline.set(edit self, span: Span, change: Entry, now: Hour) {
   claim every hour: Hour {
-    if hour >= now {
+    if may_be_ahead(hour, now) {
       if span.from <= hour < span.until {
         @entry(hour).is_overlay((old self).entry(hour), change)
       } else {
@@ -62,10 +62,10 @@ pub fn Draft.set(
   claim succeeds == (now < selection.span.until <= now + hours.max_hours_ahead)
   claim if fails { identical(self, old self) }
 
-  // **Edits.** The selection takes the new values, and nothing else that's still to come changes.
+  // **Edits.** The selection takes the new values, and nothing else that may be needed changes.
   claim every key: StretchKey, hour: Hour {
-    if succeeds and hour >= now {
-      if selection.span.from <= hour < selection.span.until
+    if succeeds and may_be_ahead(hour, now) {
+      if max(selection.span.from, now) <= hour < selection.span.until
           and any stretch in selection.stretches.first..selection.stretches.end {
             key == coast.key(stretch)
           } {
@@ -137,9 +137,12 @@ pub fn Draft.grid(self, coast: Coast, span: Span) -> Grid {
   Grid { hours: span.until - span.from, rows }
 }
 
-// A rule for every change: a value for an hour that isn't over may be replaced, but never erased.
+// Whether the hour may be still to come, if the clock that says `now` is up to a week fast.
+spec fn may_be_ahead(hour: Hour, now: Hour) -> Bool { hour + 7 * 24 >= now }
+
+// A rule for every change: a value that may still be needed can be replaced, but never erased.
 pub spec fn Draft.keeps_values(self, before: Draft, now: Hour) -> Bool {
   every key: StretchKey, hour: Hour {
-    if hour >= now { @entry(key, hour).has_elements_of(before.entry(key, hour)) }
+    if may_be_ahead(hour, now) { @entry(key, hour).has_elements_of(before.entry(key, hour)) }
   }
 }
