@@ -48,8 +48,8 @@ SPEC.md is a brief, so these are decisions that the owner may want to change.
 - If the coast or the warnings have been changed since the full bulletin, it can't be amended.
 - Hours that pass after they were selected drop out of the selection, and the reply to SET says
   which were set. Where two forecasters set the same value, the later one stands.
-- An edit drops its stretches' values for hours that are over. If the clock is then put back into one
-  of those hours, CHECK and PROOF are refused for the gap.
+- Values are kept for a week after their hour, in case the clock is fast. An edit drops its
+  stretches' older ones, so one that's made while the clock is over a week fast loses values.
 - Values belong to a stretch's two points, so they stay with it if the coast is changed elsewhere.
 - A first line that isn't a valid LOGIN closes the connection. So does a line of over 1,024 bytes,
   and silence for a minute before LOGIN or for 12 hours after it.

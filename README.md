@@ -102,8 +102,8 @@ These hold for every call that returns. They take the store's tables and transac
   when every shift between them goes that way, by more than 0° and less than half a turn.
 
 **Edits and approvals** (src/draft.stet and src/issued.stet)
-- An edit sets its own elements, stretches and hours, and changes nothing else that's still to come.
-  It's refused only if its hours are over, or reach more than a week ahead.
+- An edit sets its own elements, stretches and hours, and changes no other value from a week ago
+  onward. It's refused only if its hours are over, or reach more than a week ahead.
 - A full bulletin is composed from the values as they were entered. It can be composed exactly when
   it ends within the week ahead, and none of its values is missing.
 - A stretch is picked for an amendment exactly when, in an hour that's still to come, it has changed
@@ -120,7 +120,7 @@ These hold for every call that returns. They take the store's tables and transac
   run time, where a change that broke one would be refused.
 - In a new baseline, each stretch has its working values or those that it had before, and has the
   warnings that its working values call for.
-- A value for an hour that isn't over may be replaced, but is never erased.
+- A value may be replaced, but isn't erased until the clock is a week past its hour.
 
 **The console** (src/console.stet and src/talk.stet)
 - No command runs until the library has accepted a token, and it runs under that token's name.

@@ -82,14 +82,12 @@ fn Session.set(edit self, change: Entry, office: Office) -> Reply {
 
   selection = @selection else fail Refusal.unselected
   @proof = none
-  (changed, saved_in) = database.change(rules.no_caller(), (state, tx) => {
-    hour = hours.hour_of(tx.now)
-    (state.draft.set(office.coast, selection, change, hour), hour)
-  })
+  changed = database.change(
+    rules.no_caller(),
+    (state, tx) => state.draft.set(office.coast, selection, change, hours.hour_of(tx.now)),
+  )
 
-  // An edit drops the hours that are over, so comparing from an earlier one would find a gap. The
-  // hour may have turned during the save, and the store's time stands still if the clock goes back.
-  now = max(saved_in, hours.hour_of(Clock.now()))
+  now = hours.hour_of(Clock.now())  // The hour may have turned during the save.
   Reply { body: reminder(office, now), status: "set {describe(changed, office.coast)}" }
 }
 

@@ -19,11 +19,14 @@ pub fn span_ahead(from: Hour, until: Hour, now: Hour) -> Span {
   Span { from, until }
 }
 
+// Values outlive their hour by a week, since the clock that says it's over may be fast.
+const past_hours_kept = 168
+
 data Timeline { entries: Map<Hour, Entry> = Map() }
 
 spec fn Timeline.entry(self, hour: Hour) -> Entry { @entries.get(hour) else Entry {} }
 
-// Also drops the hours that are over.
+// Also drops the hours that are long over.
 fn Timeline.set(edit self, span: Span, change: Entry, now: Hour) {
   claim every hour: Hour {
     if may_be_ahead(hour, now) {
@@ -35,7 +38,7 @@ fn Timeline.set(edit self, span: Span, change: Entry, now: Hour) {
     }
   }
 
-  @entries.retain((hour, _) => hour >= now)
+  @entries.retain((hour, _) => hour >= now - past_hours_kept)
   for hour in span.from..span.until { @entries.get_or_insert(hour, Entry {}).overlay(change) }
 }
 

@@ -17,13 +17,18 @@ test "a change sets only its own elements, stretches and hours" {
   expect draft.entries(three_stretches, 2, span) == [Entry {}, Entry {}, Entry {}]
 }
 
-test "hours that are over aren't set, and are dropped" {
+test "hours that are over aren't set, and are dropped a week later" {
   var draft = Draft.new()
   selection = select(0, 1, 10, 12)
   _ = draft.set(three_stretches, selection, Entry { waves: 1 }, 10)
   expect draft.set(three_stretches, selection, Entry { waves: 2 }, 11) == select(0, 1, 11, 12)
-  expect draft.entries(three_stretches, 0, selection.span) == [Entry {}, Entry { waves: 2 }]
   expect draft.set(three_stretches, selection, Entry { waves: 3 }, 12) fails Refusal.past
+
+  _ = draft.set(three_stretches, select(0, 1, 178, 179), Entry { waves: 4 }, 178)
+  expect draft.entries(three_stretches, 0, selection.span)
+    == [Entry { waves: 1 }, Entry { waves: 2 }]
+  _ = draft.set(three_stretches, select(0, 1, 179, 180), Entry { waves: 4 }, 179)
+  expect draft.entries(three_stretches, 0, selection.span) == [Entry {}, Entry { waves: 2 }]
 }
 
 test "values stay with their stretch when a point is added before it" {

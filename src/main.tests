@@ -483,7 +483,7 @@ test "an edit that's being saved as the hour turns still says that an amendment 
       run(name, ["SELECT 1 now +6"])
     }
 
-    // The later edits drop the hour that has just ended, and are saved along with earlier ones.
+    // The later edits are made in the new hour, and are saved along with earlier ones.
     set_disk_fault(:slow(2s))
     set_clock("2027-01-07T06:59:59Z")
     replies = tasks.map_index(names.size, at => {
