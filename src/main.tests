@@ -517,6 +517,22 @@ test "an edit made while the clock is fast loses none of the forecast" {
   })
 }
 
+test "after an approval while the clock was fast, a storm in the current hour isn't passed over" {
+  with_server(() => {
+    issue_forecast()
+    move_clock(3h)
+    run("bo", ["SELECT 2 now +1", "SET wind sw 30", each("PROOF", "PROOF +6"), "APPROVE"])
+    move_clock(-3h)
+
+    early = "early: the latest bulletin begins after the current hour, so issue a full one"
+    run("bo", ["SELECT 1 now +3"])
+    expect body_of(send("bo", "SET wind sw 30")) == "  {early}"
+    for line in ["CHECK", "PROOF"] { expect send("bo", line) == "ERR {early}" }
+    expect send("bo", "PROOF +24").contains("Obrestad\n    Thu 06-09: WARNING: gale.")
+    run("bo", ["APPROVE", "CHECK"])
+  })
+}
+
 // ## Trends
 
 const sample_config: Str = embed "../norway.json"
