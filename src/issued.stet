@@ -71,6 +71,11 @@ pub data Comparison { baseline: Baseline, current: Grid, plan: Amendment }
 pub fn Issued.compare(self, draft: Draft, office: Office, now: Hour) -> Comparison {
   claim succeeds == @can_compare(draft, office, now)
 
+  // **Harm.** It never says what's due without having looked at every hour from this one on.
+  claim if succeeds and @baseline() is some(stored) {
+    result.baseline.span == Span { from: now, until: stored.span.until }
+  }
+
   // **Comparison.** The stretches that are picked are those that are due, by the stored baseline.
   claim if succeeds and @baseline() is some(stored) {
     result.baseline.continues(stored, now)
