@@ -45,7 +45,9 @@ SPEC.md is a brief, so these are decisions that the owner may want to change.
 - A full bulletin replaces all earlier ones, even if it ends before they would have.
 - An amendment restates each stretch that needs it, from the current hour to the full bulletin's
   end. Hours that are over, or lie past that end, never call for one.
-- If the coast or the warnings have been changed since the full bulletin, it can't be amended.
+- If the coast or the warnings have been changed since the full bulletin, it can't be amended. Nor
+  can it if the clock has been put back to before the latest bulletin's first hour. Either way, each
+  SET asks for a full bulletin.
 - Hours that pass after they were selected drop out of the selection, and the reply to SET says
   which were set. Where two forecasters set the same value, the later one stands.
 - Values are kept for a week after their hour, in case the clock is fast. An edit drops its

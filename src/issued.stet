@@ -57,11 +57,14 @@ fn Issued.in_force(self, office: Office, now: Hour) -> Baseline {
     fail Refusal.outdated
   }
 
-  span = Span { from: max(baseline.span.from, now), until: baseline.span.until }
+  // The clock has been put back, and there's nothing to compare the first hours with.
+  if now < baseline.span.from { fail Refusal.early }
+
+  span = Span { from: now, until: baseline.span.until }
   Baseline {
     ..baseline,
     span,
-    values: baseline.values.without_first_hours(span.from - baseline.span.from),
+    values: baseline.values.without_first_hours(now - baseline.span.from),
   }
 }
 

@@ -17,7 +17,7 @@ spec fn Baseline.has_values_of(self, stretch: Int, earlier: Baseline) -> Bool {
 // Rule 4: in an hour that's still to come, the stretch has moved from what was last issued for it.
 pub spec fn Baseline.is_due(self, stretch: Int, draft: Draft, office: Office, now: Hour) -> Bool {
   rules = amendment.Rules { thresholds: office.amend_at, warnings: office.warnings }
-  any hour in max(@span.from, now)..@span.until {
+  any hour in now..@span.until {
     @at(stretch, hour) is some(issued)
       and draft.at(office.coast, stretch, hour) is some(current)
       and amendment.is_significant(issued, current, rules)
@@ -25,7 +25,7 @@ pub spec fn Baseline.is_due(self, stretch: Int, draft: Draft, office: Office, no
 }
 
 spec fn Baseline.is_in_force(self, office: Office, now: Hour) -> Bool {
-  now < @span.until and @coast == office.coast and @warnings == office.warnings
+  @span.from <= now < @span.until and @coast == office.coast and @warnings == office.warnings
 }
 
 // It's for the same full bulletin as `earlier`, and leaves out just the hours that are over.
@@ -33,7 +33,7 @@ spec fn Baseline.continues(self, earlier: Baseline, now: Hour) -> Bool {
   @number == earlier.number
     and @coast == earlier.coast
     and @warnings == earlier.warnings
-    and @span.from == max(earlier.span.from, now)
+    and @span.from == now
     and @span.until == earlier.span.until
 }
 
@@ -42,7 +42,7 @@ pub spec fn Issued.baseline(self) -> Baseline? { @baselines.row(baseline_key) }
 spec fn Issued.can_compare(self, draft: Draft, office: Office, now: Hour) -> Bool {
   @baseline() is some(stored)
     and stored.is_in_force(office, now)
-    and draft.is_complete(office.coast, max(stored.span.from, now), stored.span.until)
+    and draft.is_complete(office.coast, now, stored.span.until)
 }
 
 spec fn Issued.can_compose(

@@ -14,6 +14,7 @@ pub type Refusal =
   | missing
   | unissued
   | outdated
+  | early
   | unneeded
 
 // The first word is for programs, and the rest is for people.
@@ -32,6 +33,7 @@ pub fn Refusal.reply(self) -> Text {
     :missing => "missing: there's no such bulletin"
     :unissued => "unissued: no bulletin is in force, so PROOF a full one, as in PROOF +24"
     :outdated => "outdated: the coast or the warnings have changed, so issue a full bulletin"
+    :early => "early: the latest bulletin begins after the current hour, so issue a full one"
     :unneeded => "unneeded: no stretch needs an amendment"
   }
 }
