@@ -379,6 +379,7 @@ test "whatever fails, an amendment is either issued or still due, and a confirme
     run("bo", ["SELECT 1 now +1", "SET wind sw 30", "PROOF"])
     reply = simulate(() => send("bo", "APPROVE"))
 
+    wait(10s)  // An approval may still be being saved after its connection was cut.
     sign_in("later", "bo")
     is_issued = send("later", "BULLETIN").contains("2, AMENDING 1")
     expect send("later", "PROOF")
