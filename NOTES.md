@@ -10,6 +10,18 @@ SPEC.md is a brief, so these are decisions that the owner may want to change.
 - **Who may edit and approve?** Any forecaster who has a token. One may approve their own edits.
 - **Where does an approved bulletin go?** It is saved, and can be read at the console. Nothing
   broadcasts it.
+- **Should a short full bulletin withdraw the rest of a longer one?** It does, and its text doesn't
+  say so. After `PROOF +24` and then `PROOF +6`, a gale issued for hour 12 can become a storm with
+  no reminder. The alternative is to refuse a full bulletin that ends before the one in force.
+- **Should SET speak up about a warning in an hour that no bulletin covers?** It doesn't, whether
+  the hour is past the bulletin's end or the bulletin has run out.
+- **May PROOF and APPROVE be sent together?** They may, so pasting both issues a text that nobody
+  has read. The alternative is for APPROVE to quote a code from the proof.
+- **Is a week enough to allow for a fast clock?** An edit made while it's faster than that drops
+  values that are still needed, and they have to be entered again. The alternative is to keep all.
+- **Are forecasts of the largest size routine?** Kept bulletins are held in memory. That's a few MB
+  for 1,000 ordinary ones, but over 3 GB for 1,000 of the largest. Once memory is nearly full,
+  APPROVE gets `ERR unsaved`. The alternative is to keep fewer, or to keep them on disk.
 
 ## Rules that must always hold
 1. A full bulletin tells me about every stretch and every hour exactly once.
@@ -45,6 +57,8 @@ SPEC.md is a brief, so these are decisions that the owner may want to change.
 - A full bulletin replaces all earlier ones, even if it ends before they would have.
 - An amendment restates each stretch that needs it, from the current hour to the full bulletin's
   end. Hours that are over, or lie past that end, never call for one.
+- A change is measured from the value that the stretch had when it was issued, and not from the
+  range or the compass point that was printed.
 - If the coast or the warnings have been changed since the full bulletin, it can't be amended. Nor
   can it if the clock has been put back to before the latest bulletin's first hour. Either way, each
   SET asks for a full bulletin.

@@ -68,6 +68,7 @@ Visibility is very poor up to 1 km, poor up to 4 km, moderate up to 10 km, and g
 
 A reply is any number of indented or empty lines, and then one that begins with `OK` or `ERR word:`.
 After `ERR`, no value has changed and nothing was issued, except that after `ERR unsure` it may have.
+A SELECT that's refused or misspelled leaves nothing selected.
 
 ## The config file
 
@@ -84,7 +85,8 @@ See norway.json. Directions are in degrees, speeds in m/s, and waves and visibil
 ## What's proved
 
 These hold for every call that returns. They take the store's tables and transactions on trust, and
-"reaches a threshold" is as `Warning.applies_to` defines it.
+"reaches a threshold" is as `Warning.applies_to` defines it. They begin once a command has been
+parsed and the clock has been read, and any edit or approval is also refused if it can't be saved.
 
 **A bulletin's text** (src/layout.stet)
 - A full bulletin has a paragraph for each area, headed by the names of its two ends, and a line for
@@ -107,7 +109,8 @@ These hold for every call that returns. They take the store's tables and transac
 - A full bulletin is composed from the values as they were entered. It can be composed exactly when
   it ends within the week ahead, and none of its values is missing.
 - A stretch is picked for an amendment exactly when, in an hour that's still to come, it has changed
-  by a threshold from the stored baseline, or has gained or lost a warning.
+  by a threshold from the stored baseline, or has gained or lost a warning. That's decided from
+  every hour between the current one and the bulletin's end, or else the request is refused.
 - An approval is accepted exactly when asking for its proof again would give the same text. It
   stores that text under the next number, and the same text can't be issued under another. One
   that's refused changes nothing.
@@ -140,6 +143,7 @@ with a model. That's what checks these:
 
 Other tests cover these:
 - Which values count as reaching a threshold, at its exact edge.
+- That SET changes what the latest SELECT named, or nothing if that was mistyped.
 - Parsing, the reading of the clock, the lists that SHOW and CHECK give, the reminder after SET,
   timeouts, and forecasters who edit or approve at the same time.
 - That confirmed edits and approvals survive crashes, power failures and a bad disk.
