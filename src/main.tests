@@ -525,7 +525,6 @@ test "after an approval while the clock was fast, a storm in the current hour is
     run("bo", ["SELECT 2 now +1", "SET wind sw 30", each("PROOF", "PROOF +6"), "APPROVE"])
     move_clock(-3h)
 
-    early = "early: the latest bulletin begins after the current hour, so issue a full one"
     run("bo", ["SELECT 1 now +3"])
     expect body_of(send("bo", "SET wind sw 30")) == "  {early}"
     for line in ["CHECK", "PROOF"] { expect send("bo", line) == "ERR {early}" }
@@ -632,4 +631,132 @@ test "an amendment names no trend between ranges that share a value" {
     proof: "PROOF",
     area: "Åna-Sira to Obrestad",
   )
+}
+
+// ## Full bulletins that are too short
+
+// Runs `scenario` once the sample coast has a moderate breeze for 24 hours. Nothing is issued.
+fn with_breeze(scenario: fn()) {
+  with_config(sample_config, () => {
+    run("ann", ["SELECT all now +24"])
+    expect send("ann", "SET wind sw 8 waves 2 vis 20000").starts_with("OK set")
+    scenario()
+  })
+}
+
+fn issue(until: Str, number: Int) {
+  run("ann", ["PROOF {until}"])
+  expect send("ann", "APPROVE") == "OK issued bulletin {number}"
+}
+
+// Returns the lines that come before the OK.
+fn set(values: Str) -> List<Text> {
+  var lines = send("ann", "SET {values}").lines().map(line => "{line}")
+  expect lines.pop()?.starts_with("OK set") == true
+  lines
+}
+
+fn too_short(number: Int, until: Str) -> Text {
+  "ERR short: bulletin {number} runs until {until}, so PROOF at least that far"
+}
+
+fn restart_with(config: Str) {
+  power_loss()
+  scenarios.write_file("config.json", config)
+  start([])
+  expect write_bytes("ann", "", 1s).is_closed()  // The next write then makes a new connection.
+  sign_in("ann", "ann")
+}
+
+const outdated = "outdated: the coast or the warnings have changed, so issue a full bulletin"
+const early = "early: the latest bulletin begins after the current hour, so issue a full one"
+
+test "a short full bulletin can't withdraw a gale that has been issued" {
+  with_breeze(() => {
+    run("ann", ["SELECT 11-12 +12 +18", "SET wind nw 17"])
+    issue("+24", 1)
+    expect send("ann", "PROOF +6") == too_short(1, "2027-01-08T06")
+    expect send("ann", "APPROVE").starts_with("ERR unproofed")
+    expect set("wind nw 26") == ["  2 stretches need an amendment to bulletin 1: CHECK says why"]
+  })
+}
+
+test "a full bulletin may end with the latest one, or after it" {
+  with_breeze(() => {
+    issue("+12", 1)
+    expect send("ann", "PROOF +11") == too_short(1, "2027-01-07T18")
+    expect send("ann", "PROOF now").starts_with("ERR past")
+    expect send("ann", "PROOF +25").starts_with("ERR gap")
+    expect send("ann", "PROOF +169").starts_with("ERR far")
+    issue("+12", 2)
+    issue("+13", 3)
+    expect send("ann", "PROOF +12") == too_short(3, "2027-01-07T19")
+  })
+}
+
+test "the refusal names the full bulletin, even after an amendment or a change of warnings" {
+  with_breeze(() => {
+    issue("+12", 1)
+    run("ann", ["SELECT 5 now +3", "SET waves 4"])
+    issue("", 2)
+    expect send("ann", "PROOF +6") == too_short(1, "2027-01-07T18")
+
+    restart_with(sample_config.replace(`"wind": 15`, `"wind": 14`))
+    expect send("ann", "PROOF +6") == too_short(1, "2027-01-07T18")
+    run("ann", ["SELECT 5 +12 +18"])
+    expect set("wind nw 26") == ["  {outdated}"]
+    issue("+12", 3)
+  })
+}
+
+test "on a changed coast, a short bulletin is refused before its gaps are" {
+  with_breeze(() => {
+    issue("+12", 1)
+    restart_with(sample_config.replace("Vardø", "Kiberg"))
+    expect send("ann", "PROOF +6") == too_short(1, "2027-01-07T18")
+    expect send("ann", "PROOF +12").starts_with("ERR gap")
+  })
+}
+
+test "a proof that has become too short can't be approved" {
+  with_breeze(() => {
+    run("bo", ["PROOF +6"])
+    issue("+24", 1)
+    expect send("bo", "APPROVE") == too_short(1, "2027-01-08T06")
+    expect send("bo", "BULLETIN 2").starts_with("ERR missing")
+  })
+}
+
+test "of a short and a long bulletin that are approved at once, the later one is refused" {
+  with_breeze(() => {
+    run("ann", ["PROOF +24"])
+    run("bo", ["PROOF +6"])
+    replies = simulate(only: [], () => tasks.map(["ann", "bo"], name => send(name, "APPROVE")))
+    if replies[0] == "OK issued bulletin 1" {
+      expect replies[1] == too_short(1, "2027-01-08T06")
+    } else {
+      expect replies[0].starts_with("ERR stale") and replies[1] == "OK issued bulletin 1"
+    }
+  })
+}
+
+test "a clock that's put back before the latest bulletin doesn't lock the desk out" {
+  with_breeze(() => {
+    issue("+12", 1)
+    move_clock(-3h)
+    run("ann", ["SELECT all now +1"])
+    expect set("wind sw 15 waves 2 vis 20000") == ["  {early}"]
+    issue("+1", 2)
+  })
+}
+
+test "nor does one that's put back before the latest amendment" {
+  with_breeze(() => {
+    issue("+12", 1)
+    move_clock(3h)
+    run("ann", ["SELECT 5 now +3", "SET waves 4"])
+    issue("", 2)
+    move_clock(-1h)
+    issue("+1", 3)
+  })
 }
