@@ -141,6 +141,19 @@ pub spec fn Issued.has_true_baseline(self, before: Issued, draft: Draft) -> Bool
   }
 }
 
+spec fn Issued.covers(self, hour: Hour) -> Bool {
+  @baseline() is some(stored) and stored.span.from <= hour < stored.span.until
+}
+
+// An hour that has been forecast stays covered until it's over. That's only waived if the clock has
+// been put back to before the latest bulletin.
+pub spec fn Issued.keeps_hours_covered(self, before: Issued, now: Hour) -> Bool {
+  is_clock_behind = before.baseline() is some(stored) and now < stored.span.from
+  is_clock_behind or every hour: Hour {
+    if now <= hour and before.covers(hour) { @covers(hour) }
+  }
+}
+
 proof fn settles(
   issued: Issued,
   next: Baseline,
