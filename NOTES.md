@@ -10,9 +10,6 @@ SPEC.md is a brief, so these are decisions that the owner may want to change.
 - **Who may edit and approve?** Any forecaster who has a token. One may approve their own edits.
 - **Where does an approved bulletin go?** It is saved, and can be read at the console. Nothing
   broadcasts it.
-- **Should a short full bulletin withdraw the rest of a longer one?** It does, and its text doesn't
-  say so. After `PROOF +24` and then `PROOF +6`, a gale issued for hour 12 can become a storm with
-  no reminder. The alternative is to refuse a full bulletin that ends before the one in force.
 - **Should SET speak up about a warning in an hour that no bulletin covers?** It doesn't, whether
   the hour is past the bulletin's end or the bulletin has run out.
 - **May PROOF and APPROVE be sent together?** They may, so pasting both issues a text that nobody
@@ -35,6 +32,8 @@ SPEC.md is a brief, so these are decisions that the owner may want to change.
 6. An edit or an approval that was confirmed is never lost.
 7. A bulletin names a trend only if it is true of every stretch and hour in the two periods.
 8. Where it is true of them all, an element that is mentioned gets its trend, and not "becoming".
+9. While the clock runs forward, an hour that has been forecast stays covered by the bulletin in
+   force until that hour is over.
 
 ## Other rules
 - A value reaches a warning's threshold when it equals it, and visibility reaches one by falling.
@@ -54,7 +53,11 @@ SPEC.md is a brief, so these are decisions that the owner may want to change.
 - An approval is refused if the bulletin would now read differently. That includes a new hour
   having begun, and someone else having issued one.
 - The latest 1,000 bulletins are kept.
-- A full bulletin replaces all earlier ones, even if it ends before they would have.
+- A full bulletin replaces all earlier ones. One that would end before the latest full one gets
+  `ERR short`, at PROOF or at APPROVE, even if the coast or the warnings have changed. The reply has
+  that full bulletin's number. It comes after `past` and `far`, and before `gap` and `stale`.
+- A full bulletin may be of any length once the latest has ended, or if the clock has been put back
+  to before the first hour of the latest bulletin, which may be an amendment.
 - An amendment restates each stretch that needs it, from the current hour to the full bulletin's
   end. Hours that are over, or lie past that end, never call for one.
 - A change is measured from the value that the stretch had when it was issued, and not from the

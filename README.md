@@ -55,7 +55,7 @@ Issue it, raise the wind on two stretches, and issue an amendment for just those
 | `SELECT all\|N\|N-M FROM UNTIL` | Selects stretches, and the hours from FROM up to UNTIL. |
 | `SET [wind DIR M/S] [waves M] [vis M]` | Sets the selection's values, and says if an amendment is due. |
 | `SHOW` | Lists the selection's values. |
-| `PROOF UNTIL` | Enters proof mode with a full bulletin, from now until that hour. |
+| `PROOF UNTIL` | Enters proof mode with a full bulletin, from now until that hour. It can't end before the one in force. |
 | `CHECK` | Lists the stretches that need an amendment, and why. |
 | `PROOF` | Enters proof mode with that amendment. |
 | `APPROVE` | Issues the proof. |
@@ -107,7 +107,8 @@ parsed and the clock has been read, and any edit or approval is also refused if 
 - An edit sets its own elements, stretches and hours, and changes no other value from a week ago
   onward. It's refused only if its hours are over, or reach more than a week ahead.
 - A full bulletin is composed from the values as they were entered. It can be composed exactly when
-  it ends within the week ahead, and none of its values is missing.
+  it ends within the week ahead, none of its values is missing, and it doesn't end before a latest
+  bulletin that covers the current hour.
 - A stretch is picked for an amendment exactly when, in an hour that's still to come, it has changed
   by a threshold from the stored baseline, or has gained or lost a warning. That's decided from
   every hour between the current one and the bulletin's end, or else the request is refused.
@@ -123,6 +124,8 @@ parsed and the clock has been read, and any edit or approval is also refused if 
   run time, where a change that broke one would be refused.
 - In a new baseline, each stretch has its working values or those that it had before, and has the
   warnings that its working values call for.
+- An hour that the latest bulletin covers stays covered until it's over, unless the clock has been
+  put back to before that bulletin's first hour.
 - A value may be replaced, but isn't erased until the clock is a week past its hour.
 
 **The console** (src/console.stet and src/talk.stet)

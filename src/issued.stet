@@ -110,6 +110,15 @@ pub fn Issued.compare(self, draft: Draft, office: Office, now: Hour) -> Comparis
   Comparison { baseline, current, plan }
 }
 
+// A full bulletin replaces the latest one, so it has to reach as far, even if the settings have
+// changed. One that begins after the current hour is let off, or a wrong clock could lock the desk.
+fn Issued.check_length(self, span: Span) {
+  latest = @baselines.get(baseline_key) else return
+  if latest.span.from <= span.from and span.until < latest.span.until {
+    fail Refusal.short(latest.number, latest.span.until)
+  }
+}
+
 // A bulletin's text, and the baseline that issuing it would leave.
 data Composed { text: Text, baseline: Baseline }
 
@@ -124,6 +133,7 @@ fn Issued.compose(self, request: Request, draft: Draft, office: Office, now: Hou
   match request {
     :full(until) => {
       span = span_ahead(now, until, now)
+      @check_length(span)
       values = draft.grid(office.coast, span)
       Composed {
         text: bulletin.full(number, values, span, office),

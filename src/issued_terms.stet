@@ -39,6 +39,10 @@ spec fn Baseline.continues(self, earlier: Baseline, now: Hour) -> Bool {
 
 pub spec fn Issued.baseline(self) -> Baseline? { @baselines.row(baseline_key) }
 
+spec fn Issued.covers(self, hour: Hour) -> Bool {
+  @baseline() is some(stored) and stored.span.from <= hour < stored.span.until
+}
+
 spec fn Issued.can_compare(self, draft: Draft, office: Office, now: Hour) -> Bool {
   @baseline() is some(stored)
     and stored.is_in_force(office, now)
@@ -53,8 +57,9 @@ spec fn Issued.can_compose(
   now: Hour,
 ) -> Bool {
   match request {
-    :full(until) =>
-      now < until <= now + hours.max_hours_ahead and draft.is_complete(office.coast, now, until)
+    :full(until) => now < until <= now + hours.max_hours_ahead
+      and not (@covers(now) and @covers(until))
+      and draft.is_complete(office.coast, now, until)
     :amendment => @can_compare(draft, office, now)
       and @baseline() is some(stored)
       and any stretch in 0..office.coast.size() { stored.is_due(stretch, draft, office, now) }
@@ -139,10 +144,6 @@ pub spec fn Issued.has_true_baseline(self, before: Issued, draft: Draft) -> Bool
       and (next.has_working_values(stretch, draft)
         or (before.baseline() is some(stored) and next.has_values_of(stretch, stored)))
   }
-}
-
-spec fn Issued.covers(self, hour: Hour) -> Bool {
-  @baseline() is some(stored) and stored.span.from <= hour < stored.span.until
 }
 
 // An hour that has been forecast stays covered until it's over. That's only waived if the clock has

@@ -442,13 +442,13 @@ test "once a warning's threshold is changed, each edit asks for a full bulletin"
   })
 }
 
-test "a shorter full bulletin replaces a longer one, and hours past its end need no amendment" {
+test "hours past a bulletin's end need no amendment" {
   with_server(() => {
-    issue_forecast()
+    enter_forecast()
     run("bo", ["PROOF +6", "APPROVE", "SELECT 1 +6 +24", "SET wind sw 30"])
-    expect send("bo", "CHECK") == "OK 0 stretches need an amendment to bulletin 2"
+    expect send("bo", "CHECK") == "OK 0 stretches need an amendment to bulletin 1"
     run("bo", ["SELECT 1 +5 +6"])
-    expect send("bo", "SET wind sw 30").starts_with("  1 stretch needs an amendment to bulletin 2")
+    expect send("bo", "SET wind sw 30").starts_with("  1 stretch needs an amendment to bulletin 1")
   })
 }
 
@@ -522,7 +522,7 @@ test "after an approval while the clock was fast, a storm in the current hour is
   with_server(() => {
     issue_forecast()
     move_clock(3h)
-    run("bo", ["SELECT 2 now +1", "SET wind sw 30", each("PROOF", "PROOF +6"), "APPROVE"])
+    run("bo", ["SELECT 2 now +1", "SET wind sw 30", each("PROOF", "PROOF +21"), "APPROVE"])
     move_clock(-3h)
 
     run("bo", ["SELECT 1 now +3"])

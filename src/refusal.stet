@@ -8,6 +8,7 @@ pub type Refusal =
   | unselected
   | past
   | far
+  | short(number: Int, until: Hour)
   | gap(stretch: Text, hour: Hour, missing: List<Text>)
   | unproofed
   | stale
@@ -26,6 +27,8 @@ pub fn Refusal.reply(self) -> Text {
     :unselected => "unselected: SELECT some stretches and hours first"
     :past => "past: those hours are over"
     :far => "far: a forecast reaches at most {hours.max_hours_ahead} hours ahead"
+    :short(number, until) =>
+      "short: bulletin {number} runs until {hours.text(until)}, so PROOF at least that far"
     :gap(stretch, hour, missing) =>
       "gap: stretch {stretch} has no {missing.join(" or ")} at {hours.text(hour)}"
     :unproofed => "unproofed: PROOF the bulletin first"
