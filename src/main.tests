@@ -760,3 +760,90 @@ test "nor does one that's put back before the latest amendment" {
     issue("+1", 3)
   })
 }
+
+// ## Warnings that no bulletin covers
+
+fn uncovered(names: Str, from: Str) -> Text {
+  "  uncovered: no bulletin warns of {names} from {from}"
+}
+
+test "a SET past the bulletin's end names the warnings that its own values reach" {
+  with_breeze(() => {
+    issue("+12", 1)
+    run("ann", ["SELECT 11-12 +12 +18"])
+    expect set("wind nw 26") == [uncovered("gale, storm", "2027-01-07T18")]
+    expect set("waves 3").is_empty()
+    expect send("ann", "CHECK") == "OK 0 stretches need an amendment to bulletin 1"
+    expect set("wind nw 14 vis 201").is_empty()
+    expect set("vis 200") == [uncovered("dense fog", "2027-01-07T18")]
+  })
+}
+
+test "that follows the reminder of an amendment, and begins where the bulletin ends" {
+  with_breeze(() => {
+    issue("+12", 1)
+    run("ann", ["SELECT 5 +3 +12"])
+    expect set("waves 7 wind nw 15") == [one_is_due]
+    run("ann", ["SELECT 5 +3 +13"])
+    expect set("waves 7 wind nw 15") == [one_is_due, uncovered("gale, high seas", "2027-01-07T18")]
+  })
+}
+
+test "with nothing issued, a warning is uncovered even in hours that have no other values" {
+  with_breeze(() => {
+    run("ann", ["SELECT 3 +30 +36"])
+    expect set("wind sw 15") == [uncovered("gale", "2027-01-08T12")]
+  })
+}
+
+test "once the bulletin has ended, a warning is uncovered, and the next may be of any length" {
+  with_breeze(() => {
+    issue("+12", 1)
+    move_clock(12h)
+    run("ann", ["SELECT 3 now +2"])
+    expect set("wind sw 15") == [uncovered("gale", "2027-01-07T18")]
+    issue("+1", 2)
+  })
+}
+
+test "hours that have passed since they were selected aren't called uncovered" {
+  with_breeze(() => {
+    run("ann", ["SELECT 3 now +6"])
+    move_clock(2h)
+    expect set("wind sw 15") == [uncovered("gale", "2027-01-07T08")]
+  })
+}
+
+test "a storm that races a longer bulletin stops it as uncovered, or is due for an amendment" {
+  with_breeze(() => {
+    issue("+12", 1)
+    run("ann", ["SELECT 5 +12 +18"])
+    run("bo", ["PROOF +24"])
+    commands = [("ann", "SET wind nw 26"), ("bo", "APPROVE")]
+    replies = simulate(only: [], () => tasks.map(commands, ((name, line)) => send(name, line)))
+    if replies[1].starts_with("ERR stale") {
+      expect body_of(replies[0]) == uncovered("gale, storm", "2027-01-07T18")
+    } else {
+      expect replies[1] == "OK issued bulletin 2"
+      expect body_of(replies[0]) == "  1 stretch needs an amendment to bulletin 2: CHECK says why"
+    }
+  })
+}
+
+test "a gap in the bulletin's hours doesn't hide a storm, inside them or past them" {
+  with_breeze(() => {
+    issue("+12", 1)
+    move_clock(200h)  // An edit on a clock that's this fast drops its stretch's values.
+    run("ann", ["SELECT 1 now +1", "SET waves 2"])
+    move_clock(-200h)
+
+    gap = "  gap: stretch 1 Swedish border to Jomfruland has no wind or waves or visibility at "
+      + "2027-01-07T06"
+    run("ann", ["SELECT 5 +3 +13"])
+    expect set("wind nw 26") == [gap, uncovered("gale, storm", "2027-01-07T18")]
+    run("ann", ["SELECT 5 +3 +12"])
+    expect set("waves 3") == [gap]
+    expect set("wind nw 26")
+      == [gap, "  unchecked: gale, storm may need an amendment, so fill the gap and CHECK"]
+  })
+}
