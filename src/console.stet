@@ -10,7 +10,7 @@ import ./listing
 import ./office { Office }
 import ./protocol
 import ./refusal { Refusal }
-import ./state { database }
+import ./state { State, database }
 import ./weather { Entry }
 
 // `body` is any number of whole lines, and `status` is what follows the OK.
@@ -59,7 +59,8 @@ fn Session.run_command(edit self, line: Str, office: Office) -> Reply {
       }
     }
     :check => {
-      comparison = compare(office, now)
+      state = database.state()
+      comparison = state.issued.compare(state.draft, office, now)
       Reply { body: listing.reasons(comparison, office), status: verdict(comparison) }
     }
     :proof(request) => @enter_proof_mode(request, office, now)
@@ -80,6 +81,11 @@ fn Session.set(edit self, change: Entry, office: Office) -> Reply {
 
   claim if succeeds { @proof is none }
 
+  // **Reminder.** The reply's body is the reminder for the values and hours that were set.
+  claim if succeeds {
+    any Draft.set returned edited { reminder(_, office, change, edited, _) returned result.body }
+  }
+
   selection = @selection else fail Refusal.unselected
   @proof = none
   changed = database.change(
@@ -88,21 +94,34 @@ fn Session.set(edit self, change: Entry, office: Office) -> Reply {
   )
 
   now = hours.hour_of(Clock.now())  // The hour may have turned during the save.
-  Reply { body: reminder(office, now), status: "set {describe(changed, office.coast)}" }
+  Reply {
+    body: reminder(database.state(), office, change, changed, now),
+    status: "set {describe(changed, office.coast)}",
+  }
 }
 
 // Follows each edit, so that nobody has to remember to CHECK.
-fn reminder(office: Office, now: Hour) -> Text {
-  comparison = compare(office, now) catch refusal {
+fn reminder(state: State, office: Office, change: Entry, changed: Selection, now: Hour) -> Text {
+  // **Harm.** If it's silent, a bulletin gives each warning that the edit reached, wherever and
+  // whenever that's still forecast.
+  claim if result.is_empty() {
+    every warning in office.warnings {
+      every stretch in changed.stretches.first..min(changed.stretches.end, office.coast.size()) {
+        every hour in max(changed.span.from, now)..changed.span.until {
+          entered = state.draft.entry(office.coast.key(stretch), hour)
+          if warning.is_reached_by(change) and warning.is_reached_by(entered) {
+            state.issued.warns(warning, office.coast, stretch, hour)
+          }
+        }
+      }
+    }
+  }
+
+  comparison = state.issued.compare(state.draft, office, now) catch refusal {
     return if refusal is :unissued { "" } else { "{refusal.reply()}\n" }
   }
 
   if comparison.plan.is_needed.has(true) { "{verdict(comparison)}: CHECK says why\n" } else { "" }
-}
-
-fn compare(office: Office, now: Hour) -> Comparison {
-  state = database.state()
-  state.issued.compare(state.draft, office, now)
 }
 
 fn verdict(comparison: Comparison) -> Text {

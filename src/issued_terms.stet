@@ -43,6 +43,15 @@ spec fn Issued.covers(self, hour: Hour) -> Bool {
   @baseline() is some(stored) and stored.span.from <= hour < stored.span.until
 }
 
+// What was last issued for this stretch and hour has the warning.
+pub spec fn Issued.warns(self, warning: Warning, coast: Coast, stretch: Int, hour: Hour) -> Bool {
+  @baseline() is some(stored)
+    and stored.coast == coast
+    and stored.warnings.has(warning)
+    and stored.at(stretch, hour) is some(told)
+    and warning.applies_to(told)
+}
+
 spec fn Issued.can_compare(self, draft: Draft, office: Office, now: Hour) -> Bool {
   @baseline() is some(stored)
     and stored.is_in_force(office, now)

@@ -1,7 +1,7 @@
 // The warnings that the office gives, and the thresholds that set them off.
 import json { Json }
 import ./coast { Name }
-import ./weather { Conditions, Height, Speed, Visibility }
+import ./weather { Conditions, Entry, Height, Speed, Visibility }
 
 pub type Threshold = wind(Speed) | waves(Height) | visibility(Visibility)
 
@@ -14,6 +14,22 @@ pub fn Warning.applies_to(self, conditions: Conditions) -> Bool {
     :waves(height) => conditions.waves >= height
     :visibility(metres) => conditions.visibility <= metres
   }
+}
+
+// The same, for values that may lack an element. One that's missing reaches nothing.
+pub fn Warning.is_reached_by(self, entry: Entry) -> Bool {
+  claim if entry.conditions() is some(sea) { result == @applies_to(sea) }
+
+  match @at {
+    :wind(speed) => entry.wind is some(wind) and wind.speed >= speed
+    :waves(height) => entry.waves is some(waves) and waves >= height
+    :visibility(metres) => entry.visibility is some(visibility) and visibility <= metres
+  }
+}
+
+test "an element that isn't given reaches no threshold" {
+  at = each(Threshold.wind(0), :waves(0), :visibility(100_000))
+  expect not Warning { name: "always", at }.is_reached_by(Entry {})
 }
 
 test "a threshold is reached at its own value, and not just short of it" {
