@@ -10,8 +10,6 @@ SPEC.md is a brief, so these are decisions that the owner may want to change.
 - **Who may edit and approve?** Any forecaster who has a token. One may approve their own edits.
 - **Where does an approved bulletin go?** It is saved, and can be read at the console. Nothing
   broadcasts it.
-- **Should SET speak up about a warning in an hour that no bulletin covers?** It doesn't, whether
-  the hour is past the bulletin's end or the bulletin has run out.
 - **May PROOF and APPROVE be sent together?** They may, so pasting both issues a text that nobody
   has read. The alternative is for APPROVE to quote a code from the proof.
 - **Is a week enough to allow for a fast clock?** An edit made while it's faster than that drops
@@ -34,6 +32,8 @@ SPEC.md is a brief, so these are decisions that the owner may want to change.
 8. Where it is true of them all, an element that is mentioned gets its trend, and not "becoming".
 9. While the clock runs forward, an hour that has been forecast stays covered by the bulletin in
    force until that hour is over.
+10. Whenever I enter a value that reaches a warning which no bulletin gives for that stretch and
+    hour, the reply to that SET tells me that something needs issuing.
 
 ## Other rules
 - A value reaches a warning's threshold when it equals it, and visibility reaches one by falling.
@@ -65,6 +65,13 @@ SPEC.md is a brief, so these are decisions that the owner may want to change.
 - If the coast or the warnings have been changed since the full bulletin, it can't be amended. Nor
   can it if the clock has been put back to before the latest bulletin's first hour. Either way, each
   SET asks for a full bulletin.
+- If a SET's own values reach a warning, and it set an hour past the latest bulletin's end or none
+  has been issued, its reply has an `uncovered` line. That names all the warnings that those values
+  reach, in the config's order, and the first such hour. It follows the reminder of an amendment,
+  and is left out after `outdated` or `early`.
+- While a value is missing from the hours of the bulletin in force, SET can't tell what needs an
+  amendment, and names the gap. If its values reach a warning, an `unchecked` line then says that
+  one may be needed, unless there's an `uncovered` line.
 - Hours that pass after they were selected drop out of the selection, and the reply to SET says
   which were set. Where two forecasters set the same value, the later one stands.
 - Values are kept for a week after their hour, in case the clock is fast. An edit drops its

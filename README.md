@@ -53,7 +53,7 @@ Issue it, raise the wind on two stretches, and issue an amendment for just those
 | `LOGIN TOKEN` | Signs in. It has to come first. |
 | `COAST` | Lists the stretches and their numbers. |
 | `SELECT all\|N\|N-M FROM UNTIL` | Selects stretches, and the hours from FROM up to UNTIL. |
-| `SET [wind DIR M/S] [waves M] [vis M]` | Sets the selection's values, and says if an amendment is due. |
+| `SET [wind DIR M/S] [waves M] [vis M]` | Sets the selection's values, and says if an amendment is due, or if they reach a warning that no bulletin covers. |
 | `SHOW` | Lists the selection's values. |
 | `PROOF UNTIL` | Enters proof mode with a full bulletin, from now until that hour. It can't end before the one in force. |
 | `CHECK` | Lists the stretches that need an amendment, and why. |

@@ -117,11 +117,28 @@ fn reminder(state: State, office: Office, change: Entry, changed: Selection, now
     }
   }
 
-  comparison = state.issued.compare(state.draft, office, now) catch refusal {
-    return if refusal is :unissued { "" } else { "{refusal.reply()}\n" }
+  reached = office.warnings.filter(warning => warning.is_reached_by(change))
+  names = reached.map(warning => warning.name).join(", ")
+  uncovered = match state.issued.first_uncovered(changed.span) {
+    some(hour) if not reached.is_empty() =>
+      "uncovered: no bulletin warns of {names} from {hours.text(hour)}\n"
+    else => ""
   }
 
-  if comparison.plan.is_needed.has(true) { "{verdict(comparison)}: CHECK says why\n" } else { "" }
+  comparison = state.issued.compare(state.draft, office, now) catch refusal {
+    reason = "{refusal.reply()}\n"
+    return match refusal {
+      :unissued => uncovered
+      :outdated | :early => reason  // These already ask for a full bulletin.
+      // A gap stops the comparison, and its own line doesn't say that anything needs issuing.
+      :gap(..) if uncovered.is_empty() and not reached.is_empty() =>
+        reason + "unchecked: {names} may need an amendment, so fill the gap and CHECK\n"
+      else => reason + uncovered
+    }
+  }
+
+  is_due = comparison.plan.is_needed.has(true)
+  if is_due { "{verdict(comparison)}: CHECK says why\n{uncovered}" } else { uncovered }
 }
 
 fn verdict(comparison: Comparison) -> Text {

@@ -68,15 +68,36 @@ fn Issued.in_force(self, office: Office, now: Hour) -> Baseline {
   }
 }
 
+// Returns the first of the span's hours that no bulletin has reached, if there is one.
+pub fn Issued.first_uncovered(self, span: Span) -> Hour? {
+  latest = @baselines.get(baseline_key) else return span.from
+  if latest.span.until < span.until { max(span.from, latest.span.until) } else { none }
+}
+
 // `current` has the working values for the baseline's hours.
 pub data Comparison { baseline: Baseline, current: Grid, plan: Amendment }
 
 pub fn Issued.compare(self, draft: Draft, office: Office, now: Hour) -> Comparison {
   claim succeeds == @can_compare(draft, office, now)
+  claim if fails Refusal.unissued and @baseline() is some(stored) { stored.span.until <= now }
 
   // **Harm.** It never says what's due without having looked at every hour from this one on.
   claim if succeeds and @baseline() is some(stored) {
     result.baseline.span == Span { from: now, until: stored.span.until }
+  }
+
+  // **Harm.** A stretch that isn't picked has been issued each warning that its values reach.
+  claim if succeeds {
+    every stretch in 0..office.coast.size() {
+      every hour in now..result.baseline.span.until {
+        entered = draft.entry(office.coast.key(stretch), hour)
+        every warning in office.warnings {
+          if not result.plan.is_needed[stretch] and warning.is_reached_by(entered) {
+            @warns(warning, office.coast, stretch, hour)
+          }
+        }
+      }
+    }
   }
 
   // **Comparison.** The stretches that are picked are those that are due, by the stored baseline.
