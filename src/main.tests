@@ -847,3 +847,137 @@ test "a gap in the bulletin's hours doesn't hide a storm, inside them or past th
       == [gap, "  unchecked: gale, storm may need an amendment, so fill the gap and CHECK"]
   })
 }
+
+// ## The desk against a model of what has been issued
+
+// Hours count from the one that the server starts in.
+type Offset = Int where 0 <= it < 8
+type ShortOffset = Int where 0 <= it < 4
+type Wind = breeze | gale | storm
+type Sea = moderate | high
+
+type Step =
+  | enter(is_second: Bool, from: Offset, length: ShortOffset, wind: Wind?, sea: Sea?)
+  | issue_full(length: Offset)
+  | amend
+  | set_clock(ShortOffset)
+  | change_warnings
+
+type Steps = List<Step> where it.size <= 20
+
+// Any two of these differ by enough to need an amendment.
+data Values { wind: Wind = :breeze, sea: Sea = :moderate }
+
+// `from` is the first hour of the latest bulletin, and the rest is the full one's.
+data Latest { number: Int, from: Int, until: Int, has_lower_gale: Bool }
+
+// The maps' keys are a stretch, which is 1 or 2, and an hour.
+type Desk {
+  now: Int = 0,
+  has_lower_gale: Bool = false,
+  count: Int = 0,
+  latest: Latest? = none,
+  entered: Map<(Int, Int), Values> = Map(),
+  told: Map<(Int, Int), Values> = Map(),
+}
+
+fn hour_text(offset: Int) -> Text { "2027-01-07T{(6 + offset).zero_pad(2)}" }
+
+// Returns the stretches that need an amendment, or none if there's no bulletin to amend.
+fn Desk.due(self) -> List<Int>? {
+  latest = try @latest
+  if latest.has_lower_gale != @has_lower_gale { return none }
+  if not latest.from <= @now < latest.until { return none }
+  hours = List.filled_by(latest.until - @now, at => @now + at)
+  [1, 2].filter(stretch => hours.any(hour => {
+    (@entered.get((stretch, hour)) else Values {}) != (@told.get((stretch, hour)) else Values {})
+  }))
+}
+
+fn Desk.reminder(self, hours: [Int], names: [Str]) -> List<Text> {
+  var lines = List<Text>()
+  if @latest is some(latest) and @now < latest.until {
+    if latest.has_lower_gale != @has_lower_gale { return ["  {outdated}"] }
+    if @now < latest.from { return ["  {early}"] }
+    if @due() is some(due) and not due.is_empty() {
+      subject = if due.size == 1 { "1 stretch needs" } else { "2 stretches need" }
+      lines.push("  {subject} an amendment to bulletin {latest.number}: CHECK says why")
+    }
+  }
+
+  if not names.is_empty()
+      and hours.first_where(hour => hour >= (@latest?.until else 0)) is some(first) {
+    lines.push(uncovered(names.join(", "), hour_text(first)))
+  }
+
+  lines
+}
+
+fn Desk.enter(edit self, stretch: Int, hours: [Int], wind: Wind?, sea: Sea?) {
+  for hour in hours {
+    edit values = @entered.get_or_insert((stretch, hour), Values {})
+    values = Values { wind: wind else values.wind, sea: sea else values.sea }
+  }
+
+  var words = "vis 20000", names = List<Str>()
+  if wind is some(force) { words.add(" wind sw {[8, 15, 25][Int(force)]}") }
+  if sea is some(state) { words.add(" waves {[2, 7][Int(state)]}") }
+  if wind is some(:gale | :storm) { names.push("gale") }
+  if wind is some(:storm) { names.push("storm") }
+  if sea is some(:high) { names.push("high seas") }
+
+  run("ann", ["SELECT {stretch} {hour_text(hours[0])} {hour_text(hours[0] + hours.size)}"])
+  expect set(words) == @reminder(hours, names)
+}
+
+fn Desk.issue_full(edit self, until: Int) {
+  if @latest is some(latest) and latest.from <= @now < latest.until and until < latest.until {
+    expect send("ann", "PROOF {hour_text(until)}")
+      == too_short(latest.number, hour_text(latest.until))
+    return
+  }
+
+  @count += 1
+  issue(hour_text(until), @count)
+  @latest = Latest { number: @count, from: @now, until, has_lower_gale: @has_lower_gale }
+  @told = @entered
+}
+
+fn Desk.amend(edit self) {
+  if @due() is none | some([]) {
+    expect send("ann", "PROOF").starts_with("ERR")
+    return
+  }
+
+  @count += 1
+  issue("", @count)
+  if edit @latest is some(latest) { latest.from = @now }
+  @told = @entered
+}
+
+test "whatever has been issued, and wherever the clock goes, SET and PROOF reply as they should" (
+  steps: Steps,
+) {
+  with_breeze(() => {
+    var desk = Desk {}
+    for step in steps {
+      match step {
+        :enter(is_second, from, length, wind, sea) => {
+          hours = List.filled_by(length + 1, at => desk.now + from + at)
+          desk.enter(if is_second { 2 } else { 1 }, hours, wind, sea)
+        }
+        :issue_full(length) => desk.issue_full(desk.now + length + 1)
+        :amend => desk.amend()
+        :set_clock(hour) => {
+          desk.now = hour
+          set_clock("{hour_text(desk.now)}:10:00Z")
+        }
+        :change_warnings => {
+          desk.has_lower_gale = not desk.has_lower_gale
+          gale = if desk.has_lower_gale { 14 } else { 15 }
+          restart_with(sample_config.replace(`"wind": 15`, "\"wind\": {gale}"))
+        }
+      }
+    }
+  })
+}
