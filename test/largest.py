@@ -73,8 +73,13 @@ def fill(console, phase):
 
 def check_largest():
     console = Console()
+    console.run(f"SELECT all now {hour(HOURS)}")
+    uncovered = f"  uncovered: no bulletin warns of gale, fog from {hour(0)}\n"
+    assert console.run(f"SET {VALUES[0]}") == uncovered
+
     fill(console, 0)
     assert console.issue(f"PROOF {hour(HOURS)}").count("\n    ") == STRETCHES * HOURS
+    assert console.send(f"PROOF {hour(HOURS - 1)}")[1].startswith("ERR short: bulletin 1 ")
 
     fill(console, 1)
     console.run(f"SELECT all now {hour(HOURS)}")
