@@ -132,6 +132,10 @@ parsed and the clock has been read, and any edit or approval is also refused if 
 - No command runs until the library has accepted a token, and it runs under that token's name.
 - A session only approves a proof that was the body of one of its replies, and a refused command
   ends proof mode. The proof stops before that body is indented and sent.
+- If SET's reply is a bare OK, then the stored baseline has each warning that its values reach, for
+  every stretch and hour that it set. That leaves out an hour that has ended meanwhile, and a value
+  that someone has since brought back within the threshold. What the reply says otherwise is only
+  tested, and so is its reading of the clock and the saved data after the edit.
 - SET and APPROVE succeed only once the store has said that their change is saved.
 
 ## What's only tested
@@ -145,9 +149,11 @@ with a model. That's what checks these:
 - That what's merged is within the tolerances, and that matching neighbors do get joined.
 
 Other tests cover these:
+- The exact lines of SET's reminder, and the number and hour in `ERR short`. They're compared with a
+  model, over random edits, bulletins, moves of the clock and changes to the warnings.
 - Which values count as reaching a threshold, at its exact edge.
 - That SET changes what the latest SELECT named, or nothing if that was mistyped.
-- Parsing, the reading of the clock, the lists that SHOW and CHECK give, the reminder after SET,
-  timeouts, and forecasters who edit or approve at the same time.
+- Parsing, the reading of the clock, the lists that SHOW and CHECK give, timeouts, and
+  forecasters who edit or approve at the same time.
 - That confirmed edits and approvals survive crashes, power failures and a bad disk.
 - The largest forecast, which is 100 stretches for a week with nothing to merge.

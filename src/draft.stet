@@ -64,6 +64,11 @@ pub fn Draft.set(
   require selection.stretches.end <= coast.size()
   claim succeeds == (now < selection.span.until <= now + hours.max_hours_ahead)
   claim if fails { identical(self, old self) }
+  claim if succeeds {
+    result.stretches == selection.stretches
+      and result.span.from == max(selection.span.from, now)
+      and result.span.until == selection.span.until
+  }
 
   // **Edits.** The selection takes the new values, and nothing else that may be needed changes.
   claim every key: StretchKey, hour: Hour {

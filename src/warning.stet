@@ -18,7 +18,15 @@ pub fn Warning.applies_to(self, conditions: Conditions) -> Bool {
 
 // The same, for values that may lack an element. One that's missing reaches nothing.
 pub fn Warning.is_reached_by(self, entry: Entry) -> Bool {
-  claim if entry.conditions() is some(sea) { result == @applies_to(sea) }
+  claim every sea: Conditions {
+    shares_element = match @at {
+      :wind(_) => entry.wind == sea.wind
+      :waves(_) => entry.waves == sea.waves
+      :visibility(_) => entry.visibility == sea.visibility
+    }
+
+    if shares_element { result == @applies_to(sea) }
+  }
 
   match @at {
     :wind(speed) => entry.wind is some(wind) and wind.speed >= speed
