@@ -1,22 +1,9 @@
 # Notes
 
 ## Open questions about the spec
-SPEC.md is a brief, so these are decisions that the owner may want to change.
-
-- **When do conditions "match"?** When they lie within supplied tolerances of each other, are in
-  the same class of visibility, and reach the same warnings. The bulletin then gives their range.
-- **Who supplies the stretches and the thresholds?** The operator, in a file that is read at
-  startup. The sample's places and numbers are plausible, but aren't any weather service's own.
-- **Who may edit and approve?** Any forecaster who has a token. One may approve their own edits.
-- **Where does an approved bulletin go?** It is saved, and can be read at the console. Nothing
-  broadcasts it.
-- **May PROOF and APPROVE be sent together?** They may, so pasting both issues a text that nobody
-  has read. The alternative is for APPROVE to quote a code from the proof.
-- **Is a week enough to allow for a fast clock?** An edit made while it's faster than that drops
-  values that are still needed, and they have to be entered again. The alternative is to keep all.
-- **Are forecasts of the largest size routine?** Kept bulletins are held in memory. That's a few MB
-  for 1,000 ordinary ones, but over 3 GB for 1,000 of the largest. Once memory is nearly full,
-  APPROVE gets `ERR unsaved`. The alternative is to keep fewer, or to keep them on disk.
+- **What should SET say of a warning while a gap stops the comparison?** Rule 10 calls for more than
+  the `gap` line, so it adds `unchecked: gale may need an amendment, so fill the gap and CHECK`. The
+  owner hasn't given those words. It takes an edit on a clock that was over a week fast.
 
 ## Rules that must always hold
 1. A full bulletin tells me about every stretch and every hour exactly once.
@@ -36,6 +23,19 @@ SPEC.md is a brief, so these are decisions that the owner may want to change.
     hour, the reply to that SET tells me that something needs issuing.
 
 ## Other rules
+The owner has decided these:
+- Conditions "match" when they lie within supplied tolerances of each other, are in the same class
+  of visibility, and reach the same warnings. The bulletin then gives their range.
+- The operator supplies the stretches and the thresholds, in a file that is read at startup. The
+  sample's places and numbers are plausible, but aren't any weather service's own.
+- Any forecaster who has a token may edit and approve, even their own edits, and may send PROOF and
+  APPROVE together.
+- An approved bulletin is saved, and can be read at the console. Nothing broadcasts it.
+- A week is enough to allow for a fast clock.
+- Forecasts of the largest size aren't routine, so kept bulletins are held in memory. README.md tells
+  the operator how much they can take.
+
+The rest:
 - A value reaches a warning's threshold when it equals it, and visibility reaches one by falling.
 - A calm has no direction. It's never merged with a wind, and a speed of 0 is a calm.
 - "Increasing", "building" and "improving" mean that every later value is above every earlier one,

@@ -46,6 +46,24 @@ Issue it, raise the wind on two stretches, and issue an amendment for just those
     PROOF
     APPROVE
 
+## Memory
+
+The latest 1,000 bulletins are kept in memory, and take about as much as their texts, and as much
+again on disk. This is the whole server's memory, as measured with 1,000 kept:
+
+| Forecast | One bulletin | The server |
+|-|-|-|
+| The sample coast for 24 hours, in 27 areas | 6 KB | 12 MB |
+| The sample coast for a week, with nothing to merge | 0.7 MB | 750 MB |
+| 100 stretches for a week, with nothing to merge | 2.4 MB | 2.3 GB |
+
+Warnings are repeated on each line, so many of them, or long names, take the last row past 3 GB. At
+that size, each further warning with a 40-byte name can add 0.9 GB.
+
+Once three quarters of the memory limit is in use, changes that add data, such as APPROVE, get
+`ERR unsaved`. The limit is the machine's or the container's memory, unless you set one, as in
+`STET_MEMORY=6G`.
+
 ## Commands
 
 | Command | What it does |
