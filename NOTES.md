@@ -1,9 +1,9 @@
 # Notes
 
 ## Open questions about the spec
-- **What should SET say of a warning while a gap stops the comparison?** Rule 10 calls for more than
-  the `gap` line, so it adds `unchecked: gale may need an amendment, so fill the gap and CHECK`. The
-  owner hasn't given those words. It takes an edit on a clock that was over a week fast.
+- **Are two warnings in the config that share a name one warning?** A mariner can't tell them apart,
+  so the block and WARNINGS treat them as one, in the place of the first, which holds wherever either
+  threshold is reached. Otherwise a block could cancel a gale that it leaves in force (rule 12).
 
 ## Rules that must always hold
 1. A full bulletin tells me about every stretch and every hour exactly once.
@@ -21,6 +21,9 @@
    force until that hour is over.
 10. Whenever I enter a value that reaches a warning which no bulletin gives for that stretch and
     hour, the reply to that SET tells me that something needs issuing.
+11. An issued warning stays in force until its hour is over, unless a bulletin says that it's
+    cancelled or replaced.
+12. A bulletin's block takes in every warning that it leaves in force, and cancels none of them.
 
 ## Other rules
 The owner has decided these:
@@ -34,6 +37,8 @@ The owner has decided these:
 - A week is enough to allow for a fast clock.
 - Forecasts of the largest size aren't routine, so kept bulletins are held in memory. README.md tells
   the operator how much they can take.
+- SET's line `unchecked: gale may need an amendment, so fill the gap and CHECK` stays as worded.
+- A bulletin that was issued for too long can't be shortened.
 
 The rest:
 - A value reaches a warning's threshold when it equals it, and visibility reaches one by falling.
@@ -72,6 +77,22 @@ The rest:
 - While a value is missing from the hours of the bulletin in force, SET can't tell what needs an
   amendment, and names the gap. If its values reach a warning, an `unchecked` line then says that
   one may be needed, unless there's an `uncovered` line.
+- A warning is in force for a stretch and hour if the latest bulletin to cover both gives it there,
+  even one that was saved without a block. Hours that are over never count, and aren't cancelled.
+- Every bulletin has a block of warnings after its "Valid" line, which is part of the proof. Its
+  WARNING lines sum up what will be in force on the whole coast, or else it says `No warnings.`
+- A warning gets a WARNING line for each unbroken run of stretches that have it at any hour, from the
+  first such hour through the last. That ends `, in part` unless they all have it throughout, and
+  begins `NEW` if any stretch and hour that has it didn't have it in force before.
+- CANCELLED lines follow, for exactly the stretches and hours that lose a warning that was in force.
+  Neighbors share a line only if they lose it in the very same hours. Each warning stands alone, and
+  a cancellation isn't repeated.
+- Lines of each kind go in the config's order of warnings, and then along the coast.
+- Where CHECK would get `outdated` or `early`, every WARNING line is NEW, nothing is CANCELLED, and
+  the block ends with `This bulletin replaces all earlier warnings.`
+- WARNINGS gives the WARNING lines for what's in force, without NEW or `No warnings.` UNISSUED lines
+  follow, grouped like CANCELLED ones, for where a value in the week ahead reaches a warning that
+  isn't in force. It gets `outdated` and `early` as CHECK does, and never `gap`.
 - Hours that pass after they were selected drop out of the selection, and the reply to SET says
   which were set. Where two forecasters set the same value, the later one stands.
 - Values are kept for a week after their hour, in case the clock is fast. An edit drops its
