@@ -7,35 +7,45 @@ import ./merge { Area }
 import ./office { Office }
 import ./phrases
 
-// `grid` has a column for each hour of `span`.
-pub fn full(number: Int, grid: Grid, span: Span, office: Office) -> Text {
+// `block` is the lines of warnings, and `grid` has a column for each hour of `span`.
+pub fn full(number: Int, block: Str, grid: Grid, span: Span, office: Office) -> Text {
   require grid.rows.size == office.coast.size() and grid.hours == span.until - span.from
-  claim layout.is_full(result, number, grid, span, office)
+  claim layout.is_full(result, number, block, grid, span, office)
 
   everywhere = grid.rows.map(_ => true)
-  "COASTAL FORECAST {number}\n" + body(grid, everywhere, span, office)
+  "COASTAL FORECAST {number}\n" + body(block, grid, everywhere, span, office)
 }
 
 // `amends` is the number of the full bulletin.
-pub fn amending(number: Int, amends: Int, plan: Amendment, span: Span, office: Office) -> Text {
+pub fn amending(
+  number: Int,
+  amends: Int,
+  block: Str,
+  plan: Amendment,
+  span: Span,
+  office: Office,
+) -> Text {
   require plan.values.rows.size == office.coast.size()
     and plan.values.hours == span.until - span.from
-  claim layout.is_amendment(result, number, amends, plan.values, plan.is_needed, span, office)
+  claim layout.is_amendment(
+    result, number, amends, block, plan.values, plan.is_needed, span, office,
+  )
 
   "COASTAL FORECAST {number}, AMENDING {amends}\n"
-    + body(plan.values, plan.is_needed, span, office)
+    + body(block, plan.values, plan.is_needed, span, office)
     + "\nOther stretches are as last issued.\n"
 }
 
-fn body(grid: Grid, wanted: [Bool], span: Span, office: Office) -> Text {
+fn body(block: Str, grid: Grid, wanted: [Bool], span: Span, office: Office) -> Text {
   require grid.rows.size == office.coast.size() and grid.hours == span.until - span.from
-  claim layout.tells(result, grid, wanted, span, office)
+  claim layout.tells(result, block, grid, wanted, span, office)
 
   areas = merge.areas(grid, wanted, office.merge_rules())
   paragraphs = areas.map(area => area_text(area, span, office))
   text = "Valid {hours.long_text(span.from)} until {hours.long_text(span.until)} UTC.\n"
+    + "\n{block}"
     + paragraphs.join("")
-  proof layout.tells_by(text, areas, paragraphs, grid, wanted, span, office)
+  proof layout.tells_by(text, block, areas, paragraphs, grid, wanted, span, office)
   text
 }
 

@@ -1,5 +1,5 @@
 // Where and when one warning holds, and the two ways to group that into lines.
-import ./coast { Stretches }
+import ./coast { Coast, Stretches }
 import ./hours { Hour, Span }
 
 // It has a row for each stretch, and a column for each hour from `from` on. The warning doesn't
@@ -26,6 +26,11 @@ pub fn Chart.without(self, other: Chart) -> Chart {
 // An unbroken run of stretches that have a warning, from its first hour there through its last.
 pub data Outline { name: Text, stretches: Stretches, span: Span, is_partial: Bool }
 
+pub fn Outline.line(self, kind: Str, coast: Coast) -> Text {
+  extent = if @is_partial { ", in part" } else { "" }
+  "{kind}: {@name}, {coast.name(@stretches)}, {@span.short_text()}{extent}.\n"
+}
+
 pub fn Chart.outlines(self) -> List<Outline> {
   marked_runs(@rows.map(row => row.has(true)))
     .map(run => @outline(Stretches { first: run.first, end: run.end }))
@@ -50,6 +55,11 @@ pub fn Chart.touches(self, stretches: Stretches) -> Bool {
 
 // Neighboring stretches that have a warning in the very same hours.
 pub data Patch { name: Text, stretches: Stretches, spans: List<Span> }
+
+pub fn Patch.line(self, kind: Str, coast: Coast) -> Text {
+  labels = @spans.map(span => span.short_text())
+  "{kind}: {@name}, {coast.name(@stretches)}, {labels.join(", ")}.\n"
+}
 
 pub fn Chart.patches(self) -> List<Patch> {
   runs(@rows).filter(run => @rows[run.first].has(true)).map(run => Patch {

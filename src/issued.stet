@@ -3,7 +3,9 @@ part issued_terms
 
 import server/store
 import ./amendment { Amendment }
+import ./block { Block, Change }
 import ./bulletin
+import ./chart { Chart }
 import ./coast { Coast }
 import ./draft { Draft, span_ahead }
 import ./grid { Grid }
@@ -26,6 +28,12 @@ pub data Bulletin { text: Text, approved_by: Text, approved_at: Moment }
 // The values behind the latest full bulletin and its amendments, and the settings that it had.
 pub data Baseline { number: Int, coast: Coast, warnings: List<Warning>, span: Span, values: Grid }
   where values.rows.size == coast.points.size - 1 and values.hours == span.until - span.from
+
+fn Baseline.chart(self, name: Str) -> Chart {
+  named = @warnings.filter(warning => warning.name == name)
+  rows = @values.rows.map(row => row.map(sea => named.any(warning => warning.applies_to(sea))))
+  Chart { name, from: @span.from, rows }
+}
 
 // Every change copies the fields that aren't tables, so the one baseline has a table to itself.
 const baseline_key = 0
@@ -140,6 +148,18 @@ fn Issued.check_length(self, span: Span) {
   }
 }
 
+// The block of a bulletin that would leave `next` as the baseline.
+fn Issued.block(self, next: Baseline, office: Office, now: Hour) -> Block {
+  names = warning.names(office.warnings)
+  earlier = @in_force(office, now) catch refusal {
+    gains = names.map(name => Change { before: Chart { name, from: now }, after: next.chart(name) })
+    return Block(gains, replaces_all: refusal is :outdated | :early)
+  }
+
+  changes = names.map(name => Change { before: earlier.chart(name), after: next.chart(name) })
+  Block(changes, replaces_all: false)
+}
+
 // A bulletin's text, and the baseline that issuing it would leave.
 data Composed { text: Text, baseline: Baseline }
 
@@ -156,17 +176,18 @@ fn Issued.compose(self, request: Request, draft: Draft, office: Office, now: Hou
       span = span_ahead(now, until, now)
       @check_length(span)
       values = draft.grid(office.coast, span)
-      Composed {
-        text: bulletin.full(number, values, span, office),
-        baseline: Baseline { number, coast: office.coast, warnings: office.warnings, span, values },
-      }
+      next = Baseline { number, coast: office.coast, warnings: office.warnings, span, values }
+      block = @block(next, office, now).text(office.coast)
+      Composed { text: bulletin.full(number, block, values, span, office), baseline: next }
     }
     :amendment => {
       Comparison { baseline, plan, .. } = @compare(draft, office, now)
       if not plan.is_needed.has(true) { fail Refusal.unneeded }
+      next = Baseline { ..baseline, values: plan.values }
+      block = @block(next, office, now).text(office.coast)
       Composed {
-        text: bulletin.amending(number, baseline.number, plan, baseline.span, office),
-        baseline: Baseline { ..baseline, values: plan.values },
+        text: bulletin.amending(number, next.number, block, plan, next.span, office),
+        baseline: next,
       }
     }
   }

@@ -112,8 +112,9 @@ spec fn Issued.is_text_of(
   office: Office,
   now: Hour,
 ) -> Bool {
+  block = @block(next, office, now).text(office.coast)
   match request {
-    :full(_) => layout.is_full(text, @last_number + 1, next.values, next.span, office)
+    :full(_) => layout.is_full(text, @last_number + 1, block, next.values, next.span, office)
     :amendment => {
       stored = @baseline() else return false
       due = range_list(0, office.coast.size())
@@ -122,6 +123,7 @@ spec fn Issued.is_text_of(
         text,
         @last_number + 1,
         stored.number,
+        block,
         next.values,
         due,
         next.span,

@@ -10,9 +10,16 @@ import ./summary { Summary }
 import ./warning { Warning }
 
 // A full bulletin tells of every stretch on the coast.
-pub spec fn is_full(text: [u8], number: Int, grid: Grid, span: Span, office: Office) -> Bool {
+pub spec fn is_full(
+  text: [u8],
+  number: Int,
+  block: [u8],
+  grid: Grid,
+  span: Span,
+  office: Office,
+) -> Bool {
   body = text.strip_prefix(title(number) + "\n") else return false
-  tells(body, grid, grid.rows.map(_ => true), span, office)
+  tells(body, block, grid, grid.rows.map(_ => true), span, office)
 }
 
 // An amendment tells of the stretches that are wanted, and of no others.
@@ -20,6 +27,7 @@ pub spec fn is_amendment(
   text: [u8],
   number: Int,
   amends: Int,
+  block: [u8],
   grid: Grid,
   wanted: [Bool],
   span: Span,
@@ -28,7 +36,7 @@ pub spec fn is_amendment(
   rest = text.strip_prefix(title(number) + ", AMENDING " + signed_decimal(amends) + "\n")
     else return false
   body = rest.strip_suffix("\nOther stretches are as last issued.\n") else return false
-  tells(body, grid, wanted, span, office)
+  tells(body, block, grid, wanted, span, office)
 }
 
 spec fn title(number: Int) -> [u8] { "COASTAL FORECAST " + signed_decimal(number) }
@@ -53,13 +61,23 @@ pub spec fn validity(span: Span) -> [u8] {
     + " UTC.\n"
 }
 
-// After the line that says when it's valid, the text has a paragraph for each area, and no more.
-pub spec fn tells(text: [u8], grid: Grid, wanted: [Bool], span: Span, office: Office) -> Bool {
+// The line that says when it's valid, an empty line, and the block of warnings.
+pub spec fn opening(span: Span, block: [u8]) -> [u8] { validity(span) + "\n" + block }
+
+// After its opening, the text has a paragraph for each area, and no more.
+pub spec fn tells(
+  text: [u8],
+  block: [u8],
+  grid: Grid,
+  wanted: [Bool],
+  span: Span,
+  office: Office,
+) -> Bool {
   opaque
   wanted.size == grid.rows.size == office.coast.points.size - 1
     and grid.hours == span.until - span.from
     and any areas: List<Area>, paragraphs: List<Text> {
-      text == validity(span) + paragraphs.join("")
+      text == opening(span, block) + paragraphs.join("")
         and are_paragraphs(paragraphs, areas, span, office)
         and covers(areas, grid, wanted, office)
     }
@@ -113,6 +131,7 @@ pub spec fn is_line(text: [u8], area: Area, at: Int, span: Span, office: Office)
 // **Harm.** No bulletin is silent about a warning that a value on one of its stretches reaches.
 pub proof fn no_warning_is_left_out(
   text: Text,
+  block: [u8],
   grid: Grid,
   wanted: [Bool],
   span: Span,
@@ -121,22 +140,22 @@ pub proof fn no_warning_is_left_out(
   hour: Size,
   warning: Warning,
 ) {
-  require tells(text, grid, wanted, span, office)
+  require tells(text, block, grid, wanted, span, office)
   require stretch < wanted.size and wanted[stretch] and hour < grid.hours
   require office.warnings.has(warning) and warning.applies_to(grid.rows[stretch][hour])
   claim text.bytes.contains(phrases.notice(warning))
 
-  unfold tells(text, grid, wanted, span, office)
+  unfold tells(text, block, grid, wanted, span, office)
   prove every areas: List<Area>, paragraphs: List<Text> {
     if are_paragraphs(paragraphs, areas, span, office) and covers(areas, grid, wanted, office) {
-      (validity(span) + paragraphs.join("")).contains(phrases.notice(warning))
+      (opening(span, block) + paragraphs.join("")).contains(phrases.notice(warning))
     }
   } by {
     prove areas.count(area => area.has(stretch)) == 1
     if areas.find_where(area => area.has(stretch)) is some(at) {
       area_warns(areas[at], grid, office.warnings, stretch, hour, warning)
       paragraph_warns(paragraphs[at], areas[at], span, office, warning)
-      join_contains(validity(span), paragraphs, at, phrases.notice(warning))
+      join_contains(opening(span, block), paragraphs, at, phrases.notice(warning))
     }
   }
 }

@@ -4,6 +4,7 @@ part of layout
 // Names the areas and the paragraphs that `tells` says exist.
 pub proof fn tells_by(
   text: [u8],
+  block: [u8],
   areas: List<Area>,
   paragraphs: List<Text>,
   grid: Grid,
@@ -13,11 +14,11 @@ pub proof fn tells_by(
 ) {
   require wanted.size == grid.rows.size == office.coast.points.size - 1
   require grid.hours == span.until - span.from
-  require text == validity(span) + paragraphs.join("")
+  require text == opening(span, block) + paragraphs.join("")
   require are_paragraphs(paragraphs, areas, span, office), covers(areas, grid, wanted, office)
-  claim tells(text, grid, wanted, span, office)
+  claim tells(text, block, grid, wanted, span, office)
 
-  unfold tells(text, grid, wanted, span, office)
+  unfold tells(text, block, grid, wanted, span, office)
 }
 
 // The rest follow a warning from a value to its period, its line, its paragraph and the whole text.

@@ -193,6 +193,8 @@ test "a proof joins matching neighbors, and describes what changes" {
         COASTAL FORECAST 1
         Valid Thu 2027-01-07 06:00 until Fri 2027-01-08 06:00 UTC.
 
+        NEW WARNING: gale, Fedje to Rørvik, Thu 18-Fri 06.
+
         Lindesnes to Fedje
           Thu 06-Fri 06: Wind southwest 8 to 10 m/s. Waves 2 m. Visibility good, 20 km.
 
@@ -335,6 +337,8 @@ test "an amendment has only the stretches that need it, from the current hour on
     expect body_of(send("bo", "PROOF")) == """
         COASTAL FORECAST 2, AMENDING 1
         Valid Thu 2027-01-07 08:00 until Fri 2027-01-08 06:00 UTC.
+
+        WARNING: gale, Fedje to Rørvik, Thu 18-Fri 06.
 
         Lindesnes to Obrestad
           Thu 08-12: Wind southwest 8 m/s. Waves 2 m. Visibility good, 20 km.
@@ -845,6 +849,142 @@ test "a gap in the bulletin's hours doesn't hide a storm, inside them or past th
     expect set("waves 3") == [gap]
     expect set("wind nw 26")
       == [gap, "  unchecked: gale, storm may need an amendment, so fill the gap and CHECK"]
+  })
+}
+
+// ## The block of warnings
+
+fn set_wind(speed: Int, selection: Str) {
+  run("ann", ["SELECT {selection}", "SET wind nw {speed}"])
+}
+
+fn unindented(lines: Str) -> List<Text> { lines.lines().map(line => "{line.trim_prefix("  ")}") }
+
+fn block_of(reply: Str) -> List<Text> { unindented(reply.split_text("\n\n").list()[1]) }
+
+// Issues a full bulletin, or an amendment if `until` is empty, and returns its block.
+fn issued_block(until: Str) -> List<Text> {
+  proof = send("ann", "PROOF {until}")
+  run("ann", ["APPROVE"])
+  expect body_of(send("ann", "BULLETIN")) == body_of(proof)
+  block_of(proof)
+}
+
+const replaces_all = "This bulletin replaces all earlier warnings."
+
+test "a bulletin with no warnings says so" {
+  with_breeze(() => {
+    issue("+24", 1)
+    expect send("ann", "BULLETIN")
+      .contains(" UTC.\n\n  No warnings.\n\n  Swedish border to Russian border\n")
+  })
+}
+
+test "each run of stretches gets a line, which is NEW if any of it wasn't in force" {
+  with_breeze(() => {
+    set_wind(17, "11-12 +6 +12")
+    set_wind(26, "13 +8 +14")
+    set_wind(15, "15 now +2")
+    run("ann", ["SELECT 1 +3 +5", "SET vis 200"])
+    expect issued_block("+24") == [
+      "NEW WARNING: gale, Stad to Halten, Thu 12-20, in part.",
+      "NEW WARNING: gale, Rørvik to Sandnessjøen, Thu 06-08.",
+      "NEW WARNING: storm, Frøya to Halten, Thu 14-20.",
+      "NEW WARNING: dense fog, Swedish border to Jomfruland, Thu 09-11.",
+    ]
+
+    set_wind(15, "15 +4 +5")
+    expect issued_block("+24") == [
+      "WARNING: gale, Stad to Halten, Thu 12-20, in part.",
+      "NEW WARNING: gale, Rørvik to Sandnessjøen, Thu 06-11, in part.",
+      "WARNING: storm, Frøya to Halten, Thu 14-20.",
+      "WARNING: dense fog, Swedish border to Jomfruland, Thu 09-11.",
+    ]
+  })
+}
+
+test "an amendment cancels just what's lost, once, and its block speaks for the whole coast" {
+  with_breeze(() => {
+    set_wind(26, "11-13 +6 +18")
+    issue("+24", 1)
+    set_wind(17, "11-12 +6 +9")
+    set_wind(17, "11-12 +15 +18")
+    set_wind(8, "13 +6 +18")
+    block = issued_block("")
+    expect block == [
+      "WARNING: gale, Stad to Frøya, Thu 12-24.",
+      "WARNING: storm, Stad to Frøya, Thu 15-21.",
+      "CANCELLED: gale, Frøya to Halten, Thu 12-24.",
+      "CANCELLED: storm, Stad to Frøya, Thu 12-15, Thu 21-24.",
+      "CANCELLED: storm, Frøya to Halten, Thu 12-24.",
+    ]
+
+    run("ann", ["SELECT 1 now +3", "SET waves 4"])
+    expect issued_block("") == block[..2]
+    parts = send("ann", "BULLETIN").split_text("\n\n").map(part => "{part.lines()[0]}")
+    expect parts[2..] == ["  Swedish border to Jomfruland", "  Other stretches are as last issued."]
+  })
+}
+
+test "a full bulletin cancels a warning that was issued before a restart" {
+  with_breeze(() => {
+    set_wind(17, "11-12 +6 +12")
+    issue("+12", 1)
+    restart_with(sample_config)
+    set_wind(8, "11-12 +6 +12")
+    expect issued_block("+24") == ["No warnings.", "CANCELLED: gale, Stad to Frøya, Thu 12-18."]
+  })
+}
+
+test "hours that are over have no warnings, and need no cancellation" {
+  with_breeze(() => {
+    set_wind(17, "11 now +6")
+    set_wind(17, "13 now +2")
+    issue("+12", 1)
+    move_clock(3h)
+    set_wind(8, "11 now +3")
+    expect issued_block("") == ["No warnings.", "CANCELLED: gale, Stad to Ona, Thu 09-12."]
+  })
+}
+
+test "once a threshold has changed, a bulletin replaces all earlier warnings" {
+  with_breeze(() => {
+    set_wind(17, "11 +6 +12")
+    set_wind(15, "13 +6 +12")
+    issue("+24", 1)
+    restart_with(sample_config.replace(`"wind": 15`, `"wind": 16`))
+    expect issued_block("+24") == ["NEW WARNING: gale, Stad to Ona, Thu 12-18.", replaces_all]
+  })
+}
+
+test "so does one that's issued once the clock has been put back, even with no warnings" {
+  with_breeze(() => {
+    move_clock(3h)
+    set_wind(17, "11 +6 +12")
+    issue("+12", 1)
+    move_clock(-3h)
+    expect issued_block("+2") == ["No warnings.", replaces_all]
+  })
+}
+
+test "a bulletin that has ended leaves nothing to replace, even if a threshold has changed" {
+  with_breeze(() => {
+    set_wind(17, "11 now +12")
+    issue("+6", 1)
+    move_clock(6h)
+    restart_with(sample_config.replace(`"wind": 15`, `"wind": 16`))
+    expect issued_block("+6") == ["NEW WARNING: gale, Stad to Ona, Thu 12-18."]
+  })
+}
+
+test "a warning that has two thresholds isn't cancelled while either is reached" {
+  with_breeze(() => {
+    restart_with(sample_config.replace("high seas", "gale"))
+    set_wind(17, "11 +6 +12")
+    issue("+24", 1)
+    run("ann", ["SET wind nw 8", "SELECT 11 +6 +9", "SET waves 7"])
+    expect issued_block("")
+      == ["WARNING: gale, Stad to Ona, Thu 12-15.", "CANCELLED: gale, Stad to Ona, Thu 15-18."]
   })
 }
 

@@ -19,22 +19,25 @@ pub data Reading {
   visibility: Text = "",
 }
 
-pub data Heard { title: Text, from: Int, until: Int, readings: List<Reading> }
+pub data Heard { title: Text, from: Int, until: Int, block: List<Text>, readings: List<Reading> }
 
 // Fails the test at any line that it doesn't understand.
 pub fn read(text: Str) -> Heard {
   lines = text.trim_suffix("\nOther stretches are as last issued.\n").lines()
   ["Valid", day, date, clock, "until", last_day, last_date, last_clock, "UTC."] =
     lines[1].words().list() else panic("`{lines[1]}` doesn't say when it's valid")
+  expect lines[2].is_empty()
+  block_end = 3 + (lines[3..].find("") else panic("no empty line follows the block"))
   var heard = Heard {
     title: lines[0],
     from: dated_hour(day, date, clock),
     until: dated_hour(last_day, last_date, last_clock),
+    block: lines[3..block_end].map(line => "{line}"),
     readings: [],
   }
 
   var reading = Reading {}, first = 0, end = 0
-  for line in lines[2..] {
+  for line in lines[block_end..] {
     if line.words().list() is [from, "to", to] {
       first = number(from)
       end = number(to)

@@ -35,6 +35,13 @@ pub fn Warning.is_reached_by(self, entry: Entry) -> Bool {
   }
 }
 
+// The names in order, each once. A reader can't tell apart two thresholds that share a name.
+pub fn names(warnings: [Warning]) -> List<Text> {
+  var found = List<Text>()
+  for warning in warnings { found.push_unique(warning.name) }
+  found
+}
+
 test "an element that isn't given reaches no threshold" {
   at = each(Threshold.wind(0), :waves(0), :visibility(100_000))
   expect not Warning { name: "always", at }.is_reached_by(Entry {})
