@@ -77,6 +77,7 @@ Once three quarters of the memory limit is in use, changes that add data, such a
 | `CHECK` | Lists the stretches that need an amendment, and why. |
 | `PROOF` | Enters proof mode with that amendment. |
 | `APPROVE` | Issues the proof. |
+| `WARNINGS` | Lists the warnings in force, and those that have been entered for the week ahead but not issued. |
 | `BULLETIN [NUMBER]` | Reads an issued bulletin, or the latest. |
 | `HELP`, `QUIT` | List the commands, and leave. |
 

@@ -63,6 +63,7 @@ fn Session.run_command(edit self, line: Str, office: Office) -> Reply {
       comparison = state.issued.compare(state.draft, office, now)
       Reply { body: listing.reasons(comparison, office), status: verdict(comparison) }
     }
+    :warnings => list_warnings(office, now)
     :proof(request) => @enter_proof_mode(request, office, now)
     :approve => @approve(office)
     :bulletin(number) => read_bulletin(number)
@@ -145,6 +146,17 @@ fn verdict(comparison: Comparison) -> Text {
   count = comparison.plan.is_needed.count(is_needed => is_needed)
   subject = count.with_noun("stretch needs", "stretches need")
   "{subject} an amendment to bulletin {comparison.baseline.number}"
+}
+
+fn list_warnings(office: Office, now: Hour) -> Reply {
+  state = database.state()
+  overview = state.issued.overview(state.draft, office, now)
+  status = match overview.number {
+    some(number) => "warnings at bulletin {number}"
+    none => "no bulletin is in force"
+  }
+
+  Reply { body: listing.warnings(overview, office.coast), status }
 }
 
 fn Session.enter_proof_mode(edit self, request: Request, office: Office, now: Hour) -> Reply {

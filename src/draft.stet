@@ -1,8 +1,10 @@
 // The working values, which all forecasters share.
 import server/store
+import ./chart { Chart }
 import ./coast { Coast, StretchKey, Stretches }
 import ./grid { Grid }
 import ./hours { Hour, Span }
+import ./office { Office }
 import ./refusal { Refusal }
 import ./weather { Conditions, Entry }
 
@@ -101,6 +103,18 @@ pub fn Draft.entries(self, coast: Coast, stretch: Size, span: Span) -> List<Entr
 
   timeline = @timelines.get(coast.key(stretch)) else Timeline {}
   List.filled_by(span.until - span.from, i => timeline.entries.get(span.from + i) else Entry {})
+}
+
+// Where the values for the week ahead reach a warning, whatever other elements are missing.
+pub fn Draft.chart(self, name: Str, office: Office, now: Hour) -> Chart {
+  named = office.warnings.filter(warning => warning.name == name)
+  week = Span { from: now, until: now + hours.max_hours_ahead }
+  rows = List.filled_by(office.coast.size(), stretch => {
+    entries = @entries(office.coast, stretch, week)
+    entries.map(entry => named.any(warning => warning.is_reached_by(entry)))
+  })
+
+  Chart { name, from: now, rows }
 }
 
 // The working values of a stretch in an hour, or none if an element hasn't been entered.

@@ -5,7 +5,7 @@ import server/store
 import ./amendment { Amendment }
 import ./block { Block, Change }
 import ./bulletin
-import ./chart { Chart }
+import ./chart { Chart, Outline, Patch }
 import ./coast { Coast }
 import ./draft { Draft, span_ahead }
 import ./grid { Grid }
@@ -137,6 +137,25 @@ pub fn Issued.compare(self, draft: Draft, office: Office, now: Hour) -> Comparis
   current = draft.grid(office.coast, baseline.span)
   plan = amendment.plan(baseline.values, current, office.amendment_rules())
   Comparison { baseline, current, plan }
+}
+
+// `number` is the latest bulletin's, or none if no bulletin is in force.
+pub data Overview { in_force: List<Outline>, unissued: List<Patch>, number: Int? }
+
+pub fn Issued.overview(self, draft: Draft, office: Office, now: Hour) -> Overview {
+  names = warning.names(office.warnings)
+  latest = @in_force(office, now) catch :unissued {
+    unissued = names.flat_map(name => draft.chart(name, office, now).patches())
+    return Overview { in_force: [], unissued, number: none }
+  }
+
+  Overview {
+    in_force: names.flat_map(name => latest.chart(name).outlines()),
+    unissued: names.flat_map(
+      name => draft.chart(name, office, now).without(latest.chart(name)).patches()
+    ),
+    number: @last_number,
+  }
 }
 
 // A full bulletin replaces the latest one, so it has to reach as far, even if the settings have

@@ -1,9 +1,10 @@
-// Lists the coast, the working values and the reasons for an amendment, for a forecaster to read.
+// Lists the coast, the working values, the warnings and the reasons for an amendment, for a
+// forecaster to read.
 import ./amendment { Reason }
 import ./coast { Coast }
 import ./draft { Draft, Selection }
 import ./hours { Hour }
-import ./issued { Comparison }
+import ./issued { Comparison, Overview }
 import ./office { Office }
 import ./weather { Entry, Wind }
 
@@ -21,6 +22,11 @@ pub fn values(draft: Draft, coast: Coast, selection: Selection) -> Text {
   }
 
   text
+}
+
+pub fn warnings(overview: Overview, coast: Coast) -> Text {
+  overview.in_force.map(outline => outline.line("WARNING", coast)).join("")
+    + overview.unissued.map(patch => patch.line("UNISSUED", coast)).join("")
 }
 
 pub fn reasons(comparison: Comparison, office: Office) -> Text {

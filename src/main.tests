@@ -124,6 +124,7 @@ test "only the week ahead can be selected" {
 test "the console lists its commands and its stretches" {
   with_server(() => {
     expect send("ann", "HELP").contains("  SELECT all|N|N-M FROM UNTIL ")
+    expect send("ann", "HELP").contains("\n  WARNINGS ")
     expect send("ann", "COAST") == """
         1 Lindesnes to Obrestad
         2 Obrestad to Fedje
@@ -870,6 +871,10 @@ fn issued_block(until: Str) -> List<Text> {
   block_of(proof)
 }
 
+fn warnings(connection: Str = "ann") -> List<Text> {
+  send(connection, "WARNINGS").lines().map(line => "{line}")
+}
+
 const replaces_all = "This bulletin replaces all earlier warnings."
 
 test "a bulletin with no warnings says so" {
@@ -877,6 +882,7 @@ test "a bulletin with no warnings says so" {
     issue("+24", 1)
     expect send("ann", "BULLETIN")
       .contains(" UTC.\n\n  No warnings.\n\n  Swedish border to Russian border\n")
+    expect warnings() == ["OK warnings at bulletin 1"]
   })
 }
 
@@ -932,6 +938,7 @@ test "a full bulletin cancels a warning that was issued before a restart" {
     issue("+12", 1)
     restart_with(sample_config)
     set_wind(8, "11-12 +6 +12")
+    expect warnings() == ["  WARNING: gale, Stad to Frøya, Thu 12-18.", "OK warnings at bulletin 1"]
     expect issued_block("+24") == ["No warnings.", "CANCELLED: gale, Stad to Frøya, Thu 12-18."]
   })
 }
@@ -942,8 +949,12 @@ test "hours that are over have no warnings, and need no cancellation" {
     set_wind(17, "13 now +2")
     issue("+12", 1)
     move_clock(3h)
+    expect warnings() == ["  WARNING: gale, Stad to Ona, Thu 09-12.", "OK warnings at bulletin 1"]
     set_wind(8, "11 now +3")
     expect issued_block("") == ["No warnings.", "CANCELLED: gale, Stad to Ona, Thu 09-12."]
+    expect warnings() == ["OK warnings at bulletin 2"]
+    move_clock(9h)
+    expect warnings() == ["OK no bulletin is in force"]
   })
 }
 
@@ -953,6 +964,7 @@ test "once a threshold has changed, a bulletin replaces all earlier warnings" {
     set_wind(15, "13 +6 +12")
     issue("+24", 1)
     restart_with(sample_config.replace(`"wind": 15`, `"wind": 16`))
+    expect warnings() == ["ERR {outdated}"]
     expect issued_block("+24") == ["NEW WARNING: gale, Stad to Ona, Thu 12-18.", replaces_all]
   })
 }
@@ -963,6 +975,7 @@ test "so does one that's issued once the clock has been put back, even with no w
     set_wind(17, "11 +6 +12")
     issue("+12", 1)
     move_clock(-3h)
+    expect warnings() == ["ERR {early}"]
     expect issued_block("+2") == ["No warnings.", replaces_all]
   })
 }
@@ -985,6 +998,79 @@ test "a warning that has two thresholds isn't cancelled while either is reached"
     run("ann", ["SET wind nw 8", "SELECT 11 +6 +9", "SET waves 7"])
     expect issued_block("")
       == ["WARNING: gale, Stad to Ona, Thu 12-15.", "CANCELLED: gale, Stad to Ona, Thu 15-18."]
+  })
+}
+
+// ## WARNINGS
+
+test "another forecaster sees what's in force and what's unissued, and stays in proof mode" {
+  with_breeze(() => {
+    set_wind(17, "11 +6 +12")
+    issue("+12", 1)
+    set_wind(17, "11-12 +6 +15")
+    run("ann", ["SELECT 3 +30 +36", "SET waves 7"])
+    expect block_of(send("bo", "PROOF")) == ["NEW WARNING: gale, Stad to Frøya, Thu 12-18."]
+    expect warnings("bo") == [
+      "  WARNING: gale, Stad to Ona, Thu 12-18.",
+      "  UNISSUED: gale, Stad to Ona, Thu 18-21.",
+      "  UNISSUED: gale, Ona to Frøya, Thu 12-21.",
+      "  UNISSUED: high seas, Lyngør to Lindesnes, Fri 12-18.",
+      "OK warnings at bulletin 1",
+    ]
+
+    expect send("bo", "APPROVE") == "OK issued bulletin 2"
+    expect warnings("bo") == [
+      "  WARNING: gale, Stad to Frøya, Thu 12-18.",
+      "  UNISSUED: gale, Stad to Frøya, Thu 18-21.",
+      "  UNISSUED: high seas, Lyngør to Lindesnes, Fri 12-18.",
+      "OK warnings at bulletin 2",
+    ]
+  })
+}
+
+test "with nothing issued, every warning is unissued, and asking keeps the selection" {
+  with_breeze(() => {
+    set_wind(25, "11 +6 +12")
+    expect send("ann", "WARNINGS now") == "ERR usage: WARNINGS"
+    expect warnings() == [
+      "  UNISSUED: gale, Stad to Ona, Thu 12-18.",
+      "  UNISSUED: storm, Stad to Ona, Thu 12-18.",
+      "OK no bulletin is in force",
+    ]
+    expect send("ann", "SET waves 3") == "OK set Stad to Ona, 2027-01-07T12 until 2027-01-07T18"
+  })
+}
+
+test "WARNINGS looks just a week ahead, and a gap doesn't stop it" {
+  with_breeze(() => {
+    set_wind(17, "11 +6 +12")
+    issue("+12", 1)
+    move_clock(2h)
+    set_wind(17, "3 +165 +168")
+    move_clock(198h)  // An edit on a clock that's this fast drops its stretch's values.
+    set_wind(17, "11 now +1")
+    move_clock(-200h)
+
+    expect send("ann", "CHECK").starts_with("ERR gap")
+    expect warnings() == [
+      "  WARNING: gale, Stad to Ona, Thu 12-18.",
+      "  UNISSUED: gale, Lyngør to Lindesnes, Thu 05-06.",
+      "OK warnings at bulletin 1",
+    ]
+  })
+}
+
+test "while a gale is being approved, WARNINGS has it either as unissued or as in force" {
+  with_breeze(() => {
+    issue("+12", 1)
+    set_wind(17, "11 +6 +12")
+    run("ann", ["PROOF"])
+    commands = [("ann", "APPROVE"), ("bo", "WARNINGS")]
+    replies = simulate(only: [], () => tasks.map(commands, ((name, line)) => send(name, line)))
+    expect [
+      "  UNISSUED: gale, Stad to Ona, Thu 12-18.\nOK warnings at bulletin 1",
+      "  WARNING: gale, Stad to Ona, Thu 12-18.\nOK warnings at bulletin 2",
+    ].has(replies[1])
   })
 }
 

@@ -14,6 +14,7 @@ pub type Command =
   | set(Entry)
   | show
   | check
+  | warnings
   | proof(Request)
   | approve
   | bulletin(number: Int?)
@@ -25,6 +26,7 @@ table Verb | form: Str                              | purpose: Str {
   set      | "SET [wind DIR M/S] [waves M] [vis M]" | "set the selection's values"
   show     | "SHOW"                                 | "list the selection's values"
   check    | "CHECK"                                | "list what needs an amendment, and why"
+  warnings | "WARNINGS"                             | "list the warnings in force, and those not issued"
   proof    | "PROOF [UNTIL]"                        | "compose a bulletin, or an amendment"
   approve  | "APPROVE"                              | "issue the proof"
   bulletin | "BULLETIN [NUMBER]"                    | "read an issued bulletin, or the latest"
@@ -56,6 +58,7 @@ pub fn parse(line: Str, coast: Coast, now: Hour) -> Command {
     (:set, [_, ..]) => :set(parse_entry(words[1..]))
     (:show, []) => :show
     (:check, []) => :check
+    (:warnings, []) => :warnings
     (:proof, []) => :proof(:amendment)
     (:proof, [until]) => :proof(:full(parse_hour(until, now)))
     (:approve, []) => :approve
