@@ -9,6 +9,7 @@ import ./refusal { Refusal }
 import ./samples
 import ./summary { Tolerances }
 import ./warning { Warning }
+import ./warning_model { Mark, Model }
 import ./weather { Conditions, Entry, Height, Visibility, Wind }
 
 // ## The model
@@ -266,6 +267,25 @@ fn World.expect_areas_joined(self, readings: [Reading], due: [Cell]) {
   }
 }
 
+fn World.marks(self, values: Map<Cell, Conditions>) -> Set<Mark> {
+  var marks = Set<Mark>()
+  for (stretch, hour), sea in values {
+    if hour < @now() { continue }
+    for name in warnings_for(sea, @office) { marks.add(Mark { name, stretch, hour }) }
+  }
+
+  marks
+}
+
+fn World.next_block(self) -> List<Text> {
+  model = Model {
+    names: @office.warnings.map(warning => "{warning.name}"),
+    points: @office.coast.points.map(point => "{point}"),
+  }
+
+  model.block(@marks(@published), @marks(@current))
+}
+
 fn World.issue(edit self, is_full: Bool) {
   now = @now()
   request: Request = if is_full { :full(@until()) } else { :amendment }
@@ -279,6 +299,7 @@ fn World.issue(edit self, is_full: Bool) {
   _ = @issued.approve(proof, @draft, @office, "ann", Moment.epoch() + 1h * now)
   heard = reader.read(proof.text)
   expect (heard.title, heard.from, heard.until) == (@next_title(is_full), now, @until())
+  expect heard.block == @next_block()
   expect heard.readings.flat_map(reading => reading.cells).sorted() == due.sorted()
   for reading in heard.readings { @expect_true_period(reading) }
   @expect_areas_joined(heard.readings, due)

@@ -1,9 +1,11 @@
 // These tests run the real main on a simulated network, disk and clock.
+import json
 import tasks
 import time
 import server/scenarios {
   checkpoint, move_clock, power_loss, set_disk_fault, start, wait, write_bytes,
 }
+import ./warning_model { Mark, Model }
 
 with scenarios
 
@@ -1156,6 +1158,54 @@ fn Desk.enter(edit self, stretch: Int, hours: [Int], wind: Wind?, sea: Sea?) {
   expect set(words) == @reminder(hours, names)
 }
 
+fn sample_model() -> Model {
+  sample = json.try_decode<Office>(sample_config) else panic("the sample is valid")
+  Model {
+    names: ["gale", "storm", "high seas"],
+    points: sample.coast.points.map(point => "{point}"),
+  }
+}
+
+const first_hour = 20_825 * 24 + 6  // 06:00 on 7 January 2027
+
+// The warnings that the values reach, from now up to `until`.
+fn Desk.marks(self, forecast: Map<(Int, Int), Values>, until: Int) -> Set<Mark> {
+  var marks = Set<Mark>()
+  for (number, offset), values in forecast {
+    if not @now <= offset < until { continue }
+    (stretch, hour) = (number - 1, first_hour + offset)
+    if values.wind is :gale | :storm { marks.add(Mark { name: "gale", stretch, hour }) }
+    if values.wind is :storm { marks.add(Mark { name: "storm", stretch, hour }) }
+    if values.sea is :high { marks.add(Mark { name: "high seas", stretch, hour }) }
+  }
+
+  marks
+}
+
+// Returns none if what was issued can't be compared with.
+fn Desk.in_force(self) -> Set<Mark>? {
+  latest = @latest else return Set()
+  if @now < latest.until and @due() is none { none } else { @marks(@told, latest.until) }
+}
+
+fn Desk.warnings_reply(self) -> List<Text> {
+  in_force = @in_force()
+    else return ["ERR {if @latest?.has_lower_gale == @has_lower_gale { early } else { outdated }}"]
+
+  lines = sample_model().overview(in_force, @marks(@entered, @now + 168)).map(line => "  {line}")
+  has_ended = (@latest?.until else 0) <= @now
+  lines
+    + [if has_ended { "OK no bulletin is in force" } else { "OK warnings at bulletin {@count}" }]
+}
+
+fn Desk.issue(edit self, request: Str, until: Int) {
+  @count += 1
+  issue(request, @count)
+  expect block_of(send("ann", "BULLETIN"))
+    == sample_model().block(@in_force(), @marks(@entered, until))
+  @told = @entered
+}
+
 fn Desk.issue_full(edit self, until: Int) {
   if @latest is some(latest) and latest.from <= @now < latest.until and until < latest.until {
     expect send("ann", "PROOF {hour_text(until)}")
@@ -1163,10 +1213,8 @@ fn Desk.issue_full(edit self, until: Int) {
     return
   }
 
-  @count += 1
-  issue(hour_text(until), @count)
+  @issue(hour_text(until), until)
   @latest = Latest { number: @count, from: @now, until, has_lower_gale: @has_lower_gale }
-  @told = @entered
 }
 
 fn Desk.amend(edit self) {
@@ -1175,13 +1223,12 @@ fn Desk.amend(edit self) {
     return
   }
 
-  @count += 1
-  issue("", @count)
-  if edit @latest is some(latest) { latest.from = @now }
-  @told = @entered
+  latest = @latest else panic("a stretch is due")
+  @issue("", latest.until)
+  @latest = Latest { ..latest, from: @now }
 }
 
-test "whatever has been issued, and wherever the clock goes, SET and PROOF reply as they should" (
+test "whatever has been issued, and wherever the clock goes, the desk replies as it should" (
   steps: Steps,
 ) {
   with_breeze(() => {
@@ -1204,6 +1251,8 @@ test "whatever has been issued, and wherever the clock goes, SET and PROOF reply
           restart_with(sample_config.replace(`"wind": 15`, "\"wind\": {gale}"))
         }
       }
+
+      expect warnings() == desk.warnings_reply()
     }
   })
 }
