@@ -1,22 +1,60 @@
 // The block of warnings at the top of a bulletin.
-import ./chart { Chart, Outline, Patch }
+import ./chart { Chart, Mark, Outline, Patch }
 import ./coast { Coast }
 
 // One warning, as it's in force before a bulletin and after it.
 pub data Change { before: Chart, after: Chart }
 
+pub spec fn Change.loses(self, mark: Mark) -> Bool { @before.has(mark) and not @after.has(mark) }
+
 pub data Standing { outline: Outline, is_new: Bool }
 
+// The line takes in the mark, and is NEW if that wasn't in force.
+pub spec fn Standing.announces(self, mark: Mark, was_in_force: Bool) -> Bool {
+  @outline.has(mark) and (@is_new or was_in_force)
+}
+
 fn Change.standing(self) -> List<Standing> {
+  claim every mark: Mark {
+    if @after.has(mark) {
+      any standing in result { standing.announces(mark, @before.has(mark)) }
+    }
+  }
+
   gained = @after.without(@before)
   @after.outlines().map(outline => Standing { outline, is_new: gained.touches(outline.stretches) })
 }
 
-fn Change.cancelled(self) -> List<Patch> { @before.without(@after).patches() }
+fn Change.cancelled(self) -> List<Patch> {
+  claim every mark: Mark {
+    (any patch in result { patch.has(mark) }) == @loses(mark)
+  }
+
+  @before.without(@after).patches()
+}
 
 pub data Block { standing: List<Standing>, cancelled: List<Patch>, replaces_all: Bool }
 
+pub spec fn Block.announces(self, mark: Mark, was_in_force: Bool) -> Bool {
+  any standing in @standing { standing.announces(mark, was_in_force) }
+}
+
+pub spec fn Block.cancels(self, mark: Mark) -> Bool {
+  any patch in @cancelled { patch.has(mark) }
+}
+
 pub fn Block.new(changes: [Change], replaces_all: Bool) -> Block {
+  claim result.replaces_all == replaces_all
+  claim every mark: Mark {
+    result.cancels(mark) == any change in changes { change.loses(mark) }
+  }
+
+  claim every change in changes {
+    every mark: Mark {
+      if change.after.has(mark) { result.announces(mark, change.before.has(mark)) }
+    }
+  }
+
   Block {
     standing: changes.flat_map(change => change.standing()),
     cancelled: changes.flat_map(change => change.cancelled()),
@@ -29,6 +67,12 @@ fn Standing.line(self, coast: Coast) -> Text {
 }
 
 pub fn Block.text(self, coast: Coast) -> Text {
+  claim every standing in @standing { result.contains(standing.line(coast)) }
+  claim every patch in @cancelled { result.contains(patch.line("CANCELLED", coast)) }
+  claim if @replaces_all {
+    result.ends_with("This bulletin replaces all earlier warnings.\n")
+  }
+
   var lines = @standing.map(standing => standing.line(coast))
   if lines.is_empty() { lines.push("No warnings.\n") }
   lines += @cancelled.map(patch => patch.line("CANCELLED", coast))

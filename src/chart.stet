@@ -5,13 +5,25 @@ import ./hours { Hour, Span }
 // It has a row for each stretch, and a column for each hour from `from` on. The warning doesn't
 // hold anywhere beyond those.
 pub data Chart { name: Text, from: Hour, rows: List<List<Bool>> = [] }
+  where every row in rows { row.size == rows[0].size }
+
+// One warning, on one stretch and in one hour. Only claims use this.
+pub data Mark { name: Text, stretch: Size, hour: Hour }
+
+pub spec fn Chart.has(self, mark: Mark) -> Bool {
+  mark.name == @name
+    and mark.stretch < @rows.size
+    and 0 <= mark.hour - @from < @rows[mark.stretch].size
+    and @rows[mark.stretch][mark.hour - @from]
+}
 
 fn Chart.is_marked(self, stretch: Size, column: Size) -> Bool {
   stretch < @rows.size and column < @rows[stretch].size and @rows[stretch][column]
 }
 
 pub fn Chart.without(self, other: Chart) -> Chart {
-  require other.from == @from
+  require other.name == @name and other.from == @from
+  claim every mark: Mark { result.has(mark) == (@has(mark) and not other.has(mark)) }
 
   rows = List.filled_by(
     @rows.size,
@@ -26,19 +38,51 @@ pub fn Chart.without(self, other: Chart) -> Chart {
 // An unbroken run of stretches that have a warning, from its first hour there through its last.
 pub data Outline { name: Text, stretches: Stretches, span: Span, is_partial: Bool }
 
+pub spec fn Outline.has(self, mark: Mark) -> Bool {
+  mark.name == @name
+    and @stretches.first <= mark.stretch < @stretches.end
+    and @span.from <= mark.hour < @span.until
+}
+
 pub fn Outline.line(self, kind: Str, coast: Coast) -> Text {
   extent = if @is_partial { ", in part" } else { "" }
   "{kind}: {@name}, {coast.name(@stretches)}, {@span.short_text()}{extent}.\n"
 }
 
 pub fn Chart.outlines(self) -> List<Outline> {
+  claim every mark: Mark {
+    if @has(mark) {
+      any outline in result { outline.has(mark) }
+    }
+  }
+
+  claim every outline in result {
+    every mark: Mark {
+      if outline.has(mark) and not outline.is_partial { @has(mark) }
+    }
+  }
+
   marked_runs(@rows.map(row => row.has(true)))
     .map(run => @outline(Stretches { first: run.first, end: run.end }))
 }
 
 fn Chart.outline(self, stretches: Stretches) -> Outline {
+  claim every mark: Mark {
+    if @has(mark) and stretches.first <= mark.stretch < stretches.end { result.has(mark) }
+  }
+
+  claim every mark: Mark {
+    if result.has(mark) and not result.is_partial { @has(mark) }
+  }
+
   rows = @rows[stretches.first..stretches.end]
   anywhere = List.filled_by(rows[0].size, column => rows.any(row => row[column]))
+  prove every mark: Mark {
+    if @has(mark) and stretches.first <= mark.stretch < stretches.end {
+      rows[mark.stretch - stretches.first][mark.hour - @from] and anywhere[mark.hour - @from]
+    }
+  }
+
   first = anywhere.find(true) else panic("these stretches have the warning")
   last = anywhere.find_last_where(is_marked => is_marked) else panic("it has a first hour")
   Outline {
@@ -56,12 +100,22 @@ pub fn Chart.touches(self, stretches: Stretches) -> Bool {
 // Neighboring stretches that have a warning in the very same hours.
 pub data Patch { name: Text, stretches: Stretches, spans: List<Span> }
 
+pub spec fn Patch.has(self, mark: Mark) -> Bool {
+  mark.name == @name
+    and @stretches.first <= mark.stretch < @stretches.end
+    and any span in @spans { span.from <= mark.hour < span.until }
+}
+
 pub fn Patch.line(self, kind: Str, coast: Coast) -> Text {
   labels = @spans.map(span => span.short_text())
   "{kind}: {@name}, {coast.name(@stretches)}, {labels.join(", ")}.\n"
 }
 
 pub fn Chart.patches(self) -> List<Patch> {
+  claim every mark: Mark {
+    @has(mark) == any patch in result { patch.has(mark) }
+  }
+
   runs(@rows).filter(run => @rows[run.first].has(true)).map(run => Patch {
     name: @name,
     stretches: Stretches { first: run.first, end: run.end },
@@ -70,15 +124,37 @@ pub fn Chart.patches(self) -> List<Patch> {
 }
 
 fn Chart.spans(self, stretch: Size) -> List<Span> {
+  claim every hour: Hour {
+    (any span in result { span.from <= hour < span.until })
+      == (0 <= hour - @from < @rows[stretch].size and @rows[stretch][hour - @from])
+  }
+
   marked_runs(@rows[stretch]).map(run => Span { from: @from + run.first, until: @from + run.end })
 }
 
 data Run { first: Size, end: Size } where first < end
 
+spec fn Run.has(self, at: Int) -> Bool { @first <= at < @end }
+
 // Splits a list wherever an item differs from the one before.
 fn runs<T: Equal>(items: [T]) -> List<Run> {
+  claim every at in 0..items.size {
+    any run in result { run.has(at) }
+  }
+
+  claim every run in result {
+    run.end <= items.size and every at in run.first..run.end { items[at] == items[run.first] }
+  }
+
   var found = List<Run>(), first = 0
   for at in 0..items.size {
+    invariant first <= at and (at < items.size or first == at)
+    invariant every done in 0..first {
+      any run in found { run.has(done) }
+    }
+
+    invariant every done in first..min(at + 1, items.size) { items[done] == items[first] }
+
     if at + 1 == items.size or items[at + 1] != items[first] {
       found.push(Run { first, end: at + 1 })
       first = at + 1
@@ -88,4 +164,16 @@ fn runs<T: Equal>(items: [T]) -> List<Run> {
   found
 }
 
-fn marked_runs(marks: [Bool]) -> List<Run> { runs(marks).filter(run => marks[run.first]) }
+fn marked_runs(marks: [Bool]) -> List<Run> {
+  claim every at in 0..marks.size {
+    if marks[at] {
+      any run in result { run.has(at) }
+    }
+  }
+
+  claim every run in result {
+    run.end <= marks.size and every at in run.first..run.end { marks[at] }
+  }
+
+  runs(marks).filter(run => marks[run.first])
+}

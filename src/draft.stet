@@ -1,6 +1,6 @@
 // The working values, which all forecasters share.
 import server/store
-import ./chart { Chart }
+import ./chart { Chart, Mark }
 import ./coast { Coast, StretchKey, Stretches }
 import ./grid { Grid }
 import ./hours { Hour, Span }
@@ -105,8 +105,23 @@ pub fn Draft.entries(self, coast: Coast, stretch: Size, span: Span) -> List<Entr
   List.filled_by(span.until - span.from, i => timeline.entries.get(span.from + i) else Entry {})
 }
 
+// The mark is in the week ahead, and the value that's entered there reaches its warning.
+pub spec fn Draft.reaches(self, mark: Mark, office: Office, now: Hour) -> Bool {
+  now <= mark.hour < now + 7 * 24
+    and mark.stretch < office.coast.size()
+    and any warning in office.warnings {
+      warning.name == mark.name
+        and warning.is_reached_by(@entry(office.coast.key(mark.stretch), mark.hour))
+    }
+}
+
 // Where the values for the week ahead reach a warning, whatever other elements are missing.
 pub fn Draft.chart(self, name: Str, office: Office, now: Hour) -> Chart {
+  claim result.name == name and result.from == now
+  claim every mark: Mark {
+    result.has(mark) == (mark.name == name and @reaches(mark, office, now))
+  }
+
   named = office.warnings.filter(warning => warning.name == name)
   week = Span { from: now, until: now + hours.max_hours_ahead }
   rows = List.filled_by(office.coast.size(), stretch => {

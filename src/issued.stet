@@ -5,7 +5,7 @@ import server/store
 import ./amendment { Amendment }
 import ./block { Block, Change }
 import ./bulletin
-import ./chart { Chart, Outline, Patch }
+import ./chart { Chart, Mark, Outline, Patch }
 import ./coast { Coast }
 import ./draft { Draft, span_ahead }
 import ./grid { Grid }
@@ -30,6 +30,9 @@ pub data Baseline { number: Int, coast: Coast, warnings: List<Warning>, span: Sp
   where values.rows.size == coast.points.size - 1 and values.hours == span.until - span.from
 
 fn Baseline.chart(self, name: Str) -> Chart {
+  claim result.name == name and result.from == @span.from
+  claim every mark: Mark { result.has(mark) == (mark.name == name and @gives(mark)) }
+
   named = @warnings.filter(warning => warning.name == name)
   rows = @values.rows.map(row => row.map(sea => named.any(warning => warning.applies_to(sea))))
   Chart { name, from: @span.from, rows }
@@ -55,6 +58,11 @@ fn Issued.in_force(self, office: Office, now: Hour) -> Baseline {
   claim if succeeds and @baseline() is some(stored) {
     result.continues(stored, now)
       and every stretch in 0..office.coast.size() { result.has_values_of(stretch, stored) }
+  }
+
+  claim (fails Refusal.outdated or fails Refusal.early) == @is_incomparable(office, now)
+  claim if succeeds {
+    every mark: Mark { result.gives(mark) == @has_in_force(mark, now) }
   }
 
   baseline = @baselines.get(baseline_key) else fail Refusal.unissued
@@ -139,23 +147,62 @@ pub fn Issued.compare(self, draft: Draft, office: Office, now: Hour) -> Comparis
   Comparison { baseline, current, plan }
 }
 
+// A chart for each warning, in the config's order. They're blank if no bulletin is in force.
+fn charts_of(latest: Baseline?, office: Office, now: Hour) -> List<Chart> {
+  require if latest is some(baseline) { baseline.span.from == now }
+  claim every warning in office.warnings {
+    any chart in result { chart.name == warning.name }
+  }
+
+  claim every chart in result {
+    chart.from == now and every mark: Mark {
+      chart.has(mark)
+        == (mark.name == chart.name and latest is some(baseline) and baseline.gives(mark))
+    }
+  }
+
+  warning.names(office.warnings).map(name => latest?.chart(name) else Chart { name, from: now })
+}
+
 // `number` is the latest bulletin's, or none if no bulletin is in force.
 pub data Overview { in_force: List<Outline>, unissued: List<Patch>, number: Int? }
 
 pub fn Issued.overview(self, draft: Draft, office: Office, now: Hour) -> Overview {
-  names = warning.names(office.warnings)
-  latest = @in_force(office, now) catch :unissued {
-    unissued = names.flat_map(name => draft.chart(name, office, now).patches())
-    return Overview { in_force: [], unissued, number: none }
+  claim fails == @is_incomparable(office, now)
+
+  // **Overview.** It takes in all that's in force, and exactly the rest of what's entered is
+  // unissued.
+  claim every mark: Mark {
+    if succeeds and @has_in_force(mark, now) {
+      any outline in result.in_force { outline.has(mark) }
+    }
   }
 
-  Overview {
-    in_force: names.flat_map(name => latest.chart(name).outlines()),
-    unissued: names.flat_map(
-      name => draft.chart(name, office, now).without(latest.chart(name)).patches()
-    ),
-    number: @last_number,
+  claim every mark: Mark {
+    if succeeds {
+      (any patch in result.unissued { patch.has(mark) })
+        == (draft.reaches(mark, office, now) and not @has_in_force(mark, now))
+    }
   }
+
+  latest = some(@in_force(office, now)) catch :unissued { none }
+  charts = charts_of(latest, office, now)
+  Overview {
+    in_force: charts.flat_map(chart => chart.outlines()),
+    unissued: charts.flat_map(chart => unissued(chart, draft, office)),
+    number: latest.map(_ => @last_number),
+  }
+}
+
+fn unissued(in_force: Chart, draft: Draft, office: Office) -> List<Patch> {
+  claim every mark: Mark {
+    (any patch in result { patch.has(mark) })
+      == (mark.name == in_force.name
+        and draft.reaches(mark, office, in_force.from)
+        and not in_force.has(mark))
+  }
+
+  draft.chart(in_force.name, office, in_force.from).without(in_force).patches()
 }
 
 // A full bulletin replaces the latest one, so it has to reach as far, even if the settings have
@@ -169,14 +216,18 @@ fn Issued.check_length(self, span: Span) {
 
 // The block of a bulletin that would leave `next` as the baseline.
 fn Issued.block(self, next: Baseline, office: Office, now: Hour) -> Block {
-  names = warning.names(office.warnings)
-  earlier = @in_force(office, now) catch refusal {
-    gains = names.map(name => Change { before: Chart { name, from: now }, after: next.chart(name) })
-    return Block(gains, replaces_all: refusal is :outdated | :early)
+  require next.warnings == office.warnings and next.span.from == now
+  claim @is_block_of(result, next, office, now)
+
+  var replaces_all = false
+  latest = some(@in_force(office, now)) catch refusal {
+    replaces_all = refusal is :outdated | :early
+    none
   }
 
-  changes = names.map(name => Change { before: earlier.chart(name), after: next.chart(name) })
-  Block(changes, replaces_all: false)
+  changes =
+    charts_of(latest, office, now).map(before => Change { before, after: next.chart(before.name) })
+  Block(changes, replaces_all)
 }
 
 // A bulletin's text, and the baseline that issuing it would leave.
@@ -259,6 +310,19 @@ pub fn Issued.approve(
   // **Harm.** An approval leaves no amendment due, and no warning missing or outdated.
   claim if succeeds {
     @baseline() is some(next) and next.is_up_to_date(draft, office, hour)
+  }
+
+  // **Harm.** The text's block leaves out no warning that's in force, and cancels none. No warning
+  // goes out of force unless that block cancels or replaces it.
+  claim if succeeds and @baseline() is some(next) {
+    block = (old self).block(next, office, hour)
+    every mark: Mark {
+      if @has_in_force(mark, hour) {
+        not block.cancels(mark) and any standing in block.standing { standing.outline.has(mark) }
+      } else if (old self).has_in_force(mark, hour) {
+        block.cancels(mark) or block.replaces_all
+      }
+    }
   }
 
   current = @compose(proof.request, draft, office, hours.hour_of(now))

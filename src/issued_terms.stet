@@ -52,6 +52,31 @@ pub spec fn Issued.warns(self, warning: Warning, coast: Coast, stretch: Int, hou
     and warning.applies_to(told)
 }
 
+spec fn Baseline.gives(self, mark: Mark) -> Bool {
+  @at(mark.stretch, mark.hour) is some(told)
+    and any warning in @warnings { warning.name == mark.name and warning.applies_to(told) }
+}
+
+// The stretch is counted along the coast that the latest bulletin had.
+spec fn Issued.has_in_force(self, mark: Mark, now: Hour) -> Bool {
+  now <= mark.hour and @baseline() is some(stored) and stored.gives(mark)
+}
+
+// The latest bulletin hasn't ended, but it had other settings or begins after the current hour.
+spec fn Issued.is_incomparable(self, office: Office, now: Hour) -> Bool {
+  @baseline() is some(stored) and now < stored.span.until and not stored.is_in_force(office, now)
+}
+
+// The block announces all that `next` gives. It cancels exactly the rest of what was in force, or
+// else replaces it all.
+spec fn Issued.is_block_of(self, block: Block, next: Baseline, office: Office, now: Hour) -> Bool {
+  block.replaces_all == @is_incomparable(office, now) and every mark: Mark {
+    was_in_force = not block.replaces_all and @has_in_force(mark, now)
+    block.cancels(mark) == (was_in_force and not next.gives(mark))
+      and if next.gives(mark) { block.announces(mark, was_in_force) }
+  }
+}
+
 spec fn Issued.can_compare(self, draft: Draft, office: Office, now: Hour) -> Bool {
   @baseline() is some(stored)
     and stored.is_in_force(office, now)

@@ -37,6 +37,8 @@ pub fn Warning.is_reached_by(self, entry: Entry) -> Bool {
 
 // The names in order, each once. A reader can't tell apart two thresholds that share a name.
 pub fn names(warnings: [Warning]) -> List<Text> {
+  claim every warning in warnings { result.has(warning.name) }
+
   var found = List<Text>()
   for warning in warnings { found.push_unique(warning.name) }
   found
