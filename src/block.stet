@@ -68,7 +68,7 @@ fn Standing.line(self, coast: Coast) -> Text {
 
 pub fn Block.text(self, coast: Coast) -> Text {
   claim every standing in @standing { result.contains(standing.line(coast)) }
-  claim every patch in @cancelled { result.contains(patch.line("CANCELLED", coast)) }
+  claim every patch in @cancelled { result.bytes.contains(patch.words("CANCELLED", coast)) }
   claim if @replaces_all {
     result.ends_with("This bulletin replaces all earlier warnings.\n")
   }
@@ -78,4 +78,11 @@ pub fn Block.text(self, coast: Coast) -> Text {
   lines += @cancelled.map(patch => patch.line("CANCELLED", coast))
   if @replaces_all { lines.push("This bulletin replaces all earlier warnings.\n") }
   lines.join("")
+}
+
+// The text has a line that cancels the mark, or one that replaces every warning.
+pub spec fn calls_off(text: [u8], mark: Mark, coast: Coast) -> Bool {
+  text.contains("This bulletin replaces all earlier warnings.\n") or any patch: Patch {
+    patch.has(mark) and text.contains(patch.words("CANCELLED", coast))
+  }
 }

@@ -106,7 +106,18 @@ pub spec fn Patch.has(self, mark: Mark) -> Bool {
     and any span in @spans { span.from <= mark.hour < span.until }
 }
 
+// A patch's line, for claims.
+pub spec fn Patch.words(self, kind: [u8], coast: Coast) -> [u8] {
+  opaque
+  first = coast.points.get(@stretches.first)?.bytes else "?"
+  last = coast.points.get(@stretches.end)?.bytes else "?"
+  labels = @spans.map(span => hours.label(span.from, span.until))
+  kind + ": " + @name.bytes + ", " + first + " to " + last + ", " + labels.join(", ") + ".\n"
+}
+
 pub fn Patch.line(self, kind: Str, coast: Coast) -> Text {
+  claim result == @words(kind, coast)
+
   labels = @spans.map(span => span.short_text())
   "{kind}: {@name}, {coast.name(@stretches)}, {labels.join(", ")}.\n"
 }

@@ -325,6 +325,8 @@ pub fn Issued.approve(
     }
   }
 
+  claim if succeeds { @keeps_warnings(old self, hour) }
+
   current = @compose(proof.request, draft, office, hours.hour_of(now))
   if current.text != proof.text { fail Refusal.stale }
 

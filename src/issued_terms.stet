@@ -191,6 +191,20 @@ pub spec fn Issued.keeps_hours_covered(self, before: Issued, now: Hour) -> Bool 
   }
 }
 
+// A warning stays in force until its hour is over, unless a new bulletin's text calls it off.
+pub spec fn Issued.keeps_warnings(self, before: Issued, now: Hour) -> Bool {
+  every mark: Mark {
+    if before.has_in_force(mark, now) {
+      before.baseline() is some(stored)
+        and @baseline() is some(next)
+        and ((next.coast == stored.coast and next.gives(mark))
+          or (@last_number != before.last_number
+            and @bulletins.row(@last_number) is some(latest)
+            and block.calls_off(latest.text, mark, stored.coast)))
+    }
+  }
+}
+
 proof fn settles(
   issued: Issued,
   next: Baseline,
