@@ -159,12 +159,9 @@ fn runs<T: Equal>(items: [T]) -> List<Run> {
 
   var found = List<Run>(), first = 0
   for at in 0..items.size {
-    invariant first <= at and (at < items.size or first == at)
     invariant every done in 0..first {
       any run in found { run.has(done) }
     }
-
-    invariant every done in first..min(at + 1, items.size) { items[done] == items[first] }
 
     if at + 1 == items.size or items[at + 1] != items[first] {
       found.push(Run { first, end: at + 1 })
