@@ -77,7 +77,12 @@ def check_largest():
     uncovered = f"  uncovered: no bulletin warns of gale, fog from {hour(0)}\n"
     assert console.run(f"SET {VALUES[0]}") == uncovered
 
+    # No two neighbors have the gale in the same hours, and they all share the fog's line.
     fill(console, 0)
+    unissued = console.run("WARNINGS")
+    assert unissued.count("  UNISSUED: ") == unissued.count("\n") == STRETCHES + 1
+    assert unissued.splitlines()[-1].count("-") == HOURS // 2
+
     assert console.issue(f"PROOF {hour(HOURS)}").count("\n    ") == STRETCHES * HOURS
     assert console.send(f"PROOF {hour(HOURS - 1)}")[1].startswith("ERR short: bulletin 1 ")
 
@@ -85,6 +90,8 @@ def check_largest():
     console.run(f"SELECT all now {hour(HOURS)}")
     assert console.run("SHOW").count("\n") == STRETCHES * (HOURS + 1)
     assert console.run("CHECK").count("\n") == STRETCHES * (HOURS + 1)
+    kinds = [line.split()[0] for line in console.run("WARNINGS").splitlines()]
+    assert kinds == ["WARNING:"] * 2 + ["UNISSUED:"] * 2
 
     consoles = [Console() for _ in range(20)]
     with ThreadPoolExecutor(len(consoles)) as pool:
@@ -92,6 +99,8 @@ def check_largest():
         approvals = list(pool.map(lambda each: each.send("APPROVE")[1], consoles))
     [amendment] = proofs
     assert amendment.count("\n    ") == STRETCHES * HOURS
+    assert amendment.count("  NEW WARNING: ") == 2
+    assert f", in part.\n{unissued.replace('UNISSUED', 'CANCELLED')}\n" in amendment
     assert [status for status in approvals if status.startswith("OK")] == ["OK issued bulletin 2\n"]
     return amendment
 
