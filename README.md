@@ -26,6 +26,8 @@ At a quarter past two on 7 January 2027, the proof reads:
       COASTAL FORECAST 1
       Valid Thu 2027-01-07 14:00 until Fri 2027-01-08 14:00 UTC.
 
+      NEW WARNING: gale, Stad to Røst, Thu 20-Fri 14.
+
       Swedish border to Stad
         Thu 14-Fri 14: Wind southwest 8 m/s. Waves 2 m. Visibility good, 20 km.
 
@@ -46,6 +48,30 @@ Issue it, raise the wind on two stretches, and issue an amendment for just those
     PROOF
     APPROVE
 
+## Warnings
+
+A warning is *in force* for a stretch and an hour that isn't over, if the latest bulletin to cover
+both gives it there. Every bulletin, even an amendment, begins with a block for the whole coast:
+
+    WARNING: gale, Stad to Røst, Thu 20-Fri 14.
+    NEW WARNING: storm, Ona to Halten, Thu 22-Fri 04, in part.
+    CANCELLED: storm, Stad to Ona, Thu 20-23, Fri 02-04.
+
+- A WARNING line sums up an unbroken run of stretches that will have that warning in force. It's
+  `in part` unless they all have it throughout, and NEW if any of it wasn't in force before. If
+  there are none, the block says `No warnings.`
+- CANCELLED lines give exactly the stretches and hours that lose a warning.
+- If the coast or the warnings have been changed, or the clock has been put back to before the latest
+  bulletin, old and new can't be compared. Every WARNING line is then NEW, nothing is CANCELLED, and
+  the block ends with `This bulletin replaces all earlier warnings.`
+
+`WARNINGS` gives the WARNING lines for what's in force now. Its UNISSUED lines then give exactly
+where a value in the week ahead reaches a warning that isn't in force:
+
+      WARNING: gale, Stad to Røst, Thu 20-Fri 14.
+      UNISSUED: storm, Stad to Frøya, Thu 20-23.
+    OK warnings at bulletin 1
+
 ## Memory
 
 The latest 1,000 bulletins are kept in memory, and take about as much as their texts, and as much
@@ -59,6 +85,9 @@ again on disk. This is the whole server's memory, as measured with 1,000 kept:
 
 Warnings are repeated on each line, so many of them, or long names, take the last row past 3 GB. At
 that size, each further warning with a 40-byte name can add 0.9 GB.
+
+Those bulletins cancel nothing. A warning that's cancelled in every other hour of a week, on a line
+for each stretch, adds 27 KB to a bulletin for the sample coast, and 0.1 MB for 100 stretches.
 
 Once three quarters of the memory limit is in use, changes that add data, such as APPROVE, get
 `ERR unsaved`. The limit is the machine's or the container's memory, unless you set one, as in
@@ -137,6 +166,18 @@ parsed and the clock has been read, and any edit or approval is also refused if 
 - The baseline that it stores has the values that the text tells of. A stretch that an amendment
   leaves out keeps its issued values. No amendment is left due, and no warning is left outdated.
 
+**The block of warnings, and WARNINGS** (src/issued.stet, src/block.stet and src/chart.stet)
+
+These are about the warning, stretches and hours that each line stands for. Its words are proved only
+for a CANCELLED or UNISSUED line.
+- A bulletin's WARNING lines take in every warning that it leaves in force, and one that wasn't in
+  force before is in a NEW line.
+- Its CANCELLED lines give exactly what was in force and no longer is. Exactly when old and new can't
+  be compared, it has none, and replaces all earlier warnings instead.
+- WARNINGS is refused exactly when they can't be compared. Otherwise it finds WARNING lines that take
+  in all that's in force, and UNISSUED lines for exactly the other warnings that values in the week
+  ahead reach. Putting those lines into its reply is only tested.
+
 **Every change to the saved data,** including any command that's added later (src/state.stet)
 - A bulletin is never edited, and is dropped only once 1,000 later ones have been issued. Their
   numbers rise by one. The baseline moves only when a bulletin is issued. These are also checked at
@@ -145,6 +186,8 @@ parsed and the clock has been read, and any edit or approval is also refused if 
   warnings that its working values call for.
 - An hour that the latest bulletin covers stays covered until it's over, unless the clock has been
   put back to before that bulletin's first hour.
+- A warning that's in force stays so until its hour is over, unless a new bulletin's text has a line
+  that cancels it for that stretch and hour, or says that it replaces all earlier warnings.
 - A value may be replaced, but isn't erased until the clock is a week past its hour.
 
 **The console** (src/console.stet and src/talk.stet)
@@ -166,10 +209,13 @@ with a model. That's what checks these:
   they read as before. The dates on the line that says when it's valid are checked there too.
 - That a trend gets the right word. The model compares it with every pair of values in its periods.
 - That what's merged is within the tolerances, and that matching neighbors do get joined.
+- The block's exact lines: their words, order and grouping, that a WARNING line is no wider than it
+  has to be, and that it's NEW or `in part` just when it should be.
 
 Other tests cover these:
-- The exact lines of SET's reminder, and the number and hour in `ERR short`. They're compared with a
-  model, over random edits, bulletins, moves of the clock and changes to the warnings.
+- The exact lines of SET's reminder, of the block and of WARNINGS, and the number and hour in
+  `ERR short`. They're compared with a model, over random edits, bulletins, moves of the clock and
+  changes to the warnings.
 - Which values count as reaching a threshold, at its exact edge.
 - That SET changes what the latest SELECT named, or nothing if that was mistyped.
 - Parsing, the reading of the clock, the lists that SHOW and CHECK give, timeouts, and
