@@ -61,9 +61,9 @@ both gives it there. Every bulletin, even an amendment, begins with a block for 
   `in part` unless they all have it throughout, and NEW if any of it wasn't in force before. If
   there are none, the block says `No warnings.`
 - CANCELLED lines give exactly the stretches and hours that lose a warning.
-- If the coast or the warnings have been changed, or the clock has been put back to before the latest
-  bulletin, old and new can't be compared. Every WARNING line is then NEW, nothing is CANCELLED, and
-  the block ends with `This bulletin replaces all earlier warnings.`
+- If the coast or the warnings have been changed, or the clock has been put back to before the
+  latest bulletin, old and new can't be compared. Every WARNING line is then NEW, nothing is
+  CANCELLED, and the block ends with `This bulletin replaces all earlier warnings.`
 
 `WARNINGS` gives the WARNING lines for what's in force now. Its UNISSUED lines then give exactly
 where a value in the week ahead reaches a warning that isn't in force:
@@ -168,12 +168,12 @@ parsed and the clock has been read, and any edit or approval is also refused if 
 
 **The block of warnings, and WARNINGS** (src/issued.stet, src/block.stet and src/chart.stet)
 
-These are about the warning, stretches and hours that each line stands for. Its words are proved only
-for a CANCELLED or UNISSUED line.
+These are about the warning, stretches and hours that each line stands for. The wording is proved
+only for CANCELLED and UNISSUED lines.
 - A bulletin's WARNING lines take in every warning that it leaves in force, and one that wasn't in
   force before is in a NEW line.
-- Its CANCELLED lines give exactly what was in force and no longer is. Exactly when old and new can't
-  be compared, it has none, and replaces all earlier warnings instead.
+- Its CANCELLED lines give exactly what was in force and no longer is. Exactly when old and new
+  can't be compared, it has none, and replaces all earlier warnings instead.
 - WARNINGS is refused exactly when they can't be compared. Otherwise it finds WARNING lines that take
   in all that's in force, and UNISSUED lines for exactly the other warnings that values in the week
   ahead reach. Putting those lines into its reply is only tested.
