@@ -1,9 +1,12 @@
 # Notes
 
 ## Open questions about the spec
-- **Are two warnings in the config that share a name one warning?** A mariner can't tell them apart,
-  so the block and WARNINGS treat them as one, in the place of the first, which holds wherever either
-  threshold is reached. Otherwise a block could cancel a gale that it leaves in force (rule 12).
+- **What should a CANCELLED line say if summing up would take in a warning that stays in force?** Say
+  that a storm from Thu 12 to 24 is cut back to Thu 15-21. One label for the lost hours would read
+  `CANCELLED: storm, Stad to Ona, Thu 12-24.`, and call off a storm that's still coming. Rule 12
+  forbids that, so such a run of stretches keeps its exact lines, here with `Thu 12-15, Thu 21-24`.
+  The cost is that a front which is only delayed or cut back can still take many lines. Shortening
+  those needs a wording that doesn't cancel the rest, such as `, in part`, which the ticket rules out.
 
 ## Rules that must always hold
 1. A full bulletin tells me about every stretch and every hour exactly once.
@@ -24,6 +27,10 @@
 11. An issued warning stays in force until its hour is over, unless a bulletin says that it's
     cancelled or replaced.
 12. A bulletin's block takes in every warning that it leaves in force, and cancels none of them.
+13. Every stretch and hour that loses a warning is taken in by a CANCELLED line for it, unless the
+    bulletin replaces all earlier warnings.
+14. No bulletin has more CANCELLED lines than it would take to list its losses exactly, as UNISSUED
+    lines are listed.
 
 ## Other rules
 The owner has decided these:
@@ -39,6 +46,8 @@ The owner has decided these:
   the operator how much they can take.
 - SET's line `unchecked: gale may need an amendment, so fill the gap and CHECK` stays as worded.
 - A bulletin that was issued for too long can't be shortened.
+- In the block and in WARNINGS, two warnings in the config that share a name are one warning. It has
+  the place of the first, and holds wherever either threshold is reached.
 
 The rest:
 - A value reaches a warning's threshold when it equals it, and visibility reaches one by falling.
@@ -84,15 +93,18 @@ The rest:
 - A warning gets a WARNING line for each unbroken run of stretches that have it at any hour, from the
   first such hour through the last. That ends `, in part` unless they all have it throughout, and
   begins `NEW` if any stretch and hour that has it didn't have it in force before.
-- CANCELLED lines follow, for exactly the stretches and hours that lose a warning that was in force.
-  Neighbors share a line only if they lose it in the very same hours. Each warning stands alone, and
-  a cancellation isn't repeated.
+- CANCELLED lines follow. A warning gets one for each unbroken run of stretches that lose it at any
+  hour, from the first such hour through the last, and never with `, in part`. Each warning stands
+  alone, and a loss counts only in the bulletin that makes it.
+- If that line would take in a stretch and hour where the bulletin leaves the same warning in force,
+  old or new, that run alone gets exact lines instead, grouped like UNISSUED ones.
 - Lines of each kind go in the config's order of warnings, and then along the coast.
 - Where CHECK would get `outdated` or `early`, every WARNING line is NEW, nothing is CANCELLED, and
   the block ends with `This bulletin replaces all earlier warnings.`
 - WARNINGS gives the WARNING lines for what's in force, without NEW or `No warnings.` UNISSUED lines
-  follow, grouped like CANCELLED ones, for where a value in the week ahead reaches a warning that
-  isn't in force. It gets `outdated` and `early` as CHECK does, and never `gap`.
+  follow, for exactly where a value in the week ahead reaches a warning that isn't in force. Each
+  lists its spans of hours, and neighbors share one only if they have the very same hours. It gets
+  `outdated` and `early` as CHECK does, and never `gap`.
 - Hours that pass after they were selected drop out of the selection, and the reply to SET says
   which were set. Where two forecasters set the same value, the later one stands.
 - Values are kept for a week after their hour, in case the clock is fast. An edit drops its
