@@ -25,12 +25,26 @@ fn Change.standing(self) -> List<Standing> {
   @after.outlines().map(outline => Standing { outline, is_new: gained.touches(outline.stretches) })
 }
 
+// Each unbroken run of stretches that lose the warning is summed up in one line. If that line would
+// call off a warning that stays in force, the run's losses are listed exactly instead.
 fn Change.cancelled(self) -> List<Patch> {
   claim every mark: Mark {
-    (any patch in result { patch.has(mark) }) == @loses(mark)
+    if @loses(mark) {
+      any patch in result { patch.has(mark) }
+    }
   }
 
-  @before.without(@after).patches()
+  claim every patch in result {
+    every mark: Mark { not (patch.has(mark) and @after.has(mark)) }
+  }
+
+  lost = @before.without(@after)
+  exact = lost.patches()
+  lost.outlines().flat_map(run => if @after.overlaps(run) {
+    exact.filter(patch => run.stretches.first <= patch.stretches.first < run.stretches.end)
+  } else {
+    [run.patch()]
+  })
 }
 
 pub data Block { standing: List<Standing>, cancelled: List<Patch>, replaces_all: Bool }
@@ -46,7 +60,7 @@ pub spec fn Block.cancels(self, mark: Mark) -> Bool {
 pub fn Block.new(changes: [Change], replaces_all: Bool) -> Block {
   claim result.replaces_all == replaces_all
   claim every mark: Mark {
-    result.cancels(mark) == any change in changes { change.loses(mark) }
+    if any change in changes { change.loses(mark) } { result.cancels(mark) }
   }
 
   claim every change in changes {

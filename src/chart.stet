@@ -97,7 +97,20 @@ pub fn Chart.touches(self, stretches: Stretches) -> Bool {
   @rows[stretches.first..stretches.end].any(row => row.has(true))
 }
 
-// Neighboring stretches that have a warning in the very same hours.
+// Whether the warning holds anywhere within the outline's stretches and hours.
+pub fn Chart.overlaps(self, outline: Outline) -> Bool {
+  require outline.name == @name and @from <= outline.span.from
+
+  for stretch in outline.stretches.first..outline.stretches.end {
+    for hour in outline.span.from..outline.span.until {
+      if @is_marked(stretch, hour - @from) { return true }
+    }
+  }
+
+  false
+}
+
+// Neighboring stretches, and spans of hours that go for each of them.
 pub data Patch { name: Text, stretches: Stretches, spans: List<Span> }
 
 pub spec fn Patch.has(self, mark: Mark) -> Bool {
@@ -122,6 +135,9 @@ pub fn Patch.line(self, kind: Str, coast: Coast) -> Text {
   "{kind}: {@name}, {coast.name(@stretches)}, {labels.join(", ")}.\n"
 }
 
+pub fn Outline.patch(self) -> Patch { Patch { name: @name, stretches: @stretches, spans: [@span] } }
+
+// These are exact, so neighbors share one only if they have the warning in the very same hours.
 pub fn Chart.patches(self) -> List<Patch> {
   claim every mark: Mark {
     @has(mark) == any patch in result { patch.has(mark) }

@@ -67,13 +67,16 @@ spec fn Issued.is_incomparable(self, office: Office, now: Hour) -> Bool {
   @baseline() is some(stored) and now < stored.span.until and not stored.is_in_force(office, now)
 }
 
-// The block announces all that `next` gives. It cancels exactly the rest of what was in force, or
-// else replaces it all.
+// The block announces all that `next` gives. It cancels the rest of what was in force, or else
+// replaces it all.
 spec fn Issued.is_block_of(self, block: Block, next: Baseline, office: Office, now: Hour) -> Bool {
   block.replaces_all == @is_incomparable(office, now) and every mark: Mark {
     was_in_force = not block.replaces_all and @has_in_force(mark, now)
-    block.cancels(mark) == (was_in_force and not next.gives(mark))
-      and if next.gives(mark) { block.announces(mark, was_in_force) }
+    if next.gives(mark) {
+      block.announces(mark, was_in_force) and not block.cancels(mark)
+    } else if was_in_force {
+      block.cancels(mark)
+    }
   }
 }
 

@@ -1003,7 +1003,171 @@ test "a warning that has two thresholds isn't cancelled while either is reached"
   })
 }
 
+// ## Summing up the cancellations
+
+test "a front that fizzles out is called off in a line for each warning" {
+  with_breeze(() => {
+    run("ann", ["SELECT all +24 +48", "SET wind sw 8 waves 2 vis 20000"])
+    for step in 0..9 {
+      stretches = "{4 + 2 * step}-{5 + 2 * step}"
+      set_wind(17, "{stretches} +{22 + step} +{33 + step}")
+      run("ann", ["SELECT {stretches} +{27 + step} +{33 + step}", "SET wind nw 26 waves 8"])
+    }
+
+    expect warnings().count(line => line.contains("UNISSUED")) == 27
+    issue("+48", 1)
+    run("ann", ["SELECT all now +48", "SET wind sw 8 waves 2"])
+    expect issued_block(each("", "+48")) == [
+      "No warnings.",
+      "CANCELLED: gale, Lindesnes to Torsvåg, Fri 04-23.",
+      "CANCELLED: storm, Lindesnes to Torsvåg, Fri 09-23.",
+      "CANCELLED: high seas, Lindesnes to Torsvåg, Fri 09-23.",
+    ]
+  })
+}
+
+test "neighbors that lose a warning in different hours share a line, which isn't repeated" {
+  with_breeze(() => {
+    set_wind(17, "11 +6 +12")
+    set_wind(17, "12 +7 +13")
+    set_wind(17, "13 +8 +14")
+    issue("+24", 1)
+    set_wind(8, "11-13 now +24")
+    expect issued_block("") == ["No warnings.", "CANCELLED: gale, Stad to Halten, Thu 12-20."]
+    expect issued_block("+24") == ["No warnings."]
+  })
+}
+
+test "one label runs from the first hour that's lost through the last" {
+  with_breeze(() => {
+    set_wind(17, "11 +2 +4")
+    set_wind(17, "11 +10 +12")
+    issue("+12", 1)
+    set_wind(8, "11 now +12")
+    expect issued_block("+24") == ["No warnings.", "CANCELLED: gale, Stad to Ona, Thu 08-18."]
+  })
+}
+
+test "cancellations go by warning and then along the coast, with a line for each run" {
+  with_breeze(() => {
+    set_wind(17, "11 +8 +14")
+    set_wind(17, "12 +6 +12")
+    set_wind(17, "14 +3 +5")
+    run("ann", ["SELECT 1 +3 +5", "SET vis 200", "SELECT 2 +4 +6", "SET vis 200"])
+    issue("+24", 1)
+    run("ann", ["SELECT all now +24", "SET wind sw 8 vis 20000"])
+    expect issued_block("") == [
+      "No warnings.",
+      "CANCELLED: gale, Stad to Frøya, Thu 12-20.",
+      "CANCELLED: gale, Halten to Rørvik, Thu 09-11.",
+      "CANCELLED: dense fog, Swedish border to Lyngør, Thu 09-12.",
+    ]
+  })
+}
+
+test "a storm's cancellation is summed up over a gale that stays" {
+  with_breeze(() => {
+    set_wind(26, "11 +6 +12")
+    set_wind(26, "12 +8 +14")
+    issue("+24", 1)
+    set_wind(17, "11 +6 +12")
+    set_wind(17, "12 +8 +14")
+    expect issued_block("") == [
+      "WARNING: gale, Stad to Frøya, Thu 12-20, in part.",
+      "CANCELLED: storm, Stad to Frøya, Thu 12-20.",
+    ]
+  })
+}
+
+test "a cancellation is summed up while the same warning stays elsewhere" {
+  with_breeze(() => {
+    set_wind(17, "11 +6 +12")
+    set_wind(17, "12 +8 +14")
+    set_wind(17, "20 +6 +12")
+    issue("+24", 1)
+    set_wind(8, "11-12 now +24")
+    expect issued_block("") == [
+      "WARNING: gale, Andenes to Hekkingen, Thu 12-18.",
+      "CANCELLED: gale, Stad to Frøya, Thu 12-20.",
+    ]
+  })
+}
+
+test "hours that are over add neither stretches nor hours to a cancellation" {
+  with_breeze(() => {
+    set_wind(17, "11 now +6")
+    set_wind(17, "12 +4 +8")
+    set_wind(17, "13 now +2")
+    issue("+12", 1)
+    move_clock(3h)
+    set_wind(8, "11-13 now +9")
+    expect issued_block("") == ["No warnings.", "CANCELLED: gale, Stad to Frøya, Thu 09-14."]
+  })
+}
+
+test "a run isn't summed up over a gale that stays in force, but the other runs are" {
+  with_breeze(() => {
+    set_wind(17, "11-12 +6 +12")
+    set_wind(17, "14 +2 +4")
+    set_wind(17, "15 +3 +5")
+    issue("+24", 1)
+    set_wind(8, "11 +6 +12")
+    set_wind(8, "12 +6 +9")
+    set_wind(8, "14-15 now +24")
+    expect issued_block(each("", "+24")) == [
+      "WARNING: gale, Ona to Frøya, Thu 15-18.",
+      "CANCELLED: gale, Stad to Ona, Thu 12-18.",
+      "CANCELLED: gale, Ona to Frøya, Thu 12-15.",
+      "CANCELLED: gale, Halten to Sandnessjøen, Thu 08-11.",
+    ]
+  })
+}
+
+test "nor is it summed up over a gale that the same bulletin brings in" {
+  with_breeze(() => {
+    set_wind(17, "11 +2 +4")
+    set_wind(17, "11 +10 +12")
+    issue("+24", 1)
+    set_wind(8, "11 now +24")
+    set_wind(17, "11 +6 +7")
+    expect issued_block(each("", "+24")) == [
+      "NEW WARNING: gale, Stad to Ona, Thu 12-13.",
+      "CANCELLED: gale, Stad to Ona, Thu 08-10, Thu 16-18.",
+    ]
+  })
+}
+
+test "a gale that stays just outside the line's stretches and hours doesn't stop the summing up" {
+  with_breeze(() => {
+    set_wind(17, "10-13 +5 +6")
+    set_wind(17, "10-13 +14 +15")
+    for stretch in [10, 13] { set_wind(17, "{stretch} +6 +14") }
+    set_wind(17, "11 +6 +12")
+    set_wind(17, "12 +8 +14")
+    issue("+24", 1)
+    set_wind(8, "11-12 +6 +14")
+    expect issued_block("") == [
+      "WARNING: gale, Bulandet to Halten, Thu 11-21, in part.",
+      "CANCELLED: gale, Stad to Frøya, Thu 12-20.",
+    ]
+  })
+}
+
 // ## WARNINGS
+
+test "UNISSUED lines aren't summed up" {
+  with_breeze(() => {
+    issue("+24", 1)
+    set_wind(17, "11 +2 +4")
+    set_wind(17, "11 +6 +12")
+    set_wind(17, "12 +7 +13")
+    expect warnings() == [
+      "  UNISSUED: gale, Stad to Ona, Thu 08-10, Thu 12-18.",
+      "  UNISSUED: gale, Ona to Frøya, Thu 13-19.",
+      "OK warnings at bulletin 1",
+    ]
+  })
+}
 
 test "another forecaster sees what's in force and what's unissued, and stays in proof mode" {
   with_breeze(() => {

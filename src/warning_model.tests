@@ -64,12 +64,40 @@ fn Model.exact_lines(self, kind: Str, marks: Set<Mark>) -> List<Text> {
   lines
 }
 
+fn Model.cancelled_lines(self, lost: Set<Mark>, kept: Set<Mark>) -> List<Text> {
+  var lines = List<Text>()
+  for name in @names {
+    var end = 0
+    for run in @hours(name, lost).chunks_by(hours => hours.is_empty()) {
+      first = end
+      end += run.size
+      hours = run.flat_map(row => row).sorted()
+      if hours.is_empty() { continue }
+
+      (earliest, latest) = (hours[0], hours[hours.size - 1])
+      if kept.any(
+        mark => mark.name == name
+          and first <= mark.stretch < end
+          and earliest <= mark.hour <= latest
+      ) {
+        in_run = lost.filter(mark => mark.name == name and first <= mark.stretch < end)
+        lines += @exact_lines("CANCELLED", in_run)
+      } else {
+        places = "{@points[first]} to {@points[end]}"
+        lines.push("CANCELLED: {name}, {places}, {label(earliest, latest)}.")
+      }
+    }
+  }
+
+  lines
+}
+
 // `before` is none if it can't be compared.
 pub fn Model.block(self, before: Set<Mark>?, after: Set<Mark>) -> List<Text> {
   var lines = @warning_lines(after, before else Set())
   if after.is_empty() { lines.push("No warnings.") }
   match before {
-    some(marks) => lines + @exact_lines("CANCELLED", marks.difference(after))
+    some(marks) => lines + @cancelled_lines(marks.difference(after), after)
     none => lines + ["This bulletin replaces all earlier warnings."]
   }
 }
