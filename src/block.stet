@@ -25,8 +25,7 @@ fn Change.standing(self) -> List<Standing> {
   @after.outlines().map(outline => Standing { outline, is_new: gained.touches(outline.stretches) })
 }
 
-// Each unbroken run of stretches that lose the warning is summed up in one line. If that line would
-// call off a warning that stays in force, the run's losses are listed exactly instead.
+// Each unbroken run of stretches that lose the warning is cancelled by itself.
 fn Change.cancelled(self) -> List<Patch> {
   claim every mark: Mark {
     if @loses(mark) {
@@ -35,16 +34,44 @@ fn Change.cancelled(self) -> List<Patch> {
   }
 
   claim every patch in result {
-    every mark: Mark { not (patch.has(mark) and @after.has(mark)) }
+    every mark: Mark {
+      if patch.has(mark) { mark.name == @before.name and not @after.has(mark) }
+    }
   }
 
   lost = @before.without(@after)
   exact = lost.patches()
-  lost.outlines().flat_map(run => if @after.overlaps(run) {
-    exact.filter(patch => run.stretches.first <= patch.stretches.first < run.stretches.end)
-  } else {
-    [run.patch()]
-  })
+  runs = lost.outlines()
+  prove every run in runs {
+    every patch in exact {
+      if patch.stretches.first < run.stretches.first { patch.stretches.end <= run.stretches.first }
+    }
+  }
+
+  runs.flat_map(run => @cancelled_on(run, exact))
+}
+
+// A run is summed up in one line, unless that would call off a warning that stays in force. Then it
+// gets its share of `exact`, which lists the losses along the whole coast.
+fn Change.cancelled_on(self, run: Outline, exact: [Patch]) -> List<Patch> {
+  claim every patch in exact {
+    every mark: Mark {
+      if run.has(mark) and patch.has(mark) and run.stretches.first <= patch.stretches.first {
+        any line in result { line.has(mark) }
+      }
+    }
+  }
+
+  claim every line in result {
+    every mark: Mark {
+      if line.has(mark) {
+        (run.has(mark) and not @after.has(mark)) or any patch in exact { patch.has(mark) }
+      }
+    }
+  }
+
+  if not @after.overlaps(run) { return [run.patch()] }
+  exact.filter(patch => run.stretches.first <= patch.stretches.first < run.stretches.end)
 }
 
 pub data Block { standing: List<Standing>, cancelled: List<Patch>, replaces_all: Bool }
@@ -61,6 +88,14 @@ pub fn Block.new(changes: [Change], replaces_all: Bool) -> Block {
   claim result.replaces_all == replaces_all
   claim every mark: Mark {
     if any change in changes { change.loses(mark) } { result.cancels(mark) }
+  }
+
+  claim every mark: Mark {
+    if result.cancels(mark) {
+      any change in changes {
+        mark.name == change.before.name and not change.after.has(mark)
+      }
+    }
   }
 
   claim every change in changes {

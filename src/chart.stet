@@ -62,6 +62,16 @@ pub fn Chart.outlines(self) -> List<Outline> {
     }
   }
 
+  claim every outline in result {
+    Stretches { first, end } = outline.stretches
+    outline.name == @name
+      and end <= @rows.size
+      and (first == 0 or not @rows[first - 1].has(true))
+      and every stretch in first..end { @rows[stretch].has(true) }
+  }
+
+  claim every at in 1..result.size { result[at - 1].stretches.end <= result[at].stretches.first }
+
   marked_runs(@rows.map(row => row.has(true)))
     .map(run => @outline(Stretches { first: run.first, end: run.end }))
 }
@@ -100,6 +110,9 @@ pub fn Chart.touches(self, stretches: Stretches) -> Bool {
 // Whether the warning holds anywhere within the outline's stretches and hours.
 pub fn Chart.overlaps(self, outline: Outline) -> Bool {
   require outline.name == @name and @from <= outline.span.from
+  claim every mark: Mark {
+    if @has(mark) and outline.has(mark) { result }
+  }
 
   for stretch in outline.stretches.first..outline.stretches.end {
     for hour in outline.span.from..outline.span.until {
@@ -143,6 +156,17 @@ pub fn Chart.patches(self) -> List<Patch> {
     @has(mark) == any patch in result { patch.has(mark) }
   }
 
+  claim every patch in result {
+    Stretches { first, end } = patch.stretches
+    end <= @rows.size and every stretch in first..end { @rows[stretch].has(true) }
+  }
+
+  claim every stretch, row in @rows {
+    if row.has(true) {
+      any patch in result { patch.stretches.first <= stretch < patch.stretches.end }
+    }
+  }
+
   runs(@rows).filter(run => @rows[run.first].has(true)).map(run => Patch {
     name: @name,
     stretches: Stretches { first: run.first, end: run.end },
@@ -173,6 +197,11 @@ fn runs<T: Equal>(items: [T]) -> List<Run> {
     run.end <= items.size and every at in run.first..run.end { items[at] == items[run.first] }
   }
 
+  claim every run in result { run.first == 0 or items[run.first - 1] != items[run.first] }
+  claim every later in 0..result.size {
+    every earlier in 0..later { result[earlier].end <= result[later].first }
+  }
+
   var found = List<Run>(), first = 0
   for at in 0..items.size {
     invariant every done in 0..first {
@@ -198,6 +227,9 @@ fn marked_runs(marks: [Bool]) -> List<Run> {
   claim every run in result {
     run.end <= marks.size and every at in run.first..run.end { marks[at] }
   }
+
+  claim every run in result { run.first == 0 or not marks[run.first - 1] }
+  claim every at in 1..result.size { result[at - 1].end <= result[at].first }
 
   runs(marks).filter(run => marks[run.first])
 }
