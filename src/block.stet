@@ -39,6 +39,9 @@ fn Change.cancelled(self) -> List<Patch> {
     }
   }
 
+  // It takes no more lines than listing the losses exactly would.
+  claim result.size <= @before.without(@after).patches().size
+
   lost = @before.without(@after)
   exact = lost.patches()
   runs = lost.outlines()
@@ -48,7 +51,34 @@ fn Change.cancelled(self) -> List<Patch> {
     }
   }
 
-  runs.flat_map(run => @cancelled_on(run, exact))
+  prove every run in runs {
+    any patch in exact {
+      run.stretches.first <= patch.stretches.first < run.stretches.end
+    }
+  }
+
+  var lines = List<Patch>()
+  for at, run in runs {
+    invariant lines.size
+      <= exact.count(patch => at > 0 and patch.stretches.first < runs[at - 1].stretches.end)
+    invariant every done in runs[..at] {
+      every mark: Mark {
+        if done.has(mark) and lost.has(mark) {
+          any line in lines { line.has(mark) }
+        }
+      }
+    }
+
+    invariant every line in lines {
+      every mark: Mark {
+        if line.has(mark) { mark.name == @before.name and not @after.has(mark) }
+      }
+    }
+
+    lines += @cancelled_on(run, exact)
+  }
+
+  lines
 }
 
 // A run is summed up in one line, unless that would call off a warning that stays in force. Then it
@@ -69,6 +99,11 @@ fn Change.cancelled_on(self, run: Outline, exact: [Patch]) -> List<Patch> {
       }
     }
   }
+
+  claim result.size <= max(
+    1,
+    exact.count(patch => run.stretches.first <= patch.stretches.first < run.stretches.end),
+  )
 
   if not @after.overlaps(run) { return [run.patch()] }
   exact.filter(patch => run.stretches.first <= patch.stretches.first < run.stretches.end)
@@ -103,6 +138,9 @@ pub fn Block.new(changes: [Change], replaces_all: Bool) -> Block {
       if change.after.has(mark) { result.announces(mark, change.before.has(mark)) }
     }
   }
+
+  claim result.cancelled.size
+    <= changes.sum(change => change.before.without(change.after).patches().size)
 
   Block {
     standing: changes.flat_map(change => change.standing()),
