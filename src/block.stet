@@ -7,6 +7,11 @@ pub data Change { before: Chart, after: Chart }
 
 pub spec fn Change.loses(self, mark: Mark) -> Bool { @before.has(mark) and not @after.has(mark) }
 
+// A line may take in more than what's lost, but only amid that, and nothing that's left in force.
+pub spec fn Change.may_cancel(self, mark: Mark) -> Bool {
+  mark.is_amid(other => @loses(other)) and not @after.has(mark)
+}
+
 pub data Standing { outline: Outline, is_new: Bool }
 
 // The line takes in the mark, and is NEW if that wasn't in force.
@@ -35,7 +40,7 @@ fn Change.cancelled(self) -> List<Patch> {
 
   claim every patch in result {
     every mark: Mark {
-      if patch.has(mark) { mark.name == @before.name and not @after.has(mark) }
+      if patch.has(mark) { @may_cancel(mark) }
     }
   }
 
@@ -71,7 +76,7 @@ fn Change.cancelled(self) -> List<Patch> {
 
     invariant every line in lines {
       every mark: Mark {
-        if line.has(mark) { mark.name == @before.name and not @after.has(mark) }
+        if line.has(mark) { @may_cancel(mark) }
       }
     }
 

@@ -10,6 +10,20 @@ pub data Chart { name: Text, from: Hour, rows: List<List<Bool>> = [] }
 // One warning, on one stretch and in one hour. Only claims use this.
 pub data Mark { name: Text, stretch: Size, hour: Hour }
 
+// Of the marks that pass the test, one for this warning is on this stretch, one is no later than
+// this hour, and one is no earlier.
+pub spec fn Mark.is_amid(self, passes: fn(Mark) -> Bool) -> Bool {
+  (any other: Mark {
+    passes(other) and other.name == @name and other.stretch == @stretch
+  })
+    and (any other: Mark {
+      passes(other) and other.name == @name and other.hour <= @hour
+    })
+    and (any other: Mark {
+      passes(other) and other.name == @name and other.hour >= @hour
+    })
+}
+
 pub spec fn Chart.has(self, mark: Mark) -> Bool {
   mark.name == @name
     and mark.stretch < @rows.size
@@ -63,6 +77,12 @@ pub fn Chart.outlines(self) -> List<Outline> {
   }
 
   claim every outline in result {
+    every mark: Mark {
+      if outline.has(mark) { mark.is_amid(other => @has(other)) }
+    }
+  }
+
+  claim every outline in result {
     Stretches { first, end } = outline.stretches
     outline.name == @name
       and end <= @rows.size
@@ -85,6 +105,10 @@ fn Chart.outline(self, stretches: Stretches) -> Outline {
     if result.has(mark) and not result.is_partial { @has(mark) }
   }
 
+  claim every mark: Mark {
+    if result.has(mark) and @rows[mark.stretch].has(true) { mark.is_amid(other => @has(other)) }
+  }
+
   rows = @rows[stretches.first..stretches.end]
   anywhere = List.filled_by(rows[0].size, column => rows.any(row => row[column]))
   prove every mark: Mark {
@@ -95,10 +119,32 @@ fn Chart.outline(self, stretches: Stretches) -> Outline {
 
   first = anywhere.find(true) else panic("these stretches have the warning")
   last = anywhere.find_last_where(is_marked => is_marked) else panic("it has a first hour")
+  span = Span { from: @from + first, until: @from + last + 1 }
+  spec earliest = Mark {
+    name: @name,
+    stretch: stretches.first + (rows.find_where(row => row[first]) else 0),
+    hour: @from + first,
+  }
+
+  spec latest = Mark {
+    name: @name,
+    stretch: stretches.first + (rows.find_where(row => row[last]) else 0),
+    hour: @from + last,
+  }
+
+  prove @has(earliest) and @has(latest)
+  prove every stretch in stretches.first..stretches.end {
+    if @rows[stretch].find(true) is some(column) {
+      anywhere[column]
+        and column <= last
+        and @has(Mark { name: @name, stretch, hour: @from + column })
+    }
+  }
+
   Outline {
     name: @name,
     stretches,
-    span: Span { from: @from + first, until: @from + last + 1 },
+    span,
     is_partial: rows.any(row => row[first..last + 1].has(false)),
   }
 }

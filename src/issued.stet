@@ -227,6 +227,24 @@ fn Issued.block(self, next: Baseline, office: Office, now: Hour) -> Block {
 
   changes =
     charts_of(latest, office, now).map(before => Change { before, after: next.chart(before.name) })
+  prove every change in changes {
+    every mark: Mark {
+      if change.loses(mark) {
+        not replaces_all and @has_in_force(mark, now) and not next.gives(mark)
+      }
+    }
+  }
+
+  prove every change in changes {
+    every mark: Mark {
+      if change.may_cancel(mark) {
+        not replaces_all
+          and not next.gives(mark)
+          and mark.is_amid(other => @has_in_force(other, now) and not next.gives(other))
+      }
+    }
+  }
+
   Block(changes, replaces_all)
 }
 

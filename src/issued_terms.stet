@@ -68,7 +68,7 @@ spec fn Issued.is_incomparable(self, office: Office, now: Hour) -> Bool {
 }
 
 // The block announces all that `next` gives. It cancels the rest of what was in force, or else
-// replaces it all.
+// replaces it all. Anything more that it cancels lies amid those losses.
 spec fn Issued.is_block_of(self, block: Block, next: Baseline, office: Office, now: Hour) -> Bool {
   block.replaces_all == @is_incomparable(office, now) and every mark: Mark {
     was_in_force = not block.replaces_all and @has_in_force(mark, now)
@@ -76,6 +76,9 @@ spec fn Issued.is_block_of(self, block: Block, next: Baseline, office: Office, n
       block.announces(mark, was_in_force) and not block.cancels(mark)
     } else if was_in_force {
       block.cancels(mark)
+    } else if block.cancels(mark) {
+      not block.replaces_all
+        and mark.is_amid(other => @has_in_force(other, now) and not next.gives(other))
     }
   }
 }
