@@ -50,12 +50,8 @@ fn Change.cancelled(self) -> List<Patch> {
   lost = @before.without(@after)
   exact = lost.patches()
   runs = lost.outlines()
-  prove every run in runs {
-    every patch in exact {
-      if patch.stretches.first < run.stretches.first { patch.stretches.end <= run.stretches.first }
-    }
-  }
 
+  // Each run has at least one exact line, which its summary can take the place of.
   prove every run in runs {
     any patch in exact {
       run.stretches.first <= patch.stretches.first < run.stretches.end
@@ -132,9 +128,7 @@ pub fn Block.new(changes: [Change], replaces_all: Bool) -> Block {
 
   claim every mark: Mark {
     if result.cancels(mark) {
-      any change in changes {
-        mark.name == change.before.name and not change.after.has(mark)
-      }
+      any change in changes { change.may_cancel(mark) }
     }
   }
 

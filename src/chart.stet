@@ -120,6 +120,8 @@ fn Chart.outline(self, stretches: Stretches) -> Outline {
   first = anywhere.find(true) else panic("these stretches have the warning")
   last = anywhere.find_last_where(is_marked => is_marked) else panic("it has a first hour")
   span = Span { from: @from + first, until: @from + last + 1 }
+
+  // These marks show that the span is no wider than it has to be.
   spec earliest = Mark {
     name: @name,
     stretch: stretches.first + (rows.find_where(row => row[first]) else 0),
