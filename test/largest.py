@@ -100,9 +100,25 @@ def check_largest():
     [amendment] = proofs
     assert amendment.count("\n    ") == STRETCHES * HOURS
     assert amendment.count("  NEW WARNING: ") == 2
+
+    # The warnings move into the hours between those that lose them, so nothing can be summed up.
     assert f", in part.\n{unissued.replace('UNISSUED', 'CANCELLED')}\n" in amendment
     assert [status for status in approvals if status.startswith("OK")] == ["OK issued bulletin 2\n"]
     return amendment
+
+
+def check_calling_off(console):
+    """Each warning is lost in every other hour of the week, and takes just one line."""
+    console.run(f"SELECT all now {hour(HOURS)}")
+    console.run(f"SET {VALUES[1]}")
+    points = OFFICE["coast"]["points"]
+    first, last = (time.gmtime(STARTED + offset * 3600) for offset in (1, HOURS - 1))
+    label = f"{time.strftime('%a %H-', first)}{time.strftime('%a', last)} {last.tm_hour + 1:02}"
+    block = ["  No warnings."] + [
+        f"  CANCELLED: {name}, {points[0]} to {points[-1]}, {label}." for name in ("gale", "fog")
+    ]
+    for proof in ("PROOF", f"PROOF {hour(HOURS)}"):
+        assert console.run(proof).split("\n\n")[1].splitlines() == block
 
 
 def main():
@@ -125,6 +141,7 @@ def main():
         console = Console()
         assert console.run("BULLETIN") == amendment
         assert console.run("CHECK") == ""
+        check_calling_off(console)
 
         server.terminate()
         assert server.wait(20) == 0
