@@ -350,6 +350,11 @@ pub fn Issued.approve(
 
   proof settles(self, current.baseline, proof.request, draft, office, hour)
 
+  // The block's lines are in the text, which shows that it calls off each warning that's lost.
+  prove every patch in @block(current.baseline, office, hour).cancelled {
+    current.text.bytes.contains(patch.words("CANCELLED", office.coast))
+  }
+
   @last_number += 1
   @baselines.put(baseline_key, current.baseline)
   @bulletins.remove(@last_number - max_bulletins_kept)
