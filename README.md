@@ -55,12 +55,16 @@ both gives it there. Every bulletin, even an amendment, begins with a block for 
 
     WARNING: gale, Stad to Røst, Thu 20-Fri 14.
     NEW WARNING: storm, Ona to Halten, Thu 22-Fri 04, in part.
-    CANCELLED: storm, Stad to Ona, Thu 20-23, Fri 02-04.
+    CANCELLED: storm, Stad to Ona, Thu 20-Fri 04.
 
 - A WARNING line sums up an unbroken run of stretches that will have that warning in force. It's
   `in part` unless they all have it throughout, and NEW if any of it wasn't in force before. If
   there are none, the block says `No warnings.`
-- CANCELLED lines give exactly the stretches and hours that lose a warning.
+- A CANCELLED line sums up an unbroken run of stretches that lose a warning, from the first hour
+  that's lost through the last. It may take in hours that didn't have the warning.
+- It never takes in a warning that stays in force. Where it would, that run's losses are listed
+  exactly instead, as in `CANCELLED: storm, Stad to Ona, Thu 20-23, Fri 02-04.` for a storm that's
+  still due in between. Neighbors then share a line only if they lose the very same hours.
 - If the coast or the warnings have been changed, or the clock has been put back to before the
   latest bulletin, old and new can't be compared. Every WARNING line is then NEW, nothing is
   CANCELLED, and the block ends with `This bulletin replaces all earlier warnings.`
@@ -86,8 +90,9 @@ again on disk. This is the whole server's memory, as measured with 1,000 kept:
 Warnings are repeated on each line, so many of them, or long names, take the last row past 3 GB. At
 that size, each further warning with a 40-byte name can add 0.9 GB.
 
-Those bulletins cancel nothing. A warning that's cancelled in every other hour of a week, on a line
-for each stretch, adds 27 KB to a bulletin for the sample coast, and 0.1 MB for 100 stretches.
+Those bulletins cancel nothing. Cancellations are longest if they can't be summed up. A warning that's
+cancelled in every other hour of a week, and is in force in between, can take a line for each
+stretch. That adds 27 KB to a bulletin for the sample coast, and 0.1 MB for 100 stretches.
 
 Once three quarters of the memory limit is in use, changes that add data, such as APPROVE, get
 `ERR unsaved`. The limit is the machine's or the container's memory, unless you set one, as in
@@ -124,7 +129,8 @@ See norway.json. Directions are in degrees, speeds in m/s, and waves and visibil
 
 - `coast.points` names places in order along the coast. A stretch lies between each and the next,
   and there can be 100 stretches.
-- `warnings` gives each warning's name, and its threshold of `wind`, `waves` or `visibility`.
+- `warnings` gives each warning's name, and its threshold of `wind`, `waves` or `visibility`. In the
+  block and in `WARNINGS`, two that share a name are one warning.
 - `merge_within` says how far apart values may be, and still be described together.
 - `amend_at` says how large a change needs an amendment. A shift of direction counts if the wind
   reaches `direction_from_speed` before or after it, and visibility counts if it crosses one of
@@ -172,8 +178,12 @@ These are about the warning, stretches and hours that each line stands for. The 
 only for CANCELLED and UNISSUED lines.
 - A bulletin's WARNING lines take in every warning that it leaves in force, and one that wasn't in
   force before is in a NEW line.
-- Its CANCELLED lines give exactly what was in force and no longer is. Exactly when old and new
-  can't be compared, it has none, and replaces all earlier warnings instead.
+- Its CANCELLED lines take in all that was in force and no longer is, and nothing that it leaves in
+  force. They name only stretches that lose that warning, and no hour before the first or after the
+  last in which it's lost anywhere. Exactly when old and new can't be compared, it has none, and
+  replaces all earlier warnings instead.
+- A warning never takes more CANCELLED lines than an exact list of its losses would, grouped as
+  UNISSUED lines are. That a run does get summed up in one line is only tested.
 - WARNINGS is refused exactly when they can't be compared. Otherwise it finds WARNING lines that take
   in all that's in force, and UNISSUED lines for exactly the other warnings that values in the week
   ahead reach. Putting those lines into its reply is only tested.
@@ -209,8 +219,9 @@ with a model. That's what checks these:
   they read as before. The dates on the line that says when it's valid are checked there too.
 - That a trend gets the right word. The model compares it with every pair of values in its periods.
 - That what's merged is within the tolerances, and that matching neighbors do get joined.
-- The block's exact lines: their words, order and grouping, that a WARNING line is no wider than it
-  has to be, and that it's NEW or `in part` just when it should be.
+- The block's exact lines: their words, order and grouping, that a line is no wider than it has to
+  be, that a WARNING line is NEW or `in part` just when it should be, and that cancellations are
+  summed up wherever they can be.
 
 Other tests cover these:
 - The exact lines of SET's reminder, of the block and of WARNINGS, and the number and hour in
