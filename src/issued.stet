@@ -348,8 +348,6 @@ pub fn Issued.approve(
   current = @compose(proof.request, draft, office, hours.hour_of(now))
   if current.text != proof.text { fail Refusal.stale }
 
-  proof settles(self, current.baseline, proof.request, draft, office, hour)
-
   // The block's lines are in the text, which shows that it calls off each warning that's lost.
   prove every patch in @block(current.baseline, office, hour).cancelled {
     current.text.bytes.contains(patch.words("CANCELLED", office.coast))

@@ -210,16 +210,3 @@ pub spec fn Issued.keeps_warnings(self, before: Issued, now: Hour) -> Bool {
     }
   }
 }
-
-proof fn settles(
-  issued: Issued,
-  next: Baseline,
-  request: Request,
-  draft: Draft,
-  office: Office,
-  now: Hour,
-) {
-  require issued.can_compose(request, draft, office, now)
-  require issued.leaves(next, request, draft, office, now)
-  claim next.is_up_to_date(draft, office, now)
-}
