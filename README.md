@@ -140,7 +140,11 @@ See norway.json. Directions are in degrees, speeds in m/s, and waves and visibil
 
 These hold for every call that returns. They take the store's tables and transactions on trust, and
 "reaches a threshold" is as `Warning.applies_to` defines it. They begin once a command has been
-parsed and the clock has been read, and any edit or approval is also refused if it can't be saved.
+parsed and the clock has been read, and stop before its outcome is sent as a reply with OK or ERR.
+Any edit or approval is also refused if it can't be saved.
+
+An *area* is a run of stretches that a bulletin describes together, and a *period* is a run of its
+hours. The *baseline* is the values that were last issued, which later edits are measured from.
 
 **A bulletin's text** (src/layout.stet)
 - A full bulletin has a paragraph for each area, headed by the names of its two ends, and a line for
@@ -151,7 +155,7 @@ parsed and the clock has been read, and any edit or approval is also refused if 
 - The label is followed by exactly the warnings that the period's values reach. So no bulletin is
   silent about a warning that a value on one of its stretches reaches.
 - The rest of the line is worded from that period's ranges, which every value lies within, and from
-  those of the line before. The proof stops short of those words.
+  those of the line before. The words themselves are only tested.
 - A wind shift is the shortest turn between two directions.
 - Given two ranges, a change is classed as a rise or a fall exactly when every value in the later
   one is above, or below, every value in the earlier one. It's classed as a veer or a back exactly
@@ -174,18 +178,20 @@ parsed and the clock has been read, and any edit or approval is also refused if 
 
 **The block of warnings, and WARNINGS** (src/issued.stet, src/block.stet and src/chart.stet)
 
-These are about the warning, stretches and hours that each line stands for. The wording is proved
-only for CANCELLED and UNISSUED lines.
+These are about the lines that the program picks. Each one that's picked for a block is proved to be
+in the bulletin. It's only tested that the block has no stray or repeated line, such as one that
+wrongly cancels or replaces a warning. It's also only tested that WARNING lines have the right words,
+and warn of no more than they have to.
 - A bulletin's WARNING lines take in every warning that it leaves in force, and one that wasn't in
   force before is in a NEW line.
 - Its CANCELLED lines take in all that was in force and no longer is, and nothing that it leaves in
-  force. They name only stretches that lose that warning, and no hour before the first or after the
-  last in which it's lost anywhere. Exactly when old and new can't be compared, it has none, and
-  replaces all earlier warnings instead.
-- A warning never takes more CANCELLED lines than an exact list of its losses would, grouped as
-  UNISSUED lines are. That a run does get summed up in one line is only tested.
-- WARNINGS is refused exactly when they can't be compared. Otherwise it finds WARNING lines that take
-  in all that's in force, and UNISSUED lines for exactly the other warnings that values in the week
+  force. They name only stretches that lose that warning. Their hours lie between the first and the
+  last in which it's lost anywhere on the coast.
+- It replaces all earlier warnings, and cancels none, exactly when old and new can't be compared.
+- Summing up a warning's losses never takes more lines than listing them as UNISSUED lines are
+  listed. That a run does get summed up in one line is only tested.
+- WARNINGS is refused exactly when old and new can't be compared. Otherwise its WARNING lines take in
+  all that's in force. Its UNISSUED lines give exactly the other warnings that values in the week
   ahead reach. Putting those lines into its reply is only tested.
 
 **Every change to the saved data,** including any command that's added later (src/state.stet)
@@ -196,14 +202,16 @@ only for CANCELLED and UNISSUED lines.
   warnings that its working values call for.
 - An hour that the latest bulletin covers stays covered until it's over, unless the clock has been
   put back to before that bulletin's first hour.
-- A warning that's in force stays so until its hour is over, unless a new bulletin's text has a line
-  that cancels it for that stretch and hour, or says that it replaces all earlier warnings.
+- A warning that's in force stays so until its hour is over, unless a new bulletin's text cancels it
+  for that stretch, or says that it replaces all earlier warnings. That the cancellation gives the
+  right hours is proved of APPROVE, but not of a command that's added later.
 - A value may be replaced, but isn't erased until the clock is a week past its hour.
 
 **The console** (src/console.stet and src/talk.stet)
-- No command runs until the library has accepted a token, and it runs under that token's name.
-- A session only approves a proof that was the body of one of its replies, and a refused command
-  ends proof mode. The proof stops before that body is indented and sent.
+- No command runs until a token has been accepted, and it runs under that token's name. The check
+  of the token is the server library's.
+- A forecaster can only approve a proof from one of their own session's replies, and a refused
+  command ends proof mode.
 - If SET's reply is a bare OK, then the stored baseline has each warning that its values reach, for
   every stretch and hour that it set. That leaves out an hour that has ended meanwhile, and a value
   that someone has since brought back within the threshold. What the reply says otherwise is only
