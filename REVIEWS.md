@@ -51,3 +51,47 @@ config and `wind sw 8 waves 2 vis 20000` everywhere, unless they say otherwise.
 
 An edit that's made while the clock is 200 hours fast does erase that stretch's forecast, as NOTES.md
 says. The owner has already accepted that.
+
+## 2027-01-07, at 364ec46
+
+**No bug found.** This review looked where the one above didn't.
+
+### What was tried
+All on the built server, over sockets:
+- Data carried from the build at aa70340, through ac3c1da, to this one. Old texts stayed as they
+  were, and a storm that was issued without a block was cancelled properly.
+- 1,500 random bulletins, side by side with ac3c1da, from before cancellations were summed up. Only
+  CANCELLED lines differed. There were never more of them, and in 872 bulletins there were fewer.
+- The server's own clock, moved across the hour and a bulletin's end between PROOF and APPROVE, onto
+  a leap day, back by half a minute, and back to 1970.
+- Forty kills and shutdowns while four forecasters edited and one approved, writes that failed and
+  then worked again, and a data folder that's reached through a link.
+- Data that's removed or replaced while in use. Changes then get ERR. But in the instant after the
+  folder is moved, one can still be confirmed, and is saved only in the moved folder. If an older
+  copy is written over the open file, changes are still confirmed, and the next start finds the damage.
+- Clients that half-close, stop reading, pause for over a minute within a line, or send more after
+  QUIT. Also 300 silent strangers, and a real sign-in after 200 wrong tokens.
+- A week of SHOW fed back into SET on a new server, places whose names look like replies, a config
+  with no warnings, and 60 warnings on the largest forecast, where no command took 0.1 s.
+
+### For the owner to decide
+These begin as the cases above do, and carry on their numbers.
+
+8. **Undoing a change to the coast brings back old values, which can withdraw a storm.** Issue, and
+   restart with Svinøy added between Stad and Ona. Set `wind nw 26 waves 8 vis 5000` on the two new
+   stretches, and issue. Restart without Svinøy, and `PROOF +24` finds no gap. It gives Stad to Ona
+   the 8 m/s from before the split, with `No warnings.` and `This bulletin replaces all earlier
+   warnings.` Unlike in case 2, nobody lowered the wind, and the storm isn't UNISSUED afterward.
+   Should a stretch that comes back need its values entered again?
+9. **A routine edit can wipe out a colleague's unissued storm, and neither is told.** Issue for 24
+   hours. One forecaster sets `wind nw 26` on `11 +30 +36`. Another then fills in the next day, with
+   `wind sw 9 waves 2 vis 20000` on `all now +48`. The reply is a bare OK, and WARNINGS lists
+   nothing. NOTES.md says that the later value stands. Should SET say when it removes an unissued
+   warning?
+10. **A storm that outlasts the bulletin reads as if it ended with it.** At 21:00 on a Thursday, issue
+    for 24 hours, set `wind nw 26` on `11 +20 +30`, and amend. The block has `NEW WARNING: storm,
+    Stad to Ona, Fri 17-21.`, though it's forecast until Sat 03. SET tells the desk that the rest is
+    uncovered, but a listener may take 21:00 for its end. Should the line say that it goes on?
+11. **Started from the wrong folder, the server begins again at bulletin 1.** With `DATA` unset, it
+    makes a new `data` there. WARNINGS says `no bulletin is in force`, and only the log says why.
+    With `DATA_THERE=1`, it refuses to start instead. Should README.md tell the operator to set that?
