@@ -1,12 +1,7 @@
 # Notes
 
 ## Open questions about the spec
-- **What should a CANCELLED line say if summing up would take in a warning that stays in force?** Say
-  that a storm from Thu 12 to 24 is cut back to Thu 15-21. One label for the lost hours would read
-  `CANCELLED: storm, Stad to Ona, Thu 12-24.`, and call off a storm that's still coming. Rule 12
-  forbids that, so such a run of stretches keeps its exact lines, here with `Thu 12-15, Thu 21-24`.
-  The cost is that a front which is only delayed or cut back can still take many lines. Shortening
-  those needs a wording that doesn't cancel the rest, such as `, in part`, which the ticket rules out.
+None.
 
 ## Rules that must always hold
 1. A full bulletin tells me about every stretch and every hour exactly once.
@@ -48,6 +43,10 @@ The owner has decided these:
 - A bulletin that was issued for too long can't be shortened.
 - In the block and in WARNINGS, two warnings in the config that share a name are one warning. It has
   the place of the first, and holds wherever either threshold is reached.
+- Where one CANCELLED line would take in a warning that stays in force, that run of stretches keeps
+  its exact lines, however many they are.
+- A WARNING line ends with its bulletin, even if the values reach the warning for longer.
+- Old bulletins don't give way to a new one when memory is full.
 
 The rest:
 - A value reaches a warning's threshold when it equals it, and visibility reaches one by falling.

@@ -1,5 +1,8 @@
 # Reviews
 
+The owner has answered cases 1 to 11 below, in the ticket "Two vanishing storms, and three
+misreadings". It asks for changes in 6, 7, 8 and 9, and settles the others as built.
+
 ## 2027-01-07, at 6b74c7c
 
 **No bug found.**
