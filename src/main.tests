@@ -1240,6 +1240,59 @@ test "while a gale is being approved, WARNINGS has it either as unissued or as i
   })
 }
 
+// ## Stretches that leave the coast
+
+// Runs `scenario` once the coast has a moderate breeze for the whole week. Nothing is issued.
+fn with_breezy_week(scenario: fn(), config: Str = sample_config) {
+  with_config(config, () => {
+    run("ann", ["SELECT all now +168", "SET wind sw 8 waves 2 vis 20000"])
+    scenario()
+  })
+}
+
+fn split_config() -> Text { sample_config.replace(`"Stad", `, `"Stad", "Svinøy", `) }
+
+test "undoing a split doesn't bring back the breeze from before its storm" {
+  with_breezy_week(() => {
+    issue("+24", 1)
+    restart_with(split_config())
+    run("ann", ["SELECT 11-12 now +24", "SET wind nw 26 waves 8 vis 5000"])
+    issue("+24", 2)
+    restart_with(sample_config)
+    expect send("ann", "PROOF +24")
+      == "ERR gap: stretch 11 Stad to Ona has no wind or waves or visibility at 2027-01-07T06"
+
+    run("ann", ["SELECT 10-12 now +168"])
+    expect body_of(send("ann", "SHOW")) == """
+        10 Bulandet to Stad
+          2027-01-07T06 2027-01-14T06  wind 225 8 waves 2.0 vis 20000
+        11 Stad to Ona
+          2027-01-07T06 2027-01-14T06  wind - waves - vis -
+        12 Ona to Frøya
+          2027-01-07T06 2027-01-14T06  wind 225 8 waves 2.0 vis 20000
+      """
+
+    run("ann", ["SELECT 11 now +24", "SET wind nw 26 waves 8 vis 5000"])
+    issue("+24", 3)
+  })
+}
+
+test "values come back if nothing was issued in between, but even an amendment discards them" {
+  with_breezy_week(() => {
+    issue("+24", 1)
+    restart_with(split_config())
+    run("ann", ["SELECT 11-12 now +24", "SET wind sw 9 waves 2 vis 20000", "PROOF +24"])
+    restart_with(sample_config)
+    expect send("ann", "CHECK") == "OK 0 stretches need an amendment to bulletin 1"
+
+    set_wind(26, "11 +6 +12")
+    issue("", 2)
+    restart_with(split_config())
+    expect send("ann", "PROOF +24")
+      == "ERR gap: stretch 11 Stad to Svinøy has no wind or waves or visibility at 2027-01-07T06"
+  })
+}
+
 // ## The desk against a model of what has been issued
 
 // Hours count from the one that the server starts in.
