@@ -26,6 +26,16 @@ pub type StretchKey = (Text, Text)
 
 pub fn Coast.key(self, stretch: Size) -> StretchKey { (@points[stretch], @points[stretch + 1]) }
 
+pub fn Coast.has(self, key: StretchKey) -> Bool {
+  claim result == any stretch in 0..@size() { key == @key(stretch) }
+
+  for stretch in 0..@size() {
+    if @key(stretch) == key { return true }
+  }
+
+  false
+}
+
 // So an edit of one stretch never lands on another.
 pub proof fn keys_differ(coast: Coast, a: Size, b: Size) {
   require a < b < coast.size()

@@ -183,3 +183,8 @@ pub spec fn Draft.keeps_values(self, before: Draft, now: Hour) -> Bool {
     if may_be_ahead(hour, now) { @entry(key, hour).has_elements_of(before.entry(key, hour)) }
   }
 }
+
+// A rule for every bulletin: no stretch that's off its coast has a value, in any hour.
+pub spec fn Draft.is_confined_to(self, coast: Coast) -> Bool {
+  every key: StretchKey, hour: Hour { coast.has(key) or @entry(key, hour) == Entry {} }
+}

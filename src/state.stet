@@ -28,6 +28,7 @@ pub State is saved_state.Stored {
     proved require draft.keeps_values(before.draft, hours.hour_of(tx.now))
     if issued.last_number != before.issued.last_number {
       proved require issued.has_true_baseline(before.issued, draft)
+      proved require issued.baseline() is some(next) and draft.is_confined_to(next.coast)
     }
   }
 }
