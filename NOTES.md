@@ -1,7 +1,9 @@
 # Notes
 
 ## Open questions about the spec
-None.
+- **What about values that were off the coast when an older build issued a bulletin?** The saved data
+  doesn't say whether they were entered before that bulletin or after it, and a restart mustn't
+  discard any. So they stay until the next bulletin, and rule 15 holds from then on.
 
 ## Rules that must always hold
 1. A full bulletin tells me about every stretch and every hour exactly once.
@@ -12,7 +14,7 @@ None.
    for it, or has gained or lost a warning. Small edits can't add up unnoticed.
 5. What is issued is word for word what its approver saw in proof, and is issued only once. It's
    never changed afterward.
-6. An edit or an approval that was confirmed is never lost.
+6. An edit or an approval that was confirmed is never lost, except as rule 15 says.
 7. A bulletin names a trend only if it is true of every stretch and hour in the two periods.
 8. Where it is true of them all, an element that is mentioned gets its trend, and not "becoming".
 9. While the clock runs forward, an hour that has been forecast stays covered by the bulletin in
@@ -26,6 +28,8 @@ None.
     bulletin replaces all earlier warnings.
 14. No bulletin has more CANCELLED lines than it would take to list its losses exactly, as UNISSUED
     lines are listed.
+15. A stretch that was off the coast when a bulletin was issued, even an amendment, has no values
+    until they're entered again. A restart, an edit or a refused approval discards none of them.
 
 ## Other rules
 The owner has decided these:

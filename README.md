@@ -128,7 +128,9 @@ A SELECT that's refused or misspelled leaves nothing selected.
 See norway.json. Directions are in degrees, speeds in m/s, and waves and visibility in metres.
 
 - `coast.points` names places in order along the coast. A stretch lies between each and the next,
-  and there can be 100 stretches.
+  and there can be 100 stretches. Issuing any bulletin, even an amendment, discards the values of
+  every stretch that's then off the coast. If nothing was issued in between, a stretch's old values
+  come back with it, so starting with the wrong config is harmless.
 - `warnings` gives each warning's name, and its threshold of `wind`, `waves` or `visibility`. In the
   block and in `WARNINGS`, two that share a name are one warning.
 - `merge_within` says how far apart values may be, and still be described together.

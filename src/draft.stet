@@ -96,6 +96,17 @@ pub fn Draft.set(
   target
 }
 
+// Discards the values of every stretch that's off the coast.
+pub fn Draft.confine_to(edit self, coast: Coast) {
+  claim every key: StretchKey, hour: Hour {
+    @entry(key, hour) == if coast.has(key) { (old self).entry(key, hour) } else { Entry {} }
+  }
+
+  for key in @timelines.keys_in(:all) {
+    if not coast.has(key) { @timelines.remove(key) }
+  }
+}
+
 // Returns one entry for each hour of the span.
 pub fn Draft.entries(self, coast: Coast, stretch: Size, span: Span) -> List<Entry> {
   claim result.size == span.until - span.from
@@ -177,10 +188,14 @@ pub fn Draft.grid(self, coast: Coast, span: Span) -> Grid {
 // Whether the hour may be still to come, if the clock that says `now` is up to a week fast.
 spec fn may_be_ahead(hour: Hour, now: Hour) -> Bool { hour + 7 * 24 >= now }
 
-// A rule for every change: a value that may still be needed can be replaced, but never erased.
-pub spec fn Draft.keeps_values(self, before: Draft, now: Hour) -> Bool {
+// A rule for every change: a value that may still be needed can be replaced, but never erased. A
+// change that issues a bulletin only has to keep those on the coast that it's `issued_for`.
+pub spec fn Draft.keeps_values(self, before: Draft, now: Hour, issued_for: Coast?) -> Bool {
   every key: StretchKey, hour: Hour {
-    if may_be_ahead(hour, now) { @entry(key, hour).has_elements_of(before.entry(key, hour)) }
+    is_left_out = issued_for is some(coast) and not coast.has(key)
+    if may_be_ahead(hour, now) and not is_left_out {
+      @entry(key, hour).has_elements_of(before.entry(key, hour))
+    }
   }
 }
 

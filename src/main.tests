@@ -1293,6 +1293,35 @@ test "values come back if nothing was issued in between, but even an amendment d
   })
 }
 
+test "an approval that's refused discards nothing" {
+  with_breezy_week(() => {
+    restart_with(split_config())
+    run("ann", ["SELECT 11-12 now +24", "SET wind sw 9 waves 2 vis 20000", "PROOF +24"])
+    move_clock(1h)
+    expect send("ann", "APPROVE").starts_with("ERR stale")
+    restart_with(sample_config)
+    issue("+24", 1)
+  })
+}
+
+test "whatever fails, values are discarded exactly if the bulletin was issued" {
+  with_server(() => {
+    enter_forecast()
+    restart_with(config_file.replace(`, "Rørvik"`, ""))
+    run("ann", ["PROOF +24"])
+    _ = simulate(() => send("ann", "APPROVE"))
+
+    wait(10s)  // An approval may still be being saved after its connection was cut.
+    power_loss()
+    scenarios.write_file("config.json", config_file)
+    start([])
+    sign_in("later", "bo")
+    is_issued = send("later", "BULLETIN").contains("OK bulletin 1")
+    expect send("later", "PROOF +24")
+      .starts_with(if is_issued { "ERR gap: stretch 4 " } else { "  COASTAL FORECAST 1" })
+  })
+}
+
 // ## The desk against a model of what has been issued
 
 // Hours count from the one that the server starts in.

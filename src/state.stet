@@ -25,10 +25,13 @@ pub State is saved_state.Stored {
     // These read the whole forecast, so they're proved and never run.
     proved require issued.keeps_hours_covered(before.issued, hours.hour_of(tx.now))
     proved require issued.keeps_warnings(before.issued, hours.hour_of(tx.now))
-    proved require draft.keeps_values(before.draft, hours.hour_of(tx.now))
     if issued.last_number != before.issued.last_number {
       proved require issued.has_true_baseline(before.issued, draft)
-      proved require issued.baseline() is some(next) and draft.is_confined_to(next.coast)
+      proved require issued.baseline() is some(next)
+        and draft.is_confined_to(next.coast)
+        and draft.keeps_values(before.draft, hours.hour_of(tx.now), issued_for: next.coast)
+    } else {
+      proved require draft.keeps_values(before.draft, hours.hour_of(tx.now), issued_for: none)
     }
   }
 }
