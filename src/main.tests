@@ -1322,6 +1322,53 @@ test "whatever fails, values are discarded exactly if the bulletin was issued" {
   })
 }
 
+// ## Unissued warnings that a SET overwrites
+
+test "a forecaster who fills in a breeze is told of the storm that it overwrites" {
+  with_breezy_week(() => {
+    issue("+24", 1)
+    run("bo", ["SELECT 11 +30 +36", "SET wind nw 26"])
+    run("ann", ["SELECT all now +48"])
+    expect set("wind sw 9 waves 2 vis 20000") == [
+      "  OVERWRITTEN: gale, Stad to Ona, Fri 12-18.",
+      "  OVERWRITTEN: storm, Stad to Ona, Fri 12-18.",
+    ]
+
+    expect set("wind sw 9 waves 2 vis 20000").is_empty()
+    expect warnings() == ["OK warnings at bulletin 1"]
+  })
+}
+
+test "OVERWRITTEN lines come last, and leave out what's in force or still reached" {
+  with_breezy_week(() => {
+    set_wind(17, "11 +6 +12")
+    issue("+12", 1)
+    set_wind(26, "11-12 +6 +15")
+    expect set("waves 3") == ["  2 stretches need an amendment to bulletin 1: CHECK says why"]
+    expect set("wind nw 17") == [
+      one_is_due,
+      uncovered("gale", "2027-01-07T18"),
+      "  OVERWRITTEN: storm, Stad to Frøya, Thu 12-21.",
+    ]
+
+    expect set("wind sw 8") == [
+      one_is_due,
+      "  OVERWRITTEN: gale, Stad to Ona, Thu 18-21.",
+      "  OVERWRITTEN: gale, Ona to Frøya, Thu 12-21.",
+    ]
+  })
+}
+
+test "after an outdated line, they count no warning as in force" {
+  with_breezy_week(() => {
+    set_wind(17, "11 +6 +12")
+    issue("+24", 1)
+    restart_with(sample_config.replace(`"wind": 15`, `"wind": 16`))
+    run("ann", ["SELECT 11 now +24"])
+    expect set("wind sw 8") == ["  {outdated}", "  OVERWRITTEN: gale, Stad to Ona, Thu 12-18."]
+  })
+}
+
 // ## The desk against a model of what has been issued
 
 // Hours count from the one that the server starts in.
