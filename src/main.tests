@@ -1379,6 +1379,7 @@ type Sea = moderate | high
 
 type Step =
   | enter(is_second: Bool, from: Offset, length: ShortOffset, wind: Wind?, sea: Sea?)
+  | fill_in(wind: Wind?, sea: Sea?)  // overlaps every earlier edit
   | issue_full(length: Offset)
   | amend
   | set_clock(ShortOffset)
@@ -1435,6 +1436,7 @@ fn Desk.reminder(self, hours: [Int], names: [Str]) -> List<Text> {
 }
 
 fn Desk.enter(edit self, stretch: Int, hours: [Int], wind: Wind?, sea: Sea?) {
+  before = @reached()
   for hour in hours {
     edit values = @entered.get_or_insert((stretch, hour), Values {})
     values = Values { wind: wind else values.wind, sea: sea else values.sea }
@@ -1448,7 +1450,8 @@ fn Desk.enter(edit self, stretch: Int, hours: [Int], wind: Wind?, sea: Sea?) {
   if sea is some(:high) { names.push("high seas") }
 
   run("ann", ["SELECT {stretch} {hour_text(hours[0])} {hour_text(hours[0] + hours.size)}"])
-  expect set(words) == @reminder(hours, names)
+  overwritten = sample_model().overwritten(@in_force() else Set(), before, @reached())
+  expect set(words) == @reminder(hours, names) + overwritten.map(line => "  {line}")
 }
 
 fn sample_model() -> Model {
@@ -1475,6 +1478,8 @@ fn Desk.marks(self, forecast: Map<(Int, Int), Values>, until: Int) -> Set<Mark> 
   marks
 }
 
+fn Desk.reached(self) -> Set<Mark> { @marks(@entered, @now + 168) }
+
 // Returns none if what was issued can't be compared with.
 fn Desk.in_force(self) -> Set<Mark>? {
   latest = @latest else return Set()
@@ -1485,7 +1490,7 @@ fn Desk.warnings_reply(self) -> List<Text> {
   in_force = @in_force()
     else return ["ERR {if @latest?.has_lower_gale == @has_lower_gale { early } else { outdated }}"]
 
-  lines = sample_model().overview(in_force, @marks(@entered, @now + 168)).map(line => "  {line}")
+  lines = sample_model().overview(in_force, @reached()).map(line => "  {line}")
   has_ended = (@latest?.until else 0) <= @now
   lines
     + [if has_ended { "OK no bulletin is in force" } else { "OK warnings at bulletin {@count}" }]
@@ -1531,6 +1536,10 @@ test "whatever has been issued, and wherever the clock goes, the desk replies as
         :enter(is_second, from, length, wind, sea) => {
           hours = List.filled_by(length + 1, at => desk.now + from + at)
           desk.enter(if is_second { 2 } else { 1 }, hours, wind, sea)
+        }
+        :fill_in(wind, sea) => for stretch in [1, 2] {
+          hours = List.filled_by(15 - desk.now, at => desk.now + at)
+          desk.enter(stretch, hours, wind, sea)
         }
         :issue_full(length) => desk.issue_full(desk.now + length + 1)
         :amend => desk.amend()

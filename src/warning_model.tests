@@ -105,3 +105,13 @@ pub fn Model.block(self, before: Set<Mark>?, after: Set<Mark>) -> List<Text> {
 pub fn Model.overview(self, in_force: Set<Mark>, entered: Set<Mark>) -> List<Text> {
   @warning_lines(in_force, in_force) + @exact_lines("UNISSUED", entered.difference(in_force))
 }
+
+// `before` and `after` are what the values reach on either side of a SET.
+pub fn Model.overwritten(
+  self,
+  in_force: Set<Mark>,
+  before: Set<Mark>,
+  after: Set<Mark>,
+) -> List<Text> {
+  @exact_lines("OVERWRITTEN", before.difference(in_force).difference(after))
+}
