@@ -30,6 +30,7 @@
     lines are listed.
 15. A stretch that was off the coast when a bulletin was issued, even an amendment, has no values
     until they're entered again. A restart, an edit or a refused approval discards none of them.
+16. No confirmed SET takes away an unissued warning without saying so in its reply.
 
 ## Other rules
 The owner has decided these:
@@ -108,6 +109,8 @@ The rest:
   follow, for exactly where a value in the week ahead reaches a warning that isn't in force. Each
   lists its spans of hours, and neighbors share one only if they have the very same hours. It gets
   `outdated` and `early` as CHECK does, and never `gap`.
+- OVERWRITTEN lines go by the hour, the values and the bulletins at the moment of the edit. The lines
+  before them go by those once it has been saved.
 - Hours that pass after they were selected drop out of the selection, and the reply to SET says
   which were set. Where two forecasters set the same value, the later one stands.
 - Values are kept for a week after their hour, in case the clock is fast. An edit drops its

@@ -76,6 +76,14 @@ where a value in the week ahead reaches a warning that isn't in force:
       UNISSUED: storm, Stad to Frøya, Thu 20-23.
     OK warnings at bulletin 1
 
+Where two edits set the same value, the later one stands. If that takes away an unissued warning,
+whoever entered it, SET's reply ends with exactly what's gone, grouped like UNISSUED lines:
+
+      OVERWRITTEN: storm, Stad to Frøya, Thu 20-23.
+    OK set Stad to Røst, 2027-01-07T20 until 2027-01-08T14
+
+After an `outdated` or `early` line, these count no warning as in force.
+
 ## Memory
 
 The latest 1,000 bulletins are kept in memory, and take about as much as their texts, and as much
@@ -105,7 +113,7 @@ Once three quarters of the memory limit is in use, changes that add data, such a
 | `LOGIN TOKEN` | Signs in. It has to come first. |
 | `COAST` | Lists the stretches and their numbers. |
 | `SELECT all\|N\|N-M FROM UNTIL` | Selects stretches, and the hours from FROM up to UNTIL. |
-| `SET [wind DIR M/S] [waves M] [vis M]` | Sets the selection's values, and says if an amendment is due, or if they reach a warning that no bulletin covers. |
+| `SET [wind DIR M/S] [waves M] [vis M]` | Sets the selection's values, and says if an amendment is due, if they reach a warning that no bulletin covers, or if they overwrite one that's unissued. |
 | `SHOW` | Lists the selection's values. |
 | `PROOF UNTIL` | Enters proof mode with a full bulletin, from now until that hour. It can't end before the one in force. |
 | `CHECK` | Lists the stretches that need an amendment, and why. |

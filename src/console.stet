@@ -82,22 +82,29 @@ fn Session.set(edit self, change: Entry, office: Office) -> Reply {
 
   claim if succeeds { @proof is none }
 
-  // **Reminder.** The reply's body is the reminder for the values and hours that were set.
+  // **Reminder.** The reply's body is the reminder for the values and hours that were set, and
+  // then the lines for what they overwrote.
   claim if succeeds {
-    any Draft.set returned edited { reminder(_, office, change, edited, _) returned result.body }
+    any State.set returned outcome {
+      any reminder(_, settings, entry, changed, _) returned text {
+        (settings, entry, changed) == (office, change, outcome.changed)
+          and result.body == text + listing.overwritten(outcome.overwritten, office.coast)
+      }
+    }
   }
 
   selection = @selection else fail Refusal.unselected
   @proof = none
-  changed = database.change(
+  edited = database.change(
     rules.no_caller(),
-    (state, tx) => state.draft.set(office.coast, selection, change, hours.hour_of(tx.now)),
+    (state, tx) => state.set(office, selection, change, hours.hour_of(tx.now)),
   )
 
   now = hours.hour_of(Clock.now())  // The hour may have turned during the save.
   Reply {
-    body: reminder(database.state(), office, change, changed, now),
-    status: "set {describe(changed, office.coast)}",
+    body: reminder(database.state(), office, change, edited.changed, now)
+      + listing.overwritten(edited.overwritten, office.coast),
+    status: "set {describe(edited.changed, office.coast)}",
   }
 }
 

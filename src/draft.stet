@@ -143,6 +143,22 @@ pub fn Draft.chart(self, name: Str, office: Office, now: Hour) -> Chart {
   Chart { name, from: now, rows }
 }
 
+// Whether any of the selection's values reaches a threshold here, but not in `later`.
+pub fn Draft.is_lowered_in(self, later: Draft, selection: Selection, office: Office) -> Bool {
+  for stretch in selection.stretches.first..selection.stretches.end {
+    after = later.entries(office.coast, stretch, selection.span)
+    for at, entry in @entries(office.coast, stretch, selection.span) {
+      if office.warnings.any(
+        warning => warning.is_reached_by(entry) and not warning.is_reached_by(after[at])
+      ) {
+        return true
+      }
+    }
+  }
+
+  false
+}
+
 // The working values of a stretch in an hour, or none if an element hasn't been entered.
 pub spec fn Draft.at(self, coast: Coast, stretch: Int, hour: Int) -> Conditions? {
   if not 0 <= stretch < coast.points.size - 1 { return none }

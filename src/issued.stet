@@ -205,6 +205,26 @@ fn unissued(in_force: Chart, draft: Draft, office: Office) -> List<Patch> {
   draft.chart(in_force.name, office, in_force.from).without(in_force).patches()
 }
 
+// The unissued warnings that an edit from `before` to `after` takes away.
+pub fn Issued.overwritten(
+  self,
+  before: Draft,
+  after: Draft,
+  office: Office,
+  now: Hour,
+) -> List<Patch> {
+  claim every mark: Mark {
+    (any patch in result { patch.has(mark) })
+      == (@is_unissued(mark, before, office, now) and not after.reaches(mark, office, now))
+  }
+
+  latest = some(@in_force(office, now)) catch _ { none }
+  charts_of(latest, office, now).flat_map(in_force => {
+    lost = before.chart(in_force.name, office, now).without(after.chart(in_force.name, office, now))
+    lost.without(in_force).patches()
+  })
+}
+
 // A full bulletin replaces the latest one, so it has to reach as far, even if the settings have
 // changed. One that begins after the current hour is let off, or a wrong clock could lock the desk.
 fn Issued.check_length(self, span: Span) {

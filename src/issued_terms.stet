@@ -67,6 +67,12 @@ spec fn Issued.is_incomparable(self, office: Office, now: Hour) -> Bool {
   @baseline() is some(stored) and now < stored.span.until and not stored.is_in_force(office, now)
 }
 
+// The values reach the mark, and it isn't in force. Nothing is, if old and new can't be compared.
+pub spec fn Issued.is_unissued(self, mark: Mark, draft: Draft, office: Office, now: Hour) -> Bool {
+  draft.reaches(mark, office, now)
+    and (@is_incomparable(office, now) or not @has_in_force(mark, now))
+}
+
 // The block announces all that `next` gives. It cancels the rest of what was in force, or else
 // replaces it all. Anything more that it cancels lies amid those losses.
 spec fn Issued.is_block_of(self, block: Block, next: Baseline, office: Office, now: Hour) -> Bool {

@@ -1,6 +1,7 @@
 // Lists the coast, the working values, the warnings and the reasons for an amendment, for a
 // forecaster to read.
 import ./amendment { Reason }
+import ./chart { Patch }
 import ./coast { Coast }
 import ./draft { Draft, Selection }
 import ./hours { Hour }
@@ -27,6 +28,10 @@ pub fn values(draft: Draft, coast: Coast, selection: Selection) -> Text {
 pub fn warnings(overview: Overview, coast: Coast) -> Text {
   overview.in_force.map(outline => outline.line("WARNING", coast)).join("")
     + overview.unissued.map(patch => patch.line("UNISSUED", coast)).join("")
+}
+
+pub fn overwritten(patches: [Patch], coast: Coast) -> Text {
+  patches.map(patch => patch.line("OVERWRITTEN", coast)).join("")
 }
 
 pub fn reasons(comparison: Comparison, office: Office) -> Text {

@@ -781,7 +781,10 @@ test "a SET past the bulletin's end names the warnings that its own values reach
     expect set("wind nw 26") == [uncovered("gale, storm", "2027-01-07T18")]
     expect set("waves 3").is_empty()
     expect send("ann", "CHECK") == "OK 0 stretches need an amendment to bulletin 1"
-    expect set("wind nw 14 vis 201").is_empty()
+    expect set("wind nw 14 vis 201") == [
+      "  OVERWRITTEN: gale, Stad to Frøya, Thu 18-24.",
+      "  OVERWRITTEN: storm, Stad to Frøya, Thu 18-24.",
+    ]
     expect set("vis 200") == [uncovered("dense fog", "2027-01-07T18")]
   })
 }
@@ -1366,6 +1369,57 @@ test "after an outdated line, they count no warning as in force" {
     restart_with(sample_config.replace(`"wind": 15`, `"wind": 16`))
     run("ann", ["SELECT 11 now +24"])
     expect set("wind sw 8") == ["  {outdated}", "  OVERWRITTEN: gale, Stad to Ona, Thu 12-18."]
+  })
+}
+
+test "nor do they after an early line" {
+  with_breezy_week(() => {
+    set_wind(17, "11 +6 +12")
+    move_clock(3h)
+    issue("+12", 1)
+    move_clock(-3h)
+    expect set("wind sw 8") == ["  {early}", "  OVERWRITTEN: gale, Stad to Ona, Thu 12-18."]
+  })
+}
+
+test "missing values don't stop them, in the bulletin's hours or in their own" {
+  with_breeze(() => {
+    issue("+12", 1)
+    move_clock(200h)  // An edit on a clock that's this fast drops its stretch's values.
+    set_wind(8, "1 now +1")
+    move_clock(-200h)
+
+    set_wind(17, "11 +30 +36")
+    lines = set("wind calm")
+    expect lines[0].starts_with("  gap: stretch 1 ")
+    expect lines[1..] == ["  OVERWRITTEN: gale, Stad to Ona, Fri 12-18."]
+  })
+}
+
+test "of two forecasters who overwrite a gale at once, just one is told" {
+  with_breeze(() => {
+    set_wind(17, "11 +6 +12")
+    run("bo", ["SELECT all now +24"])
+    replies =
+      simulate(only: [], () => tasks.map(["ann", "bo"], name => send(name, "SET wind calm")))
+    expect replies
+        .flat_map(reply => unindented(reply))
+        .filter(line => not line.starts_with("OK set"))
+      == ["OVERWRITTEN: gale, Stad to Ona, Thu 12-18."]
+  })
+}
+
+test "a gale that's lowered as it's being approved is either issued or overwritten" {
+  with_breeze(() => {
+    set_wind(17, "11 +6 +12")
+    run("bo", ["PROOF +24"])
+    commands = [("ann", "SET wind sw 8"), ("bo", "APPROVE")]
+    replies = simulate(only: [], () => tasks.map(commands, ((name, line)) => send(name, line)))
+    if replies[1].starts_with("ERR stale") {
+      expect body_of(replies[0]) == "  OVERWRITTEN: gale, Stad to Ona, Thu 12-18."
+    } else {
+      expect replies[1] == "OK issued bulletin 1" and body_of(replies[0]) == one_is_due
+    }
   })
 }
 

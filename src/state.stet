@@ -1,9 +1,12 @@
 // Everything that is saved.
 import server/saved_state
 import server/store
-import ./draft { Draft }
-import ./hours
+import ./chart { Mark, Patch }
+import ./draft { Draft, Selection }
+import ./hours { Hour }
 import ./issued { Issued }
+import ./office { Office }
+import ./weather { Entry }
 
 pub type State { pub draft: Draft = Draft.new(), pub issued: Issued = Issued.new() }
 
@@ -34,6 +37,39 @@ pub State is saved_state.Stored {
       proved require draft.keeps_values(before.draft, hours.hour_of(tx.now), issued_for: none)
     }
   }
+}
+
+// The stretches and hours that an edit set, and the unissued warnings that it took away.
+pub data Edited { changed: Selection, overwritten: List<Patch> }
+
+// What's overwritten is found in the same change, so that no other forecaster's can come between.
+pub fn State.set(
+  edit self,
+  office: Office,
+  selection: Selection,
+  change: Entry,
+  now: Hour,
+) -> Edited {
+  claim if succeeds { Draft.set returned result.changed }
+
+  // **Overwriting.** It reports exactly the unissued warnings that the values no longer reach.
+  claim every mark: Mark {
+    if succeeds {
+      (any patch in result.overwritten { patch.has(mark) })
+        == (@issued.is_unissued(mark, old @draft, office, now)
+          and not @draft.reaches(mark, office, now))
+    }
+  }
+
+  before = copy @draft
+  changed = @draft.set(office.coast, selection, change, now)
+
+  // Most edits lower nothing, and charting the whole week would take longer than the rest of SET.
+  if not before.is_lowered_in(@draft, changed, office) {
+    return Edited { changed, overwritten: [] }
+  }
+
+  Edited { changed, overwritten: @issued.overwritten(before, @draft, office, now) }
 }
 
 pub const database = saved_state.Database<State>.new()
