@@ -67,9 +67,11 @@ spec fn day_name(days: Int) -> [u8] {
 
 spec fn two_digits(n: Int) -> [u8] { [u8(48 + (n / 10).floor_mod(10)), u8(48 + n.floor_mod(10))] }
 
-// A label has no date, but no two periods of one forecast can be mistaken for each other.
-pub proof fn labels_differ(a: Span, b: Span) {
-  require max(a.until, b.until) - min(a.from, b.from) <= max_hours_ahead
+// **Harm.** A label has no date, but can't be mistaken for other hours of the week ahead, or for
+// those that have gone by today.
+pub proof fn labels_differ(a: Span, b: Span, now: Hour) {
+  require min(a.from, b.from) >= 24 * now.floor_div(24)
+  require max(a.until, b.until) <= now + max_hours_ahead
   claim if label(a.from, a.until) == label(b.from, b.until) { a == b }
 }
 
