@@ -31,6 +31,7 @@
 15. A stretch that was off the coast when a bulletin was issued, even an amendment, has no values
     until they're entered again. A restart, an edit or a refused approval discards none of them.
 16. No confirmed SET takes away an unissued warning without saying so in its reply.
+17. No label can be mistaken for other hours of the week ahead, or for those that have gone by today.
 
 ## Other rules
 The owner has decided these:

@@ -127,6 +127,10 @@ An hour is `now`, `+6` or `2027-01-07T18`, in UTC, and at most a week ahead. A w
 `sw 12` or `calm`, up to 99 m/s. Waves go up to 40 m, in tenths, and visibility up to 100000 m.
 Visibility is very poor up to 1 km, poor up to 4 km, moderate up to 10 km, and good beyond that.
 
+A label such as `Thu 20-Fri 04` is in UTC too, and midnight at its end is hour 24 of the day before.
+The day that's seven days after the current one has `next` before it, as in `next Thu 13-21` or
+`Thu 22-next Thu 01`. A bulletin keeps the labels that it was issued with.
+
 A reply is any number of indented or empty lines, and then one that begins with `OK` or `ERR word:`.
 After `ERR`, no value has changed and nothing was issued, except that after `ERR unsure` it may have.
 A SELECT that's refused or misspelled leaves nothing selected.

@@ -1,6 +1,7 @@
 // The block of warnings at the top of a bulletin.
 import ./chart { Chart, Mark, Outline, Patch }
 import ./coast { Coast }
+import ./hours { Hour }
 
 // One warning, as it's in force before a bulletin and after it.
 pub data Change { before: Chart, after: Chart }
@@ -148,27 +149,27 @@ pub fn Block.new(changes: [Change], replaces_all: Bool) -> Block {
   }
 }
 
-fn Standing.line(self, coast: Coast) -> Text {
-  @outline.line(if @is_new { "NEW WARNING" } else { "WARNING" }, coast)
+fn Standing.line(self, coast: Coast, now: Hour) -> Text {
+  @outline.line(if @is_new { "NEW WARNING" } else { "WARNING" }, coast, now)
 }
 
-pub fn Block.text(self, coast: Coast) -> Text {
-  claim every standing in @standing { result.contains(standing.line(coast)) }
-  claim every patch in @cancelled { result.bytes.contains(patch.words("CANCELLED", coast)) }
+pub fn Block.text(self, coast: Coast, now: Hour) -> Text {
+  claim every standing in @standing { result.contains(standing.line(coast, now)) }
+  claim every patch in @cancelled { result.bytes.contains(patch.words("CANCELLED", coast, now)) }
   claim if @replaces_all {
     result.ends_with("This bulletin replaces all earlier warnings.\n")
   }
 
-  var lines = @standing.map(standing => standing.line(coast))
+  var lines = @standing.map(standing => standing.line(coast, now))
   if lines.is_empty() { lines.push("No warnings.\n") }
-  lines += @cancelled.map(patch => patch.line("CANCELLED", coast))
+  lines += @cancelled.map(patch => patch.line("CANCELLED", coast, now))
   if @replaces_all { lines.push("This bulletin replaces all earlier warnings.\n") }
   lines.join("")
 }
 
 // The text has a line that cancels the mark, or one that replaces every warning.
-pub spec fn calls_off(text: [u8], mark: Mark, coast: Coast) -> Bool {
+pub spec fn calls_off(text: [u8], mark: Mark, coast: Coast, now: Hour) -> Bool {
   text.contains("This bulletin replaces all earlier warnings.\n") or any patch: Patch {
-    patch.has(mark) and text.contains(patch.words("CANCELLED", coast))
+    patch.has(mark) and text.contains(patch.words("CANCELLED", coast, now))
   }
 }

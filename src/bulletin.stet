@@ -61,6 +61,8 @@ fn period_text(area: Area, at: Size, span: Span, office: Office) -> Text {
 
   period = area.periods[at]
   before = area.periods.get(at - 1)?.summary
-  label = Span { from: span.from + period.first, until: span.from + period.end }.short_text()
+  label = Span { from: span.from + period.first, until: span.from + period.end }.short_text(
+    now: span.from
+  )
   "  {label}: {phrases.describe(before, period.summary, office.warnings)}\n"
 }

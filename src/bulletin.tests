@@ -281,6 +281,7 @@ fn World.next_block(self) -> List<Text> {
   model = Model {
     names: @office.warnings.map(warning => "{warning.name}"),
     points: @office.coast.points.map(point => "{point}"),
+    now: @now(),
   }
 
   model.block(@marks(@published), @marks(@current))

@@ -58,9 +58,9 @@ pub spec fn Outline.has(self, mark: Mark) -> Bool {
     and @span.from <= mark.hour < @span.until
 }
 
-pub fn Outline.line(self, kind: Str, coast: Coast) -> Text {
+pub fn Outline.line(self, kind: Str, coast: Coast, now: Hour) -> Text {
   extent = if @is_partial { ", in part" } else { "" }
-  "{kind}: {@name}, {coast.name(@stretches)}, {@span.short_text()}{extent}.\n"
+  "{kind}: {@name}, {coast.name(@stretches)}, {@span.short_text(now)}{extent}.\n"
 }
 
 pub fn Chart.outlines(self) -> List<Outline> {
@@ -181,18 +181,18 @@ pub spec fn Patch.has(self, mark: Mark) -> Bool {
 }
 
 // A patch's line, for claims.
-pub spec fn Patch.words(self, kind: [u8], coast: Coast) -> [u8] {
+pub spec fn Patch.words(self, kind: [u8], coast: Coast, now: Hour) -> [u8] {
   opaque
   first = coast.points.get(@stretches.first)?.bytes else "?"
   last = coast.points.get(@stretches.end)?.bytes else "?"
-  labels = @spans.map(span => hours.label(span.from, span.until))
+  labels = @spans.map(span => hours.label(span.from, span.until, now))
   kind + ": " + @name.bytes + ", " + first + " to " + last + ", " + labels.join(", ") + ".\n"
 }
 
-pub fn Patch.line(self, kind: Str, coast: Coast) -> Text {
-  claim result == @words(kind, coast)
+pub fn Patch.line(self, kind: Str, coast: Coast, now: Hour) -> Text {
+  claim result == @words(kind, coast, now)
 
-  labels = @spans.map(span => span.short_text())
+  labels = @spans.map(span => span.short_text(now))
   "{kind}: {@name}, {coast.name(@stretches)}, {labels.join(", ")}.\n"
 }
 

@@ -88,7 +88,8 @@ fn Session.set(edit self, change: Entry, office: Office) -> Reply {
     any State.set returned outcome {
       any reminder(_, settings, entry, changed, _) returned text {
         (settings, entry, changed) == (office, change, outcome.changed)
-          and result.body == text + listing.overwritten(outcome.overwritten, office.coast)
+          and result.body
+            == text + listing.overwritten(outcome.overwritten, office.coast, outcome.hour)
       }
     }
   }
@@ -103,7 +104,7 @@ fn Session.set(edit self, change: Entry, office: Office) -> Reply {
   now = hours.hour_of(Clock.now())  // The hour may have turned during the save.
   Reply {
     body: reminder(database.state(), office, change, edited.changed, now)
-      + listing.overwritten(edited.overwritten, office.coast),
+      + listing.overwritten(edited.overwritten, office.coast, edited.hour),
     status: "set {describe(edited.changed, office.coast)}",
   }
 }
@@ -163,7 +164,7 @@ fn list_warnings(office: Office, now: Hour) -> Reply {
     none => "no bulletin is in force"
   }
 
-  Reply { body: listing.warnings(overview, office.coast), status }
+  Reply { body: listing.warnings(overview, office.coast, now), status }
 }
 
 fn Session.enter_proof_mode(edit self, request: Request, office: Office, now: Hour) -> Reply {

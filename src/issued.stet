@@ -285,14 +285,14 @@ fn Issued.compose(self, request: Request, draft: Draft, office: Office, now: Hou
       @check_length(span)
       values = draft.grid(office.coast, span)
       next = Baseline { number, coast: office.coast, warnings: office.warnings, span, values }
-      block = @block(next, office, now).text(office.coast)
+      block = @block(next, office, now).text(office.coast, now)
       Composed { text: bulletin.full(number, block, values, span, office), baseline: next }
     }
     :amendment => {
       Comparison { baseline, plan, .. } = @compare(draft, office, now)
       if not plan.is_needed.has(true) { fail Refusal.unneeded }
       next = Baseline { ..baseline, values: plan.values }
-      block = @block(next, office, now).text(office.coast)
+      block = @block(next, office, now).text(office.coast, now)
       Composed {
         text: bulletin.amending(number, next.number, block, plan, next.span, office),
         baseline: next,
@@ -370,7 +370,7 @@ pub fn Issued.approve(
 
   // The block's lines are in the text, which shows that it calls off each warning that's lost.
   prove every patch in @block(current.baseline, office, hour).cancelled {
-    current.text.bytes.contains(patch.words("CANCELLED", office.coast))
+    current.text.bytes.contains(patch.words("CANCELLED", office.coast, hour))
   }
 
   @last_number += 1

@@ -149,7 +149,7 @@ spec fn Issued.is_text_of(
   office: Office,
   now: Hour,
 ) -> Bool {
-  block = @block(next, office, now).text(office.coast)
+  block = @block(next, office, now).text(office.coast, now)
   match request {
     :full(_) => layout.is_full(text, @last_number + 1, block, next.values, next.span, office)
     :amendment => {
@@ -212,7 +212,7 @@ pub spec fn Issued.keeps_warnings(self, before: Issued, now: Hour) -> Bool {
         and ((next.coast == stored.coast and next.gives(mark))
           or (@last_number != before.last_number
             and @bulletins.row(@last_number) is some(latest)
-            and block.calls_off(latest.text, mark, stored.coast)))
+            and block.calls_off(latest.text, mark, stored.coast, now)))
     }
   }
 }

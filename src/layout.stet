@@ -121,7 +121,7 @@ pub spec fn is_line(text: [u8], area: Area, at: Int, span: Span, office: Office)
   before = area.periods.get(at - 1)?.summary
   text
     == "  "
-      + hours.label(span.from + period.first, span.from + period.end)
+      + hours.label(span.from + period.first, span.from + period.end, now: span.from)
       + ": "
       + phrases.warning_words(period.summary, office.warnings)
       + phrases.weather_words(before, period.summary).bytes

@@ -25,13 +25,13 @@ pub fn values(draft: Draft, coast: Coast, selection: Selection) -> Text {
   text
 }
 
-pub fn warnings(overview: Overview, coast: Coast) -> Text {
-  overview.in_force.map(outline => outline.line("WARNING", coast)).join("")
-    + overview.unissued.map(patch => patch.line("UNISSUED", coast)).join("")
+pub fn warnings(overview: Overview, coast: Coast, now: Hour) -> Text {
+  overview.in_force.map(outline => outline.line("WARNING", coast, now)).join("")
+    + overview.unissued.map(patch => patch.line("UNISSUED", coast, now)).join("")
 }
 
-pub fn overwritten(patches: [Patch], coast: Coast) -> Text {
-  patches.map(patch => patch.line("OVERWRITTEN", coast)).join("")
+pub fn overwritten(patches: [Patch], coast: Coast, now: Hour) -> Text {
+  patches.map(patch => patch.line("OVERWRITTEN", coast, now)).join("")
 }
 
 pub fn reasons(comparison: Comparison, office: Office) -> Text {

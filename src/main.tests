@@ -1223,7 +1223,7 @@ test "WARNINGS looks just a week ahead, and a gap doesn't stop it" {
     expect send("ann", "CHECK").starts_with("ERR gap")
     expect warnings() == [
       "  WARNING: gale, Stad to Ona, Thu 12-18.",
-      "  UNISSUED: gale, Lyngør to Lindesnes, Thu 05-06.",
+      "  UNISSUED: gale, Lyngør to Lindesnes, next Thu 05-06.",
       "OK warnings at bulletin 1",
     ]
   })
@@ -1550,15 +1550,16 @@ fn Desk.enter(edit self, stretch: Int, hours: [Int], wind: Wind?, sea: Sea?) {
   if sea is some(:high) { names.push("high seas") }
 
   run("ann", ["SELECT {stretch} {hour_text(hours[0])} {hour_text(hours[0] + hours.size)}"])
-  overwritten = sample_model().overwritten(@in_force() else Set(), before, @reached())
+  overwritten = @model().overwritten(@in_force() else Set(), before, @reached())
   expect set(words) == @reminder(hours, names) + overwritten.map(line => "  {line}")
 }
 
-fn sample_model() -> Model {
+fn Desk.model(self) -> Model {
   sample = json.try_decode<Office>(sample_config) else panic("the sample is valid")
   Model {
     names: ["gale", "storm", "high seas"],
     points: sample.coast.points.map(point => "{point}"),
+    now: first_hour + @now,
   }
 }
 
@@ -1590,7 +1591,7 @@ fn Desk.warnings_reply(self) -> List<Text> {
   in_force = @in_force()
     else return ["ERR {if @latest?.has_lower_gale == @has_lower_gale { early } else { outdated }}"]
 
-  lines = sample_model().overview(in_force, @reached()).map(line => "  {line}")
+  lines = @model().overview(in_force, @reached()).map(line => "  {line}")
   has_ended = (@latest?.until else 0) <= @now
   lines
     + [if has_ended { "OK no bulletin is in force" } else { "OK warnings at bulletin {@count}" }]
@@ -1599,8 +1600,7 @@ fn Desk.warnings_reply(self) -> List<Text> {
 fn Desk.issue(edit self, request: Str, until: Int) {
   @count += 1
   issue(request, @count)
-  expect block_of(send("ann", "BULLETIN"))
-    == sample_model().block(@in_force(), @marks(@entered, until))
+  expect block_of(send("ann", "BULLETIN")) == @model().block(@in_force(), @marks(@entered, until))
   @told = @entered
 }
 

@@ -72,11 +72,14 @@ fn dated_hour(day: Str, date: Str, clock: Str) -> Int {
   hour
 }
 
-// The first hour, from `earliest` on, that begins at that time on such a day.
-fn next_hour(earliest: Int, day: Str, of_day: Int) -> Int {
+// A day's name means today or one of the six days after it, even if that hour is over. After
+// "next_", it has to be today's name, and means a week later.
+fn named_hour(now: Int, day: Str, of_day: Int) -> Int {
   expect 0 <= of_day < 24
-  for hour in earliest..earliest + 7 * 24 {
-    if hour % 24 == of_day and day_name(hour) == day { return hour }
+  today = now / 24 * 24 + of_day
+  if day == "next_{day_name(today)}" { return today + 7 * 24 }
+  for hour in today..today + 7 * 24 by 24 {
+    if day_name(hour) == day { return hour }
   }
 
   panic("`{day}` isn't a day")
@@ -84,17 +87,18 @@ fn next_hour(earliest: Int, day: Str, of_day: Int) -> Int {
 
 // Reads a label such as "Thu 18-24" or "Thu 18-Fri 06", which names a second day only if it has
 // one.
-fn period_hours(label: Str, valid_from: Int) -> (Int, Int) {
-  words = label.replace("-", " ").words().map(word => "{word}")
-  from = next_hour(valid_from, words[0], number(words[1]))
+fn period_hours(label: Str, now: Int) -> (Int, Int) {
+  words = label.replace("next ", "next_").replace("-", " ").words().map(word => "{word}")
+  from = named_hour(now, words[0], number(words[1]))
   last =
-    next_hour(from, words[if words.size == 4 { 2 } else { 0 }], number(words[words.size - 1]) - 1)
+    named_hour(now, words[if words.size == 4 { 2 } else { 0 }], number(words[words.size - 1]) - 1)
   expect words.size == if last / 24 == from / 24 { 3 } else { 4 }
   (from, last + 1)
 }
 
 expect period_hours("Thu 18-24", 6) == (18, 24) and period_hours("Thu 18-Fri 06", 6) == (18, 30)
-expect period_hours("Thu 06-Thu 06", 6) == (6, 174) and period_hours("Thu 00-06", 6) == (168, 174)
+expect period_hours("Thu 00-06", 6) == (0, 6) and period_hours("next Thu 00-06", 6) == (168, 174)
+expect period_hours("Thu 06-next Thu 06", 6) == (6, 174)
 
 // ## Phrases
 

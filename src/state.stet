@@ -39,8 +39,8 @@ pub State is saved_state.Stored {
   }
 }
 
-// The stretches and hours that an edit set, and the unissued warnings that it took away.
-pub data Edited { changed: Selection, overwritten: List<Patch> }
+// When an edit was made, what it set, and the unissued warnings that it took away.
+pub data Edited { hour: Hour, changed: Selection, overwritten: List<Patch> }
 
 // What's overwritten is found in the same change, so that no other forecaster's can come between.
 pub fn State.set(
@@ -66,10 +66,10 @@ pub fn State.set(
 
   // Most edits lower nothing, and charting the whole week would take longer than the rest of SET.
   if not before.is_lowered_in(@draft, changed, office) {
-    return Edited { changed, overwritten: [] }
+    return Edited { hour: now, changed, overwritten: [] }
   }
 
-  Edited { changed, overwritten: @issued.overwritten(before, @draft, office, now) }
+  Edited { hour: now, changed, overwritten: @issued.overwritten(before, @draft, office, now) }
 }
 
 pub const database = saved_state.Database<State>.new()

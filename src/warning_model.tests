@@ -4,11 +4,15 @@ import time
 // Stretches count from 0, and hours from 1970.
 pub data Mark { name: Text, stretch: Int, hour: Int }
 
-// The warnings' names and the coast's points, both in order.
-pub data Model { names: List<Text>, points: List<Text> }
+// The warnings' names and the coast's points, both in order, and the current hour.
+pub data Model { names: List<Text>, points: List<Text>, now: Int }
 
-fn label(first: Int, last: Int) -> Text {
-  days = [first, last].map(hour => "{time.format_http(Moment.epoch() + 1h * hour)[..3]} ")
+fn Model.label(self, first: Int, last: Int) -> Text {
+  days = [first, last].map(hour => {
+    name = "{time.format_http(Moment.epoch() + 1h * hour)[..3]} "
+    if hour / 24 == (@now + 168) / 24 { "next {name}" } else { name }
+  })
+
   last_day = if first / 24 == last / 24 { "" } else { days[1] }
   "{days[0]}{(first % 24).zero_pad(2)}-{last_day}{(last % 24 + 1).zero_pad(2)}"
 }
@@ -34,7 +38,7 @@ fn Model.warning_lines(self, marks: Set<Mark>, before: Set<Mark>) -> List<Text> 
       if hours.is_empty() { continue }
 
       (earliest, latest) = (hours[0], hours[hours.size - 1])
-      var line = "WARNING: {name}, {@points[first]} to {@points[end]}, {label(earliest, latest)}"
+      var line = "WARNING: {name}, {@points[first]} to {@points[end]}, {@label(earliest, latest)}"
       if hours.size < run.size * (latest + 1 - earliest) { line.add(", in part") }
       is_new = marks.any(
         mark => mark.name == name and first <= mark.stretch < end and not before.has(mark)
@@ -56,7 +60,7 @@ fn Model.exact_lines(self, kind: Str, marks: Set<Mark>) -> List<Text> {
       hours = run[0]
       firsts = hours.filter(hour => not hours.has(hour - 1))
       lasts = hours.filter(hour => not hours.has(hour + 1))
-      for at, first in firsts { line.add(", {label(first, lasts[at])}") }
+      for at, first in firsts { line.add(", {@label(first, lasts[at])}") }
       if not hours.is_empty() { lines.push("{line}.") }
     }
   }
@@ -84,7 +88,7 @@ fn Model.cancelled_lines(self, lost: Set<Mark>, kept: Set<Mark>) -> List<Text> {
         lines += @exact_lines("CANCELLED", in_run)
       } else {
         places = "{@points[first]} to {@points[end]}"
-        lines.push("CANCELLED: {name}, {places}, {label(earliest, latest)}.")
+        lines.push("CANCELLED: {name}, {places}, {@label(earliest, latest)}.")
       }
     }
   }

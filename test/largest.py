@@ -113,7 +113,8 @@ def check_calling_off(console):
     console.run(f"SET {VALUES[1]}")
     points = OFFICE["coast"]["points"]
     first, last = (time.gmtime(STARTED + offset * 3600) for offset in (1, HOURS - 1))
-    label = f"{time.strftime('%a %H-', first)}{time.strftime('%a', last)} {last.tm_hour + 1:02}"
+    last_day = time.strftime("next %a" if last.tm_wday == time.gmtime(STARTED).tm_wday else "%a", last)
+    label = f"{time.strftime('%a %H-', first)}{last_day} {last.tm_hour + 1:02}"
     block = ["  No warnings."] + [
         f"  CANCELLED: {name}, {points[0]} to {points[-1]}, {label}." for name in ("gale", "fog")
     ]
