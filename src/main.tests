@@ -1469,6 +1469,54 @@ test "UNISSUED, OVERWRITTEN and CANCELLED lines say `next` too" {
   })
 }
 
+// ## Warnings that share a name
+
+// The fifth warning is a second gale.
+fn two_gales_config() -> Text {
+  fog = `{ "visibility": 200 } }`
+  sample_config.replace(fog, fog + `, { "name": "gale", "at": { "waves": 5 } }`)
+}
+
+fn periods_at_stad(reply: Str) -> List<Text> {
+  rest = reply.cut_text("\n  Stad to Ona\n").1 else panic("it has that area")
+  rest.cut_text("\n\n").0.lines().map(line => "{line.trim()}")
+}
+
+test "a warning that has two thresholds is named once, in the place of the first" {
+  with_breezy_week(() => {
+    run("ann", ["SELECT 11 now +24"])
+    expect set("wind sw 17 waves 5") == [uncovered("gale", "2027-01-07T06")]
+    issue("+24", 1)
+    expect periods_at_stad(send("ann", "BULLETIN"))
+      == ["Thu 06-Fri 06: WARNING: gale. Wind southwest 17 m/s. Waves 5 m. Visibility good, 20 km."]
+
+    run("ann", ["SELECT 11 +24 +30"])
+    expect set("waves 7") == [uncovered("gale, high seas", "2027-01-08T06")]
+    expect set("wind sw 15 waves 2")
+      == [uncovered("gale", "2027-01-08T06"), "  OVERWRITTEN: high seas, Stad to Ona, Fri 06-12."]
+  }, two_gales_config())
+}
+
+test "it's lost only once neither threshold is reached" {
+  with_breezy_week(() => {
+    run("ann", ["SELECT 11 now +24", "SET wind sw 17 waves 5"])
+    issue("+24", 1)
+    expect set("waves 4.9").is_empty()
+    expect set("wind sw 14 waves 5").is_empty()
+    expect send("ann", "PROOF").starts_with("ERR unneeded")
+
+    expect set("waves 4.9") == [one_is_due]
+    expect body_of(send("ann", "CHECK"))
+      == "  11 Stad to Ona\n    2027-01-07T06 2027-01-08T06  loses gale warning"
+
+    expect set("waves 7") == [one_is_due]
+    expect periods_at_stad(send("ann", "PROOF")) == [
+      "Thu 06-Fri 06: WARNING: gale. WARNING: high seas. Wind southwest 14 m/s. Waves 7 m. "
+        + "Visibility good, 20 km.",
+    ]
+  }, two_gales_config())
+}
+
 // ## The desk against a model of what has been issued
 
 // Hours count from the one that the server starts in.
