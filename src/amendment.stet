@@ -51,6 +51,13 @@ pub spec fn is_significant(issued: Conditions, current: Conditions, rules: Rules
 pub fn reasons(issued: Conditions, current: Conditions, rules: Rules) -> List<Reason> {
   claim result.is_empty() == not is_significant(issued, current, rules)
 
+  // **Harm.** A warning is said to be lost, or gained, exactly when a reader would find it so.
+  claim every name: Text {
+    had = warning.holds(name, rules.warnings, issued)
+    has = warning.holds(name, rules.warnings, current)
+    result.has(:loses(name)) == (had and not has) and result.has(:gains(name)) == (has and not had)
+  }
+
   var found = rules.warnings.filter_map(warning => warning_change(issued, current, warning))
   limit = rules.thresholds
   (before, after) = (issued.wind, current.wind)

@@ -14,14 +14,21 @@ import ./weather { Conditions, Entry, Height, Visibility, Wind }
 
 // ## The model
 
-fn warnings_for(sea: Conditions, office: Office) -> List<Text> {
-  reached = office.warnings.filter(warning => match warning.at {
+fn thresholds_for(sea: Conditions, office: Office) -> List<Warning> {
+  office.warnings.filter(warning => match warning.at {
     :wind(speed) => not (sea.wind.speed < speed)
     :waves(height) => not (sea.waves < height)
     :visibility(metres) => not (sea.visibility > metres)
   })
+}
 
-  reached.map(warning => "{warning.name}")
+fn names_in(office: Office) -> List<Text> {
+  Set.of(office.warnings.map(warning => "{warning.name}")).keys()
+}
+
+fn warnings_for(sea: Conditions, office: Office) -> List<Text> {
+  reached = thresholds_for(sea, office)
+  names_in(office).filter(name => reached.any(warning => warning.name == name))
 }
 
 // The angle between two winds, by trigonometry.
@@ -48,7 +55,7 @@ fn is_match(a: Conditions, b: Conditions, office: Office) -> Bool {
     and (a.wind.speed == 0) == (b.wind.speed == 0)
     and (a.waves - b.waves).abs() <= limit.waves
     and [1000, 4000, 10_000].all(step => (a.visibility > step) == (b.visibility > step))
-    and warnings_for(a, office) == warnings_for(b, office)
+    and thresholds_for(a, office) == thresholds_for(b, office)
 }
 
 fn all_match(seas: [Conditions], office: Office) -> Bool {
@@ -140,7 +147,8 @@ fn entry_for(change: Change) -> Entry {
 // An office's limits are drawn from the same values, and from the distances between them.
 type Limit = wind(Choice) | waves(Choice) | visibility(Choice)
 data Settings { stretches: Choice, warnings: Limits, merge: [Choice; 3], amend: [Choice; 5] }
-type Limits = List<Limit> where it.size <= 4
+type Limits = List<(Alarm, Limit)> where it.size <= 4
+type Alarm = Int where 0 <= it < 4  // There are few names, so limits often share one.
 
 const tolerated_heights: List<Height> = [0.5, 0, 0.1, 0.4, 0.9, 1.5, 7, 40]
 const amended_heights: List<Height> = [1.5, 0.1, 0.4, 0.5, 1, 1.6, 5, 40]
@@ -152,9 +160,9 @@ fn numbered_coast(stretches: Size) -> Coast {
 fn Settings.office(self) -> Office {
   Office {
     coast: numbered_coast(@stretches + 1),
-    warnings: List.filled_by(@warnings.size, at => Warning {
-      name: "alarm {at}",
-      at: match @warnings[at] {
+    warnings: @warnings.map(((alarm, limit)) => Warning {
+      name: "alarm {alarm}",
+      at: match limit {
         :wind(choice) => :wind(speeds[choice])
         :waves(choice) => :waves(heights[choice])
         :visibility(choice) => :visibility(visibilities[choice])
@@ -279,7 +287,7 @@ fn World.marks(self, values: Map<Cell, Conditions>) -> Set<Mark> {
 
 fn World.next_block(self) -> List<Text> {
   model = Model {
-    names: @office.warnings.map(warning => "{warning.name}"),
+    names: names_in(@office),
     points: @office.coast.points.map(point => "{point}"),
     now: @now(),
   }

@@ -35,6 +35,11 @@ pub fn Warning.is_reached_by(self, entry: Entry) -> Bool {
   }
 }
 
+// The conditions reach one of the thresholds that have this name.
+pub spec fn holds(name: Str, warnings: [Warning], conditions: Conditions) -> Bool {
+  any warning in warnings { warning.name == name and warning.applies_to(conditions) }
+}
+
 // The names in order, each once. A reader can't tell apart two thresholds that share a name.
 pub fn names(warnings: [Warning]) -> List<Text> {
   claim every warning in warnings { result.has(warning.name) }
