@@ -32,11 +32,12 @@
     until they're entered again. A restart, an edit or a refused approval discards none of them.
 16. No confirmed SET takes away an unissued warning without saying so in its reply.
 17. No label can be mistaken for other hours of the week ahead, or for those that have gone by today.
+18. CHECK never says that a warning is lost where the values still reach it.
 
 ## Other rules
 The owner has decided these:
 - Conditions "match" when they lie within supplied tolerances of each other, are in the same class
-  of visibility, and reach the same warnings. The bulletin then gives their range.
+  of visibility, and reach the same thresholds. The bulletin then gives their range.
 - The operator supplies the stretches and the thresholds, in a file that is read at startup. The
   sample's places and numbers are plausible, but aren't any weather service's own.
 - Any forecaster who has a token may edit and approve, even their own edits, and may send PROOF and
@@ -47,8 +48,9 @@ The owner has decided these:
   the operator how much they can take.
 - SET's line `unchecked: gale may need an amendment, so fill the gap and CHECK` stays as worded.
 - A bulletin that was issued for too long can't be shortened.
-- In the block and in WARNINGS, two warnings in the config that share a name are one warning. It has
-  the place of the first, and holds wherever either threshold is reached.
+- Warnings in the config that share a name are one warning. It's named once, in the place of the
+  first, and holds wherever any of its thresholds is reached. So swapping one for another needs no
+  amendment by itself.
 - Where one CANCELLED line would take in a warning that stays in force, that run of stretches keeps
   its exact lines, however many they are.
 - A WARNING line ends with its bulletin, even if the values reach the warning for longer.

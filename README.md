@@ -143,8 +143,9 @@ See norway.json. Directions are in degrees, speeds in m/s, and waves and visibil
   and there can be 100 stretches. Issuing any bulletin, even an amendment, discards the values of
   every stretch that's then off the coast. If nothing was issued in between, a stretch's old values
   come back with it, so starting with the wrong config is harmless.
-- `warnings` gives each warning's name, and its threshold of `wind`, `waves` or `visibility`. In the
-  block and in `WARNINGS`, two that share a name are one warning.
+- `warnings` gives each warning's name, and its threshold of `wind`, `waves` or `visibility`. Those
+  that share a name are one warning, which has the place of the first and holds wherever any of them
+  is reached. Values on either side of a threshold are never merged, even so.
 - `merge_within` says how far apart values may be, and still be described together.
 - `amend_at` says how large a change needs an amendment. A shift of direction counts if the wind
   reaches `direction_from_speed` before or after it, and visibility counts if it crosses one of

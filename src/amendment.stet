@@ -2,7 +2,7 @@
 import json { Json }
 import ./compass
 import ./grid { Grid }
-import ./warning { Warning }
+import ./warning { Group, Warning }
 import ./weather { Conditions, Height, Speed, Visibility }
 
 // A threshold of 0 would have unchanged values need an amendment for ever.
@@ -20,7 +20,17 @@ pub data Thresholds is Json {
   visibility_steps: List<Visibility>,
 }
 
-pub data Rules { thresholds: Thresholds, warnings: List<Warning> }
+// The warnings are grouped just once, since every hour of every stretch is compared.
+pub type Rules {
+  pub readonly thresholds: Thresholds,
+  pub readonly warnings: List<Warning>,
+  groups: List<Group>,
+}
+  claim warning.are_groups_of(@groups, @warnings)
+
+pub fn Rules.new(thresholds: Thresholds, warnings: [Warning]) -> Rules {
+  Rules { thresholds, warnings, groups: warning.groups(warnings) }
+}
 
 pub type Reason =
   | gains(warning: Text)
@@ -31,8 +41,12 @@ pub type Reason =
   | visibility(from: Visibility, to: Visibility)
 
 // The rule, for claims. It has its own arithmetic, so that a slip in the code can't change it too.
-pub spec fn is_significant(issued: Conditions, current: Conditions, rules: Rules) -> Bool {
-  limit = rules.thresholds
+pub spec fn is_significant(
+  issued: Conditions,
+  current: Conditions,
+  limit: Thresholds,
+  warnings: [Warning],
+) -> Bool {
   apart = (issued.wind.direction - current.wind.direction).abs()
   (min(apart, 360 - apart) >= limit.direction
       and min(issued.wind.speed, current.wind.speed) > 0
@@ -44,12 +58,12 @@ pub spec fn is_significant(issued: Conditions, current: Conditions, rules: Rules
         <= step
         < max(issued.visibility, current.visibility)
     })
-    or (any warning in rules.warnings { warning.applies_to(issued) != warning.applies_to(current) })
+    or not warning.are_same(warnings, issued, current)
 }
 
 // Why one hour of one stretch needs an amendment. It needs none if this is empty.
 pub fn reasons(issued: Conditions, current: Conditions, rules: Rules) -> List<Reason> {
-  claim result.is_empty() == not is_significant(issued, current, rules)
+  claim result.is_empty() == not is_significant(issued, current, rules.thresholds, rules.warnings)
 
   // **Harm.** A warning is said to be lost, or gained, exactly when a reader would find it so.
   claim every name: Text {
@@ -58,7 +72,7 @@ pub fn reasons(issued: Conditions, current: Conditions, rules: Rules) -> List<Re
     result.has(:loses(name)) == (had and not has) and result.has(:gains(name)) == (has and not had)
   }
 
-  var found = rules.warnings.filter_map(warning => warning_change(issued, current, warning))
+  var found = rules.groups.filter_map(group => warning_change(issued, current, group))
   limit = rules.thresholds
   (before, after) = (issued.wind, current.wind)
   shift = compass.shift(before.direction, after.direction)
@@ -83,7 +97,7 @@ pub fn reasons(issued: Conditions, current: Conditions, rules: Rules) -> List<Re
   found
 }
 
-fn warning_change(issued: Conditions, current: Conditions, warning: Warning) -> Reason? {
+fn warning_change(issued: Conditions, current: Conditions, warning: Group) -> Reason? {
   match (warning.applies_to(issued), warning.applies_to(current)) {
     (false, true) => :gains(warning.name)
     (true, false) => :loses(warning.name)
@@ -104,7 +118,12 @@ pub fn plan(issued: Grid, current: Grid, rules: Rules) -> Amendment {
   // **Amendments.** A stretch is amended exactly when one of its hours has changed significantly.
   claim every stretch in 0..issued.rows.size {
     result.is_needed[stretch] == (any hour in 0..issued.hours {
-      is_significant(issued.rows[stretch][hour], current.rows[stretch][hour], rules)
+      is_significant(
+        issued.rows[stretch][hour],
+        current.rows[stretch][hour],
+        rules.thresholds,
+        rules.warnings,
+      )
     })
   }
 
@@ -116,11 +135,17 @@ pub fn plan(issued: Grid, current: Grid, rules: Rules) -> Amendment {
   // Whatever the thresholds, no warning is left missing or outdated, and no amendment is left due.
   claim every stretch in 0..issued.rows.size {
     every hour in 0..issued.hours {
-      not is_significant(result.values.rows[stretch][hour], current.rows[stretch][hour], rules)
-        and every warning in rules.warnings {
-          warning.applies_to(result.values.rows[stretch][hour])
-            == warning.applies_to(current.rows[stretch][hour])
-        }
+      not is_significant(
+        result.values.rows[stretch][hour],
+        current.rows[stretch][hour],
+        rules.thresholds,
+        rules.warnings,
+      )
+        and warning.are_same(
+          rules.warnings,
+          result.values.rows[stretch][hour],
+          current.rows[stretch][hour],
+        )
     }
   }
 
@@ -140,7 +165,9 @@ pub fn plan(issued: Grid, current: Grid, rules: Rules) -> Amendment {
 
 fn has_changed(issued: [Conditions], current: [Conditions], rules: Rules) -> Bool {
   require issued.size == current.size
-  claim result == any hour in 0..issued.size { is_significant(issued[hour], current[hour], rules) }
+  claim result == any hour in 0..issued.size {
+    is_significant(issued[hour], current[hour], rules.thresholds, rules.warnings)
+  }
 
   for hour in 0..issued.size {
     if not reasons(issued[hour], current[hour], rules).is_empty() { return true }

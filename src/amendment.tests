@@ -1,6 +1,6 @@
 import ./samples { sea }
 
-const rules = Rules { thresholds: samples.thresholds, warnings: samples.warnings }
+const rules = Rules(samples.thresholds, samples.warnings)
 
 fn why(issued: Conditions, current: Conditions) -> List<Reason> { reasons(issued, current, rules) }
 
@@ -28,6 +28,13 @@ test "visibility counts when it crosses a step" {
 test "the smallest change counts if it starts or ends a warning" {
   expect why(sea(200, 14), sea(200, 15)) == [:gains("gale")]
   expect why(sea(200, 9, 7), sea(200, 9, 6.9)) == [:loses("high seas")]
+}
+
+test "a warning that has two thresholds is gained once, in the place of the first" {
+  two_gales =
+    Rules(samples.thresholds, samples.warnings + [Warning { name: "gale", at: :waves(7) }])
+  expect reasons(sea(200, 14, 6.9), sea(200, each(14, 15), 7), two_gales)
+    == [:gains("gale"), :gains("high seas")]
 }
 
 test "only the stretches that need it take their new values" {

@@ -6,6 +6,7 @@ import ./layout
 import ./merge { Area }
 import ./office { Office }
 import ./phrases
+import ./warning { Group }
 
 // `block` is the lines of warnings, and `grid` has a column for each hour of `span`.
 pub fn full(number: Int, block: Str, grid: Grid, span: Span, office: Office) -> Text {
@@ -52,17 +53,18 @@ fn body(block: Str, grid: Grid, wanted: [Bool], span: Span, office: Office) -> T
 fn area_text(area: Area, span: Span, office: Office) -> Text {
   claim layout.is_paragraph(result, area, span, office)
 
-  lines = List.filled_by(area.periods.size, at => period_text(area, at, span, office))
+  warnings = office.warning_groups()
+  lines = List.filled_by(area.periods.size, at => period_text(area, at, span, warnings))
   "\n{office.coast.name(area.stretches)}\n" + lines.join("")
 }
 
-fn period_text(area: Area, at: Size, span: Span, office: Office) -> Text {
-  claim layout.is_line(result, area, at, span, office)
+fn period_text(area: Area, at: Size, span: Span, warnings: [Group]) -> Text {
+  claim layout.is_line(result, area, at, span, warnings)
 
   period = area.periods[at]
   before = area.periods.get(at - 1)?.summary
   label = Span { from: span.from + period.first, until: span.from + period.end }.short_text(
     now: span.from
   )
-  "  {label}: {phrases.describe(before, period.summary, office.warnings)}\n"
+  "  {label}: {phrases.describe(before, period.summary, warnings)}\n"
 }

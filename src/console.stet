@@ -119,15 +119,15 @@ fn reminder(state: State, office: Office, change: Entry, changed: Selection, now
         every hour in max(changed.span.from, now)..changed.span.until {
           entered = state.draft.entry(office.coast.key(stretch), hour)
           if warning.is_reached_by(change) and warning.is_reached_by(entered) {
-            state.issued.warns(warning, office.coast, stretch, hour)
+            state.issued.warns(warning.name, office.coast, stretch, hour)
           }
         }
       }
     }
   }
 
-  reached = office.warnings.filter(warning => warning.is_reached_by(change))
-  names = reached.map(warning => warning.name).join(", ")
+  reached = office.warning_groups().filter(group => group.is_reached_by(change))
+  names = reached.map(group => group.name).join(", ")
   uncovered = match state.issued.first_uncovered(changed.span) {
     some(hour) if not reached.is_empty() =>
       "uncovered: no bulletin warns of {names} from {hours.text(hour)}\n"

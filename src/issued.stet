@@ -109,7 +109,7 @@ pub fn Issued.compare(self, draft: Draft, office: Office, now: Hour) -> Comparis
         entered = draft.entry(office.coast.key(stretch), hour)
         every warning in office.warnings {
           if not result.plan.is_needed[stretch] and warning.is_reached_by(entered) {
-            @warns(warning, office.coast, stretch, hour)
+            @warns(warning.name, office.coast, stretch, hour)
           }
         }
       }

@@ -16,11 +16,10 @@ spec fn Baseline.has_values_of(self, stretch: Int, earlier: Baseline) -> Bool {
 
 // Rule 4: in an hour that's still to come, the stretch has moved from what was last issued for it.
 pub spec fn Baseline.is_due(self, stretch: Int, draft: Draft, office: Office, now: Hour) -> Bool {
-  rules = amendment.Rules { thresholds: office.amend_at, warnings: office.warnings }
   any hour in now..@span.until {
     @at(stretch, hour) is some(issued)
       and draft.at(office.coast, stretch, hour) is some(current)
-      and amendment.is_significant(issued, current, rules)
+      and amendment.is_significant(issued, current, office.amend_at, office.warnings)
   }
 }
 
@@ -44,17 +43,15 @@ spec fn Issued.covers(self, hour: Hour) -> Bool {
 }
 
 // What was last issued for this stretch and hour has the warning.
-pub spec fn Issued.warns(self, warning: Warning, coast: Coast, stretch: Int, hour: Hour) -> Bool {
+pub spec fn Issued.warns(self, name: Str, coast: Coast, stretch: Int, hour: Hour) -> Bool {
   @baseline() is some(stored)
     and stored.coast == coast
-    and stored.warnings.has(warning)
     and stored.at(stretch, hour) is some(told)
-    and warning.applies_to(told)
+    and warning.holds(name, stored.warnings, told)
 }
 
 spec fn Baseline.gives(self, mark: Mark) -> Bool {
-  @at(mark.stretch, mark.hour) is some(told)
-    and any warning in @warnings { warning.name == mark.name and warning.applies_to(told) }
+  @at(mark.stretch, mark.hour) is some(told) and warning.holds(mark.name, @warnings, told)
 }
 
 // The stretch is counted along the coast that the latest bulletin had.
@@ -174,7 +171,7 @@ spec fn Baseline.has_current_warnings(self, stretch: Int, draft: Draft) -> Bool 
   every hour in @span.from..@span.until {
     @at(stretch, hour) is some(told)
       and draft.at(@coast, stretch, hour) is some(entered)
-      and every warning in @warnings { warning.applies_to(told) == warning.applies_to(entered) }
+      and warning.are_same(@warnings, told, entered)
   }
 }
 

@@ -7,7 +7,7 @@ import ./merge { Area }
 import ./office { Office }
 import ./phrases
 import ./summary { Summary }
-import ./warning { Warning }
+import ./warning { Group, Warning }
 
 // A full bulletin tells of every stretch on the coast.
 pub spec fn is_full(
@@ -105,7 +105,7 @@ pub spec fn is_paragraph(text: [u8], area: Area, span: Span, office: Office) -> 
   area.stretches.end < office.coast.points.size and any lines: List<Text> {
     text == heading(area, office) + lines.join("")
       and lines.size == area.periods.size
-      and every at in 0..lines.size { is_line(lines[at], area, at, span, office) }
+      and every at in 0..lines.size { is_line(lines[at], area, at, span, office.warning_groups()) }
   }
 }
 
@@ -116,14 +116,14 @@ spec fn heading(area: Area, office: Office) -> [u8] {
 }
 
 // A line has the period's hours, its warnings, and its weather as compared with the line before.
-pub spec fn is_line(text: [u8], area: Area, at: Int, span: Span, office: Office) -> Bool {
+pub spec fn is_line(text: [u8], area: Area, at: Int, span: Span, warnings: [Group]) -> Bool {
   period = area.periods.get(at) else return false
   before = area.periods.get(at - 1)?.summary
   text
     == "  "
       + hours.label(span.from + period.first, span.from + period.end, now: span.from)
       + ": "
-      + phrases.warning_words(period.summary, office.warnings)
+      + phrases.warning_words(period.summary, warnings)
       + phrases.weather_words(before, period.summary).bytes
       + "\n"
 }
@@ -143,19 +143,19 @@ pub proof fn no_warning_is_left_out(
   require tells(text, block, grid, wanted, span, office)
   require stretch < wanted.size and wanted[stretch] and hour < grid.hours
   require office.warnings.has(warning) and warning.applies_to(grid.rows[stretch][hour])
-  claim text.bytes.contains(phrases.notice(warning))
+  claim text.bytes.contains(phrases.notice(warning.name))
 
   unfold tells(text, block, grid, wanted, span, office)
   prove every areas: List<Area>, paragraphs: List<Text> {
     if are_paragraphs(paragraphs, areas, span, office) and covers(areas, grid, wanted, office) {
-      (opening(span, block) + paragraphs.join("")).contains(phrases.notice(warning))
+      (opening(span, block) + paragraphs.join("")).contains(phrases.notice(warning.name))
     }
   } by {
     prove areas.count(area => area.has(stretch)) == 1
     if areas.find_where(area => area.has(stretch)) is some(at) {
       area_warns(areas[at], grid, office.warnings, stretch, hour, warning)
       paragraph_warns(paragraphs[at], areas[at], span, office, warning)
-      join_contains(opening(span, block), paragraphs, at, phrases.notice(warning))
+      join_contains(opening(span, block), paragraphs, at, phrases.notice(warning.name))
     }
   }
 }

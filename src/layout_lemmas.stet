@@ -42,33 +42,34 @@ proof fn area_warns(
 proof fn paragraph_warns(text: [u8], area: Area, span: Span, office: Office, warning: Warning) {
   require is_paragraph(text, area, span, office) and office.warnings.has(warning)
   require any period in area.periods { period.summary.reaches(warning) }
-  claim text.contains(phrases.notice(warning))
+  claim text.contains(phrases.notice(warning.name))
 
   if area.periods.find_where(period => period.summary.reaches(warning)) is some(at) {
     prove every lines: List<Text> {
-      if at < lines.size and is_line(lines[at], area, at, span, office) {
-        (heading(area, office) + lines.join("")).contains(phrases.notice(warning))
+      if at < lines.size and is_line(lines[at], area, at, span, office.warning_groups()) {
+        (heading(area, office) + lines.join("")).contains(phrases.notice(warning.name))
       }
     } by {
       line_warns(lines[at], area, at, span, office, warning)
 
       // What's in one line is in the paragraph.
-      join_contains(heading(area, office), lines, at, phrases.notice(warning))
+      join_contains(heading(area, office), lines, at, phrases.notice(warning.name))
     }
   }
 }
 
 proof fn line_warns(text: [u8], area: Area, at: Int, span: Span, office: Office, warning: Warning) {
-  require is_line(text, area, at, span, office) and office.warnings.has(warning)
+  require is_line(text, area, at, span, office.warning_groups()) and office.warnings.has(warning)
   require area.periods[at].summary.reaches(warning)
-  claim text.contains(phrases.notice(warning))
+  claim text.contains(phrases.notice(warning.name))
 
-  words_warn(area.periods[at].summary, office.warnings, warning)
+  words_warn(area.periods[at].summary, office.warning_groups(), warning)
 }
 
-proof fn words_warn(summary: Summary, warnings: [Warning], warning: Warning) {
-  require warnings.has(warning) and summary.reaches(warning)
-  claim phrases.warning_words(summary, warnings).contains(phrases.notice(warning))
+proof fn words_warn(summary: Summary, warnings: [Group], warning: Warning) {
+  require any group in warnings { group.name == warning.name and group.thresholds.has(warning) }
+  require summary.reaches(warning)
+  claim phrases.warning_words(summary, warnings).contains(phrases.notice(warning.name))
 }
 
 proof fn join_contains(start: [u8], parts: [Text], at: Int, words: [u8]) {

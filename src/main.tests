@@ -1517,6 +1517,16 @@ test "it's lost only once neither threshold is reached" {
   }, two_gales_config())
 }
 
+test "swapping its thresholds overwrites nothing, and doesn't change what's merged" {
+  with_breezy_week(() => {
+    run("ann", ["SELECT 11 now +24", "SET wind sw 15 waves 4.9", "SELECT 11 +6 +24"])
+    expect set("wind sw 14 waves 5") == [uncovered("gale", "2027-01-07T12")]
+    expect periods_at_stad(send("ann", "PROOF +24"))[1]
+      == "Thu 12-Fri 06: WARNING: gale. Wind decreasing 14 m/s. Waves building 5 m."
+    expect set("waves 2") == ["  OVERWRITTEN: gale, Stad to Ona, Thu 12-Fri 06."]
+  }, two_gales_config())
+}
+
 // ## The desk against a model of what has been issued
 
 // Hours count from the one that the server starts in.

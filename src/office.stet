@@ -4,7 +4,7 @@ import ./amendment { Thresholds }
 import ./coast { Coast }
 import ./merge
 import ./summary { Tolerances }
-import ./warning { Warning }
+import ./warning { Group, Warning }
 
 pub data Office is Json {
   coast: Coast,
@@ -13,10 +13,10 @@ pub data Office is Json {
   amend_at: Thresholds,
 }
 
+pub fn Office.warning_groups(self) -> List<Group> { warning.groups(@warnings) }
+
 pub fn Office.merge_rules(self) -> merge.Rules {
   merge.Rules { tolerances: @merge_within, warnings: @warnings }
 }
 
-pub fn Office.amendment_rules(self) -> amendment.Rules {
-  amendment.Rules { thresholds: @amend_at, warnings: @warnings }
-}
+pub fn Office.amendment_rules(self) -> amendment.Rules { amendment.Rules(@amend_at, @warnings) }

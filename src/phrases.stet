@@ -1,7 +1,7 @@
 // Puts a period's conditions into stock phrases.
 import ./compass { Arc, Direction }
 import ./summary { Range, Summary }
-import ./warning { Warning }
+import ./warning { Group }
 import ./weather { Height, Speed, Visibility, VisibilityClass }
 
 // A trend is named exactly when it holds between every earlier value and every later one. If the
@@ -55,23 +55,27 @@ fn turn(before: Arc, after: Arc) -> Trend {
 }
 
 // Warnings come first, and are repeated for as long as they hold.
-pub fn describe(before: Summary?, summary: Summary, warnings: [Warning]) -> Text {
+pub fn describe(before: Summary?, summary: Summary, warnings: [Group]) -> Text {
   claim result == warning_words(summary, warnings) + weather_words(before, summary)
 
   var text = ""
   for warning in warnings {
-    if summary.reaches(warning) { text.add("WARNING: {warning.name}. ") }
+    if summary.reaches_any(warning.thresholds) { text.add("WARNING: {warning.name}. ") }
   }
 
   text + weather_words(before, summary)
 }
 
 // Each warning that the period reaches, and no other.
-pub spec fn warning_words(summary: Summary, warnings: [Warning]) -> [u8] {
-  warnings.flat_map(warning => if summary.reaches(warning) { notice(warning) } else { "" })
+pub spec fn warning_words(summary: Summary, warnings: [Group]) -> [u8] {
+  warnings.flat_map(warning => if summary.reaches_any(warning.thresholds) {
+    notice(warning.name)
+  } else {
+    ""
+  })
 }
 
-pub spec fn notice(warning: Warning) -> [u8] { "WARNING: " + warning.name.bytes + ". " }
+pub spec fn notice(name: [u8]) -> [u8] { "WARNING: " + name + ". " }
 
 // An area's first period gives every element, and a later one gives those that differ from the
 // period before.

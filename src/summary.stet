@@ -63,6 +63,10 @@ pub fn Summary.reaches(self, warning: Warning) -> Bool {
   }
 }
 
+pub fn Summary.reaches_any(self, warnings: [Warning]) -> Bool {
+  warnings.any(warning => @reaches(warning))
+}
+
 // Whether some of the values reach the warning's threshold, and others don't.
 fn Summary.straddles(self, warning: Warning) -> Bool {
   match warning.at {

@@ -40,6 +40,13 @@ pub spec fn holds(name: Str, warnings: [Warning], conditions: Conditions) -> Boo
   any warning in warnings { warning.name == name and warning.applies_to(conditions) }
 }
 
+// The same warnings hold in both, though perhaps by different thresholds.
+pub spec fn are_same(warnings: [Warning], a: Conditions, b: Conditions) -> Bool {
+  every warning in warnings {
+    holds(warning.name, warnings, a) == holds(warning.name, warnings, b)
+  }
+}
+
 // The names in order, each once. A reader can't tell apart two thresholds that share a name.
 pub fn names(warnings: [Warning]) -> List<Text> {
   claim every warning in warnings { result.has(warning.name) }
@@ -47,6 +54,38 @@ pub fn names(warnings: [Warning]) -> List<Text> {
   var found = List<Text>()
   for warning in warnings { found.push_unique(warning.name) }
   found
+}
+
+// The thresholds that share a name, which make one warning.
+pub data Group { name: Text, thresholds: List<Warning> }
+
+pub fn Group.applies_to(self, conditions: Conditions) -> Bool {
+  @thresholds.any(warning => warning.applies_to(conditions))
+}
+
+pub fn Group.is_reached_by(self, entry: Entry) -> Bool {
+  @thresholds.any(warning => warning.is_reached_by(entry))
+}
+
+// Each name has one group, which has just the thresholds of that name.
+pub spec fn are_groups_of(found: [Group], warnings: [Warning]) -> Bool {
+  found.all_distinct(group => group.name)
+    and (every warning in warnings {
+      any group in found { group.name == warning.name }
+    })
+    and every group in found {
+      every warning: Warning {
+        group.thresholds.has(warning) == (warnings.has(warning) and warning.name == group.name)
+      }
+    }
+}
+
+// Each has the place of its first threshold.
+pub fn groups(warnings: [Warning]) -> List<Group> {
+  claim are_groups_of(result, warnings)
+
+  names(warnings)
+    .map(name => Group { name, thresholds: warnings.filter(warning => warning.name == name) })
 }
 
 test "an element that isn't given reaches no threshold" {
