@@ -1527,6 +1527,29 @@ test "swapping its thresholds overwrites nothing, and doesn't change what's merg
   }, two_gales_config())
 }
 
+// ## Heights
+
+test "a height with a sign or an exponent is refused, and any other is stored" {
+  with_breezy_week(() => {
+    for word in ["1e1", "1E1", "2e-1", "-0", "+2"] {
+      expect send("ann", "SET waves {word}")
+        == "ERR value: expected waves from 0 to 40 m, with at most one decimal"
+      expect send("ann", "SHOW").count("waves 2.0 ") == 27
+    }
+
+    for (word, stored) in [
+      ("0", "0.0"),
+      (".5", "0.5"),
+      ("2.", "2.0"),
+      ("2.50", "2.5"),
+      ("40", "40.0"),
+    ] {
+      run("ann", ["SET waves {word}"])
+      expect send("ann", "SHOW").count("waves {stored} ") == 27
+    }
+  })
+}
+
 // ## The desk against a model of what has been issued
 
 // Hours count from the one that the server starts in.
