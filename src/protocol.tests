@@ -34,6 +34,28 @@ test "a value out of its range is refused" {
   expect read(line) fails Refusal.value(_)
 }
 
+// What's on either side of the point, without the zeros that only pad it.
+fn figures(number: Str) -> Text {
+  (whole, fraction) = number.cut('.')
+  "{whole}.{fraction else ""}".trim_chars("0")
+}
+
+test "a number that SET accepts is stored with the very figures that were typed" {
+  keys = ["", "0", "1", ".", ",", "e", "x", "_", "+", "-"]
+  word = "{each(keys)}{each(keys)}{each(keys)}"
+  for element in ["wind n", "waves", "vis"] {
+    command = read("SET {element} {word}") catch _ { continue }
+    stored = match command {
+      :set(Entry { wind: some(wind), .. }) => "{wind.speed}"
+      :set(Entry { waves: some(height), .. }) => "{height}"
+      :set(Entry { visibility: some(metres), .. }) => "{metres}"
+      else => panic("it sets an element")
+    }
+
+    expect figures(stored) == figures(word)
+  }
+}
+
 test "missing, extra or repeated words are refused" {
   line = each("SELECT all now", "SET", "SET wind 90", "SET waves 1 2", "SET waves 1 waves 2")
   expect read(line) fails Refusal.usage(_)
