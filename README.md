@@ -125,6 +125,7 @@ Once three quarters of the memory limit is in use, changes that add data, such a
 
 An hour is `now`, `+6` or `2027-01-07T18`, in UTC, and at most a week ahead. A wind is `225 12`,
 `sw 12` or `calm`, up to 99 m/s. Waves go up to 40 m, in tenths, and visibility up to 100000 m.
+None of them may have a sign or an exponent.
 Visibility is very poor up to 1 km, poor up to 4 km, moderate up to 10 km, and good beyond that.
 
 A label such as `Thu 20-Fri 04` is in UTC too, and midnight at its end is hour 24 of the day before.

@@ -132,7 +132,12 @@ fn parse_direction(word: Str) -> Direction? {
 fn parse_speed(word: Str) -> Speed? { Speed.of(try word.parse_digits(10)) }
 
 fn parse_height(word: Str) -> Height {
-  if Metres.read(word) is some(metres) and Height.of(metres) is some(height) { return height }
+  // Metres.read would also take a sign or an exponent.
+  is_plain = word.bytes.all(byte => byte.is_digit() or byte == '.')
+  if is_plain and Metres.read(word) is some(metres) and Height.of(metres) is some(height) {
+    return height
+  }
+
   fail Refusal.value("waves from 0 to 40 m, with at most one decimal")
 }
 
