@@ -72,7 +72,7 @@ pub fn reasons(issued: Conditions, current: Conditions, rules: Rules) -> List<Re
     result.has(:loses(name)) == (had and not has) and result.has(:gains(name)) == (has and not had)
   }
 
-  var found = rules.groups.filter_map(group => warning_change(issued, current, group))
+  var found = warning_changes(issued, current, rules)
   limit = rules.thresholds
   (before, after) = (issued.wind, current.wind)
   shift = compass.shift(before.direction, after.direction)
@@ -95,6 +95,22 @@ pub fn reasons(issued: Conditions, current: Conditions, rules: Rules) -> List<Re
   }
 
   found
+}
+
+fn warning_changes(issued: Conditions, current: Conditions, rules: Rules) -> List<Reason> {
+  claim result.is_empty() == warning.are_same(rules.warnings, issued, current)
+  claim every name: Text {
+    had = warning.holds(name, rules.warnings, issued)
+    has = warning.holds(name, rules.warnings, current)
+    result.has(:loses(name)) == (had and not has) and result.has(:gains(name)) == (has and not had)
+  }
+
+  prove every group in rules.groups {
+    group.applies_to(issued) == warning.holds(group.name, rules.warnings, issued)
+      and group.applies_to(current) == warning.holds(group.name, rules.warnings, current)
+  }
+
+  rules.groups.filter_map(group => warning_change(issued, current, group))
 }
 
 fn warning_change(issued: Conditions, current: Conditions, warning: Group) -> Reason? {

@@ -145,6 +145,17 @@ pub fn Draft.chart(self, name: Str, office: Office, now: Hour) -> Chart {
 
 // Whether any of the selection's values reaches a threshold here, but not in `later`.
 pub fn Draft.is_lowered_in(self, later: Draft, selection: Selection, office: Office) -> Bool {
+  claim result or every stretch in selection.stretches.first..selection.stretches.end {
+    key = office.coast.key(stretch)
+    every hour in selection.span.from..selection.span.until {
+      every warning in office.warnings {
+        if warning.is_reached_by(@entry(key, hour)) {
+          warning.is_reached_by(later.entry(key, hour))
+        }
+      }
+    }
+  }
+
   for stretch in selection.stretches.first..selection.stretches.end {
     after = later.entries(office.coast, stretch, selection.span)
     for at, entry in @entries(office.coast, stretch, selection.span) {

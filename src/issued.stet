@@ -219,10 +219,23 @@ pub fn Issued.overwritten(
   }
 
   latest = some(@in_force(office, now)) catch _ { none }
-  charts_of(latest, office, now).flat_map(in_force => {
-    lost = before.chart(in_force.name, office, now).without(after.chart(in_force.name, office, now))
-    lost.without(in_force).patches()
-  })
+  charts_of(latest, office, now).flat_map(chart => taken_away(chart, before, after, office))
+}
+
+fn taken_away(in_force: Chart, before: Draft, after: Draft, office: Office) -> List<Patch> {
+  claim every mark: Mark {
+    (any patch in result { patch.has(mark) })
+      == (mark.name == in_force.name
+        and before.reaches(mark, office, in_force.from)
+        and not after.reaches(mark, office, in_force.from)
+        and not in_force.has(mark))
+  }
+
+  Chart { name, from, .. } = in_force
+  before.chart(name, office, from)
+    .without(after.chart(name, office, from))
+    .without(in_force)
+    .patches()
 }
 
 // A full bulletin replaces the latest one, so it has to reach as far, even if the settings have

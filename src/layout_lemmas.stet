@@ -45,12 +45,14 @@ proof fn paragraph_warns(text: [u8], area: Area, span: Span, office: Office, war
   claim text.contains(phrases.notice(warning.name))
 
   if area.periods.find_where(period => period.summary.reaches(warning)) is some(at) {
-    prove every lines: List<Text> {
-      if at < lines.size and is_line(lines[at], area, at, span, office.warning_groups()) {
+    prove every lines: List<Text>, groups: List<Group> {
+      if at < lines.size
+          and are_groups_of(groups, office.warnings)
+          and is_line(lines[at], area, at, span, groups) {
         (heading(area, office) + lines.join("")).contains(phrases.notice(warning.name))
       }
     } by {
-      line_warns(lines[at], area, at, span, office, warning)
+      line_warns(lines[at], area, at, span, groups, warning)
 
       // What's in one line is in the paragraph.
       join_contains(heading(area, office), lines, at, phrases.notice(warning.name))
@@ -58,12 +60,20 @@ proof fn paragraph_warns(text: [u8], area: Area, span: Span, office: Office, war
   }
 }
 
-proof fn line_warns(text: [u8], area: Area, at: Int, span: Span, office: Office, warning: Warning) {
-  require is_line(text, area, at, span, office.warning_groups()) and office.warnings.has(warning)
+proof fn line_warns(
+  text: [u8],
+  area: Area,
+  at: Int,
+  span: Span,
+  groups: [Group],
+  warning: Warning,
+) {
+  require is_line(text, area, at, span, groups)
+  require any group in groups { group.name == warning.name and group.thresholds.has(warning) }
   require area.periods[at].summary.reaches(warning)
   claim text.contains(phrases.notice(warning.name))
 
-  words_warn(area.periods[at].summary, office.warning_groups(), warning)
+  words_warn(area.periods[at].summary, groups, warning)
 }
 
 proof fn words_warn(summary: Summary, warnings: [Group], warning: Warning) {

@@ -31,6 +31,8 @@ pub fn warnings(overview: Overview, coast: Coast, now: Hour) -> Text {
 }
 
 pub fn overwritten(patches: [Patch], coast: Coast, now: Hour) -> Text {
+  claim result == patches.map(patch => patch.words("OVERWRITTEN", coast, now)).join("")
+
   patches.map(patch => patch.line("OVERWRITTEN", coast, now)).join("")
 }
 

@@ -50,7 +50,7 @@ pub fn State.set(
   change: Entry,
   now: Hour,
 ) -> Edited {
-  claim if succeeds { Draft.set returned result.changed }
+  claim if succeeds { result.hour == now and Draft.set returned result.changed }
 
   // **Overwriting.** It reports exactly the unissued warnings that the values no longer reach.
   claim every mark: Mark {

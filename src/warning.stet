@@ -47,12 +47,24 @@ pub spec fn are_same(warnings: [Warning], a: Conditions, b: Conditions) -> Bool 
   }
 }
 
+spec fn first_place(name: Str, warnings: [Warning]) -> Int {
+  warnings.find_where(warning => warning.name == name) else warnings.size
+}
+
 // The names in order, each once. A reader can't tell apart two thresholds that share a name.
 pub fn names(warnings: [Warning]) -> List<Text> {
   claim every warning in warnings { result.has(warning.name) }
+  claim every at in 1..result.size {
+    first_place(result[at - 1], warnings) < first_place(result[at], warnings)
+  }
 
   var found = List<Text>()
-  for warning in warnings { found.push_unique(warning.name) }
+  for place, warning in warnings {
+    invariant every name in found { first_place(name, warnings) < place }
+
+    found.push_unique(warning.name)
+  }
+
   found
 }
 
@@ -67,9 +79,11 @@ pub fn Group.is_reached_by(self, entry: Entry) -> Bool {
   @thresholds.any(warning => warning.is_reached_by(entry))
 }
 
-// Each name has one group, which has just the thresholds of that name.
+// Each name has one group, which has just the thresholds of that name, and the place of the first.
 pub spec fn are_groups_of(found: [Group], warnings: [Warning]) -> Bool {
-  found.all_distinct(group => group.name)
+  (every at in 1..found.size {
+    first_place(found[at - 1].name, warnings) < first_place(found[at].name, warnings)
+  })
     and (every warning in warnings {
       any group in found { group.name == warning.name }
     })
@@ -80,7 +94,6 @@ pub spec fn are_groups_of(found: [Group], warnings: [Warning]) -> Bool {
     }
 }
 
-// Each has the place of its first threshold.
 pub fn groups(warnings: [Warning]) -> List<Group> {
   claim are_groups_of(result, warnings)
 
