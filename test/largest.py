@@ -22,7 +22,9 @@ OFFICE = {
 VALUES = ["wind nnw 30 waves 12.5 vis 150", "wind sse 10 waves 1.5 vis 12345"]
 
 
-def start():
+def start(office=OFFICE):
+    with open("office.json", "w") as file:
+        json.dump(office, file)
     server = subprocess.Popen(
         [os.environ["PROGRAM"], "--listen", f"127.0.0.1:{PORT}", "--config", "office.json"],
         env={**os.environ, "FORECASTERS": f"ann:{TOKEN}", "DATA": "data"},
@@ -30,6 +32,12 @@ def start():
     )
     assert server.stdout.readline().startswith(b"listening")
     return server
+
+
+def restart(server, office=OFFICE):
+    server.kill()
+    server.wait()
+    return start(office)
 
 
 class Console:
@@ -83,6 +91,11 @@ def check_largest():
     assert unissued.count("  UNISSUED: ") == unissued.count("\n") == STRETCHES + 1
     assert unissued.splitlines()[-1].count("-") == HOURS // 2
 
+    # One SET overwrites them all, and they have to be entered again.
+    console.run(f"SELECT all now {hour(HOURS)}")
+    assert console.run(f"SET {VALUES[1]}") == unissued.replace("UNISSUED", "OVERWRITTEN")
+    fill(console, 0)
+
     assert console.issue(f"PROOF {hour(HOURS)}").count("\n    ") == STRETCHES * HOURS
     assert console.send(f"PROOF {hour(HOURS - 1)}")[1].startswith("ERR short: bulletin 1 ")
 
@@ -124,8 +137,6 @@ def check_calling_off(console):
 
 def main():
     global STARTED
-    with open("office.json", "w") as file:
-        json.dump(OFFICE, file)
 
     # The counts, and the proofs, hold only within one hour of the server's clock.
     seconds_left = 3600 - time.time() % 3600
@@ -136,13 +147,22 @@ def main():
     server = start()
     try:
         amendment = check_largest()
-        server.kill()
-        server.wait()
-        server = start()
+        server = restart(server)
         console = Console()
         assert console.run("BULLETIN") == amendment
         assert console.run("CHECK") == ""
         check_calling_off(console)
+
+        # A bulletin for another coast discards the values of every stretch.
+        server = restart(server, {**OFFICE, "coast": {"points": ["Here", "There"]}})
+        console = Console()
+        console.run(f"SELECT all now {hour(HOURS)}")
+        console.run(f"SET {VALUES[1]}")
+        console.issue(f"PROOF {hour(HOURS)}")
+        server = restart(server)
+        console = Console()
+        console.run(f"SELECT all now {hour(HOURS)}")
+        assert console.run("SHOW").count(f"{hour(0)} {hour(HOURS)}  wind - waves - vis -") == STRETCHES
 
         server.terminate()
         assert server.wait(20) == 0
