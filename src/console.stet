@@ -127,6 +127,12 @@ fn reminder(state: State, office: Office, change: Entry, changed: Selection, now
   }
 
   reached = office.warning_groups().filter(group => group.is_reached_by(change))
+
+  // Every threshold is in a group, so none that the edit reaches is missed.
+  prove if reached.is_empty() {
+    every warning in office.warnings { not warning.is_reached_by(change) }
+  }
+
   names = reached.map(group => group.name).join(", ")
   uncovered = match state.issued.first_uncovered(changed.span) {
     some(hour) if not reached.is_empty() =>

@@ -187,6 +187,14 @@ pub fn Issued.overview(self, draft: Draft, office: Office, now: Hour) -> Overvie
 
   latest = some(@in_force(office, now)) catch :unissued { none }
   charts = charts_of(latest, office, now)
+
+  // Each chart has just what's in force of its warning. The proof is unsteady without this step.
+  prove every chart in charts {
+    every mark: Mark {
+      chart.has(mark) == (mark.name == chart.name and @has_in_force(mark, now))
+    }
+  }
+
   Overview {
     in_force: charts.flat_map(chart => chart.outlines()),
     unissued: charts.flat_map(chart => unissued(chart, draft, office)),

@@ -44,6 +44,7 @@ spec fn Issued.covers(self, hour: Hour) -> Bool {
 
 // What was last issued for this stretch and hour has the warning.
 pub spec fn Issued.warns(self, name: Str, coast: Coast, stretch: Int, hour: Hour) -> Bool {
+  opaque
   @baseline() is some(stored)
     and stored.coast == coast
     and stored.at(stretch, hour) is some(told)
