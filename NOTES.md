@@ -117,7 +117,8 @@ The rest:
 - Hours that pass after they were selected drop out of the selection, and the reply to SET says
   which were set. Where two forecasters set the same value, the later one stands.
 - Values are kept for a week after their hour, in case the clock is fast. An edit drops its
-  stretches' older ones, so one that's made while the clock is over a week fast loses values.
+  stretches' older ones, so one that's made while the clock is over a week fast loses values. They
+  get no OVERWRITTEN line, since by that clock their hours are over.
 - Values belong to a stretch's two points, so they stay with it if the coast is changed elsewhere.
 - A first line that isn't a valid LOGIN closes the connection. So does a line of over 1,024 bytes,
   and silence for a minute before LOGIN or for 12 hours after it.

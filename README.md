@@ -167,9 +167,11 @@ hours. The *baseline* is the values that were last issued, which later edits are
   each of its periods, in order. Every stretch of the coast is in exactly one area, and every hour
   in exactly one of that area's periods. An amendment is the same, for just the stretches that are
   due.
-- A line's label names its period's hours, and no other hours in the same week have that label.
-- The label is followed by exactly the warnings that the period's values reach. So no bulletin is
-  silent about a warning that a value on one of its stretches reaches.
+- A line's label names its period's hours, and no other hours of today or the week ahead have that
+  label.
+- The label is followed by exactly the warnings that the period's values reach, each named once and
+  in the config's order. So no bulletin is silent about a warning that a value on one of its
+  stretches reaches.
 - The rest of the line is worded from that period's ranges, which every value lies within, and from
   those of the line before. The words themselves are only tested.
 - A wind shift is the shortest turn between two directions.
@@ -186,6 +188,9 @@ hours. The *baseline* is the values that were last issued, which later edits are
 - A stretch is picked for an amendment exactly when, in an hour that's still to come, it has changed
   by a threshold from the stored baseline, or has gained or lost a warning. That's decided from
   every hour between the current one and the bulletin's end, or else the request is refused.
+- An hour's reasons for an amendment call a warning lost exactly when the issued values reach one of
+  its thresholds and the working values reach none, and gained exactly in the opposite case. Putting
+  those reasons into CHECK's reply is only tested.
 - An approval is accepted exactly when asking for its proof again would give the same text. It
   stores that text under the next number, and the same text can't be issued under another. One
   that's refused changes nothing.
@@ -221,7 +226,9 @@ and warn of no more than they have to.
 - A warning that's in force stays so until its hour is over, unless a new bulletin's text cancels it
   for that stretch, or says that it replaces all earlier warnings. That the cancellation gives the
   right hours is proved of APPROVE, but not of a command that's added later.
-- A value may be replaced, but isn't erased until the clock is a week past its hour.
+- A value may be replaced, but isn't erased until the clock is a week past its hour, unless a
+  bulletin is issued while its stretch is off the coast.
+- Issuing a bulletin leaves no value on any stretch that's off its coast.
 
 **The console** (src/console.stet and src/talk.stet)
 - No command runs until a token has been accepted, and it runs under that token's name. The check
@@ -230,8 +237,11 @@ and warn of no more than they have to.
   command ends proof mode.
 - If SET's reply is a bare OK, then the stored baseline has each warning that its values reach, for
   every stretch and hour that it set. That leaves out an hour that has ended meanwhile, and a value
-  that someone has since brought back within the threshold. What the reply says otherwise is only
+  that someone has since brought back within the threshold. The words of its reminders are only
   tested, and so is its reading of the clock and the saved data after the edit.
+- SET's reply ends with OVERWRITTEN lines for exactly the warnings, stretches and hours in the week
+  ahead that were unissued just before its edit, and that the values no longer reach. Their grouping
+  and order are only tested.
 - SET and APPROVE succeed only once the store has said that their change is saved.
 
 ## What's only tested
@@ -248,7 +258,7 @@ with a model. That's what checks these:
   summed up wherever they can be.
 
 Other tests cover these:
-- The exact lines of SET's reminder, of the block and of WARNINGS, and the number and hour in
+- The exact lines of SET's reply, of the block and of WARNINGS, and the number and hour in
   `ERR short`. They're compared with a model, over random edits, bulletins, moves of the clock and
   changes to the warnings.
 - Which values count as reaching a threshold, at its exact edge.
