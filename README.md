@@ -143,7 +143,9 @@ See norway.json. Directions are in degrees, speeds in m/s, and waves and visibil
 - `coast.points` names places in order along the coast. A stretch lies between each and the next,
   and there can be 100 stretches. Issuing any bulletin, even an amendment, discards the values of
   every stretch that's then off the coast. If nothing was issued in between, a stretch's old values
-  come back with it, so starting with the wrong config is harmless.
+  come back with it, so starting with the wrong config is harmless. Older builds didn't discard
+  them, and what those left stays until the next bulletin. So after upgrading, issue a bulletin
+  before you undo an earlier split of a stretch.
 - `warnings` gives each warning's name, and its threshold of `wind`, `waves` or `visibility`. Those
   that share a name are one warning, which has the place of the first and holds wherever any of them
   is reached. Values on either side of a threshold are never merged, even so.
