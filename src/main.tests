@@ -1,67 +1,18 @@
 // These tests run the real main on a simulated network, disk and clock.
 import json
 import tasks
-import time
 import server/scenarios {
   checkpoint, move_clock, power_loss, set_disk_fault, start, wait, write_bytes,
+}
+import ./scenes/harness {
+  block_of, body_of, config_file, early, enter_forecast, issue, issue_forecast, issued_block,
+  one_is_due, outdated, restart_with, run, sample_config, send, set, set_clock, set_wind, sign_in,
+  too_short, uncovered, unindented, warnings, with_breeze, with_breezy_week, with_config,
+  with_server,
 }
 import ./warning_model { Mark, Model }
 
 with scenarios
-
-const config_file = """
-  \{
-    "coast": \{ "points": ["Lindesnes", "Obrestad", "Fedje", "Stad", "Rørvik"] },
-    "warnings": [\{ "name": "gale", "at": \{ "wind": 15 } }],
-    "merge_within": \{ "direction": 30, "speed": 3, "waves": 0.5 },
-    "amend_at": \{
-      "direction": 45, "direction_from_speed": 6, "speed": 5, "waves": 1.5, "visibility_steps": [1000]
-    }
-  }
-  """
-
-const forecasters = "ann:token-of-ann-0123456789,bo:token-of-bo-0123456789"
-
-// Runs `scenario` against a new server, at 06:10 on Thursday 7 January 2027. The connections "ann"
-// and "bo" are signed in.
-fn with_server(scenario: fn()) { with_config(config_file, scenario) }
-
-fn with_config(config: Str, scenario: fn()) {
-  scenarios.run(
-    main,
-    settings: [
-      "--listen",
-      "127.0.0.1:8090",
-      "--config",
-      "config.json",
-      "FORECASTERS={forecasters}",
-    ],
-    files: [("config.json", config)],
-    () => {
-      morning = time.parse("2027-01-07T06:10:00Z") else panic("that's a time")
-      move_clock(morning - Moment.from_ms(checkpoint().at))
-      for name in ["ann", "bo"] { sign_in(name, name) }
-      scenario()
-    },
-  )
-}
-
-// Sends a line on the named connection, which stays open, and returns the reply.
-fn send(connection: Str, line: Str) -> Text {
-  write_bytes(connection, "{line}\n", 10s).bytes().utf8_lossy().trim_end()
-}
-
-// Sends each line, and expects it to succeed.
-fn run(connection: Str, lines: [Str]) {
-  for line in lines {
-    expect send(connection, line).lines().last()?.starts_with("OK") == true
-  }
-}
-
-fn sign_in(connection: Str, name: Str) {
-  reply = send(connection, "LOGIN token-of-{name}-0123456789")
-  expect reply.ends_with("OK hello {name}: HELP lists the commands")
-}
 
 test "without a valid token, the connection is closed and nothing is run" {
   with_server(() => {
@@ -178,17 +129,6 @@ test "whatever fails, an edit is saved whole or not at all, and a confirmed one 
   })
 }
 
-fn enter_forecast() {
-  run("ann", [
-    "SELECT all now +24",
-    "SET wind sw 8 waves 2 vis 20000",
-    "SELECT 2 now +24",
-    "SET wind sw 10",
-    "SELECT 3-4 +12 +24",
-    "SET wind nw 17 waves 4.5",
-  ])
-}
-
 test "a proof joins matching neighbors, and describes what changes" {
   with_server(() => {
     enter_forecast()
@@ -219,9 +159,6 @@ test "a bulletin can't be composed with a gap in it" {
     expect send("ann", "PROOF +169").starts_with("ERR far")
   })
 }
-
-// A reply without its last line.
-fn body_of(reply: Str) -> Text { reply.cut_last('\n').0 }
 
 test "an approved proof is issued word for word, and survives a power failure" {
   with_server(() => {
@@ -322,11 +259,6 @@ test "when two forecasters approve at once, one bulletin is issued" {
       simulate(only: [], () => tasks.map(["ann", "bo"], name => send(name, "APPROVE"))).sorted()
     expect replies[0].starts_with("ERR stale") and replies[1] == "OK issued bulletin 1"
   })
-}
-
-fn issue_forecast() {
-  enter_forecast()
-  run("ann", ["PROOF +24", "APPROVE"])
 }
 
 test "an amendment has only the stretches that need it, from the current hour on" {
@@ -476,12 +408,6 @@ test "an edit that races an approval either stops it, or is due for an amendment
   })
 }
 
-const one_is_due = "  1 stretch needs an amendment to bulletin 1: CHECK says why"
-
-fn set_clock(to: Str) {
-  move_clock((time.parse(to) else panic("that's a time")) - Moment.from_ms(checkpoint().at))
-}
-
 test "an edit that's being saved as the hour turns still says that an amendment is due" {
   with_server(() => {
     issue_forecast()
@@ -541,8 +467,6 @@ test "after an approval while the clock was fast, a storm in the current hour is
 }
 
 // ## Trends
-
-const sample_config: Str = embed "../norway.json"
 
 // Gives the sample coast the same values for 12 hours, and runs `edits`. The reply to `proof` then
 // has to have just one area, with two periods of six hours.
@@ -642,42 +566,6 @@ test "an amendment names no trend between ranges that share a value" {
 
 // ## Full bulletins that are too short
 
-// Runs `scenario` once the sample coast has a moderate breeze for 24 hours. Nothing is issued.
-fn with_breeze(scenario: fn()) {
-  with_config(sample_config, () => {
-    run("ann", ["SELECT all now +24"])
-    expect send("ann", "SET wind sw 8 waves 2 vis 20000").starts_with("OK set")
-    scenario()
-  })
-}
-
-fn issue(until: Str, number: Int) {
-  run("ann", ["PROOF {until}"])
-  expect send("ann", "APPROVE") == "OK issued bulletin {number}"
-}
-
-// Returns the lines that come before the OK.
-fn set(values: Str) -> List<Text> {
-  var lines = send("ann", "SET {values}").lines().map(line => "{line}")
-  expect lines.pop()?.starts_with("OK set") == true
-  lines
-}
-
-fn too_short(number: Int, until: Str) -> Text {
-  "ERR short: bulletin {number} runs until {until}, so PROOF at least that far"
-}
-
-fn restart_with(config: Str) {
-  power_loss()
-  scenarios.write_file("config.json", config)
-  start([])
-  expect write_bytes("ann", "", 1s).is_closed()  // The next write then makes a new connection.
-  sign_in("ann", "ann")
-}
-
-const outdated = "outdated: the coast or the warnings have changed, so issue a full bulletin"
-const early = "early: the latest bulletin begins after the current hour, so issue a full one"
-
 test "a short full bulletin can't withdraw a gale that has been issued" {
   with_breeze(() => {
     run("ann", ["SELECT 11-12 +12 +18", "SET wind nw 17"])
@@ -770,10 +658,6 @@ test "nor does one that's put back before the latest amendment" {
 
 // ## Warnings that no bulletin covers
 
-fn uncovered(names: Str, from: Str) -> Text {
-  "  uncovered: no bulletin warns of {names} from {from}"
-}
-
 test "a SET past the bulletin's end names the warnings that its own values reach" {
   with_breeze(() => {
     issue("+12", 1)
@@ -859,26 +743,6 @@ test "a gap in the bulletin's hours doesn't hide a storm, inside them or past th
 }
 
 // ## The block of warnings
-
-fn set_wind(speed: Int, selection: Str) {
-  run("ann", ["SELECT {selection}", "SET wind nw {speed}"])
-}
-
-fn unindented(lines: Str) -> List<Text> { lines.lines().map(line => "{line.trim_prefix("  ")}") }
-
-fn block_of(reply: Str) -> List<Text> { unindented(reply.split_text("\n\n").list()[1]) }
-
-// Issues a full bulletin, or an amendment if `until` is empty, and returns its block.
-fn issued_block(until: Str) -> List<Text> {
-  proof = send("ann", "PROOF {until}")
-  run("ann", ["APPROVE"])
-  expect body_of(send("ann", "BULLETIN")) == body_of(proof)
-  block_of(proof)
-}
-
-fn warnings(connection: Str = "ann") -> List<Text> {
-  send(connection, "WARNINGS").lines().map(line => "{line}")
-}
 
 const replaces_all = "This bulletin replaces all earlier warnings."
 
@@ -1244,14 +1108,6 @@ test "while a gale is being approved, WARNINGS has it either as unissued or as i
 }
 
 // ## Stretches that leave the coast
-
-// Runs `scenario` once the coast has a moderate breeze for the whole week. Nothing is issued.
-fn with_breezy_week(scenario: fn(), config: Str = sample_config) {
-  with_config(config, () => {
-    run("ann", ["SELECT all now +168", "SET wind sw 8 waves 2 vis 20000"])
-    scenario()
-  })
-}
 
 fn split_config() -> Text { sample_config.replace(`"Stad", `, `"Stad", "Svinøy", `) }
 
