@@ -5,10 +5,9 @@ import server/scenarios {
   checkpoint, move_clock, power_loss, set_disk_fault, start, wait, write_bytes,
 }
 import ./scenes/harness {
-  block_of, body_of, config_file, early, enter_forecast, issue, issue_forecast, issued_block,
-  one_is_due, outdated, restart_with, run, sample_config, send, set, set_clock, set_wind, sign_in,
-  too_short, uncovered, unindented, warnings, with_breeze, with_breezy_week, with_config,
-  with_server,
+  Kind, block_of, body_of, early, enter_forecast, issue, latest_block, one_is_due, outdated,
+  restart_with, run, sample_config, sample_with_gale_at, send, set, set_clock, set_wind, sign_in,
+  small_config, too_short, uncovered, unindented, warnings, with_breeze, with_server,
 }
 import ./warning_model { Mark, Model }
 
@@ -169,10 +168,8 @@ test "an approved proof is issued word for word, and survives a power failure" {
     expect send("bo", "APPROVE") == "OK issued bulletin 1"
     expect send("bo", "APPROVE").starts_with("ERR unproofed")
 
-    power_loss()
-    start([])
-    sign_in("later", "ann")
-    bulletin = send("later", each("BULLETIN", "BULLETIN 1"))
+    restart_with(small_config)
+    bulletin = send("ann", each("BULLETIN", "BULLETIN 1"))
     expect body_of(bulletin) == body_of(proof)
     expect bulletin.contains("OK bulletin 1, approved by bo at 2027-01-07T06:1")
   })
@@ -263,7 +260,8 @@ test "when two forecasters approve at once, one bulletin is issued" {
 
 test "an amendment has only the stretches that need it, from the current hour on" {
   with_server(() => {
-    issue_forecast()
+    enter_forecast()
+    issue(:full("+24"), 1)
     run("bo", ["SELECT all now +2", "SET waves 9"])
     move_clock(2h)
     expect send("bo", "PROOF") == "ERR unneeded: no stretch needs an amendment"
@@ -294,7 +292,8 @@ test "an amendment has only the stretches that need it, from the current hour on
 
 test "small edits add up, even across an amendment of another stretch" {
   with_server(() => {
-    issue_forecast()
+    enter_forecast()
+    issue(:full("+24"), 1)
     run("bo", ["SELECT 1 now +1", "SET waves 3", "SELECT 4 now +1", "SET waves 6"])
     run("bo", ["PROOF", "APPROVE", "SELECT 1 now +1", "SET waves 3.5"])
     proof = send("bo", "PROOF")
@@ -306,7 +305,8 @@ test "small edits add up, even across an amendment of another stretch" {
 test "there's nothing to amend before the first bulletin, or once it has run out" {
   with_server(() => {
     expect send("bo", "PROOF").starts_with("ERR unissued")
-    issue_forecast()
+    enter_forecast()
+    issue(:full("+24"), 1)
     move_clock(24h)
     expect send("bo", "PROOF").starts_with("ERR unissued")
   })
@@ -314,7 +314,8 @@ test "there's nothing to amend before the first bulletin, or once it has run out
 
 test "whatever fails, an amendment is either issued or still due, and a confirmed one is kept" {
   with_server(() => {
-    issue_forecast()
+    enter_forecast()
+    issue(:full("+24"), 1)
     run("bo", ["SELECT 1 now +1", "SET wind sw 30", "PROOF"])
     reply = simulate(() => send("bo", "APPROVE"))
 
@@ -329,7 +330,8 @@ test "whatever fails, an amendment is either issued or still due, and a confirme
 
 test "an edit says when an amendment is due, and CHECK says why" {
   with_server(() => {
-    issue_forecast()
+    enter_forecast()
+    issue(:full("+24"), 1)
     run("bo", ["SELECT 2-3 +10 +14"])
     expect send("bo", "SET waves 3.4").starts_with("OK set")
     expect send("bo", "CHECK") == "OK 0 stretches need an amendment to bulletin 1"
@@ -349,13 +351,12 @@ test "an edit says when an amendment is due, and CHECK says why" {
 
 test "after a power failure, edits are still measured from what was issued" {
   with_server(() => {
-    issue_forecast()
+    enter_forecast()
+    issue(:full("+24"), 1)
     run("bo", ["SELECT 1 now +1", "SET waves 3", "SELECT 2 +20 +21", "SET wind sw 14"])
-    power_loss()
-    start([])
-    sign_in("later", "ann")
-    run("later", ["SELECT 1 now +1", "SET waves 3.5", "SELECT 2 +20 +21", "SET wind sw 15"])
-    expect send("later", "CHECK") == """
+    restart_with(small_config)
+    run("ann", ["SELECT 1 now +1", "SET waves 3.5", "SELECT 2 +20 +21", "SET wind sw 15"])
+    expect send("ann", "CHECK") == """
         1 Lindesnes to Obrestad
           2027-01-07T06 2027-01-07T07  waves 2.0 -> 3.5 m
         2 Obrestad to Fedje
@@ -367,17 +368,14 @@ test "after a power failure, edits are still measured from what was issued" {
 
 test "once a warning's threshold is changed, each edit asks for a full bulletin" {
   with_server(() => {
-    issue_forecast()
-    power_loss()
-    scenarios.write_file("config.json", config_file.replace(`"wind": 15`, `"wind": 10`))
-    start([])
-    sign_in("later", "ann")
-    run("later", ["SELECT 1 now +1"])
-    expect send("later", "SET waves 2").starts_with("  outdated: ")
-    expect send("later", each("CHECK", "PROOF")).starts_with("ERR outdated: ")
-    expect send("later", "PROOF +24")
-      .contains("Obrestad to Fedje\n    Thu 06-Fri 06: WARNING: gale.")
-    run("later", ["APPROVE", "CHECK"])
+    enter_forecast()
+    issue(:full("+24"), 1)
+    restart_with(small_config.replace(`"wind": 15`, `"wind": 10`))
+    run("ann", ["SELECT 1 now +1"])
+    expect send("ann", "SET waves 2").starts_with("  outdated: ")
+    expect send("ann", each("CHECK", "PROOF")).starts_with("ERR outdated: ")
+    expect send("ann", "PROOF +24").contains("Obrestad to Fedje\n    Thu 06-Fri 06: WARNING: gale.")
+    run("ann", ["APPROVE", "CHECK"])
   })
 }
 
@@ -410,7 +408,8 @@ test "an edit that races an approval either stops it, or is due for an amendment
 
 test "an edit that's being saved as the hour turns still says that an amendment is due" {
   with_server(() => {
-    issue_forecast()
+    enter_forecast()
+    issue(:full("+24"), 1)
     names = List.filled_by(8, at => "console {at}")
     for name in names {
       sign_in(name, "ann")
@@ -431,7 +430,8 @@ test "an edit that's being saved as the hour turns still says that an amendment 
 
 test "so does an edit that's made once the clock has been put back across the hour" {
   with_server(() => {
-    issue_forecast()
+    enter_forecast()
+    issue(:full("+24"), 1)
     set_clock("2027-01-07T07:00:05Z")
     run("bo", ["SELECT 1 now +6", "SET waves 2"])
     move_clock(-20s)
@@ -441,7 +441,8 @@ test "so does an edit that's made once the clock has been put back across the ho
 
 test "an edit made while the clock is fast loses none of the forecast" {
   with_server(() => {
-    issue_forecast()
+    enter_forecast()
+    issue(:full("+24"), 1)
     proof = send("bo", "PROOF +24")
     move_clock(12h)
     run("bo", ["SELECT all now +1", "SET vis 20000"])
@@ -453,7 +454,8 @@ test "an edit made while the clock is fast loses none of the forecast" {
 
 test "after an approval while the clock was fast, a storm in the current hour isn't passed over" {
   with_server(() => {
-    issue_forecast()
+    enter_forecast()
+    issue(:full("+24"), 1)
     move_clock(3h)
     run("bo", ["SELECT 2 now +1", "SET wind sw 30", each("PROOF", "PROOF +21"), "APPROVE"])
     move_clock(-3h)
@@ -477,8 +479,7 @@ fn expect_periods(
   proof: Str = "PROOF +12",
   area: Str = "Swedish border to Russian border",
 ) {
-  with_config(sample_config, () => {
-    run("ann", ["SELECT all now +12", "SET wind sw 8 waves 2 vis 20000"])
+  with_breeze(hours: 12, () => {
     run("ann", edits)
     paragraphs = body_of(send("ann", proof))
     expect paragraphs.split_text("\n\n").filter(paragraph => paragraph.contains("    Thu "))
@@ -569,7 +570,7 @@ test "an amendment names no trend between ranges that share a value" {
 test "a short full bulletin can't withdraw a gale that has been issued" {
   with_breeze(() => {
     run("ann", ["SELECT 11-12 +12 +18", "SET wind nw 17"])
-    issue("+24", 1)
+    issue(:full("+24"), 1)
     expect send("ann", "PROOF +6") == too_short(1, "2027-01-08T06")
     expect send("ann", "APPROVE").starts_with("ERR unproofed")
     expect set("wind nw 26") == ["  2 stretches need an amendment to bulletin 1: CHECK says why"]
@@ -578,35 +579,35 @@ test "a short full bulletin can't withdraw a gale that has been issued" {
 
 test "a full bulletin may end with the latest one, or after it" {
   with_breeze(() => {
-    issue("+12", 1)
+    issue(:full("+12"), 1)
     expect send("ann", "PROOF +11") == too_short(1, "2027-01-07T18")
     expect send("ann", "PROOF now").starts_with("ERR past")
     expect send("ann", "PROOF +25").starts_with("ERR gap")
     expect send("ann", "PROOF +169").starts_with("ERR far")
-    issue("+12", 2)
-    issue("+13", 3)
+    issue(:full("+12"), 2)
+    issue(:full("+13"), 3)
     expect send("ann", "PROOF +12") == too_short(3, "2027-01-07T19")
   })
 }
 
 test "the refusal names the full bulletin, even after an amendment or a change of warnings" {
   with_breeze(() => {
-    issue("+12", 1)
+    issue(:full("+12"), 1)
     run("ann", ["SELECT 5 now +3", "SET waves 4"])
-    issue("", 2)
+    issue(:amendment, 2)
     expect send("ann", "PROOF +6") == too_short(1, "2027-01-07T18")
 
-    restart_with(sample_config.replace(`"wind": 15`, `"wind": 14`))
+    restart_with(sample_with_gale_at(14))
     expect send("ann", "PROOF +6") == too_short(1, "2027-01-07T18")
     run("ann", ["SELECT 5 +12 +18"])
     expect set("wind nw 26") == ["  {outdated}"]
-    issue("+12", 3)
+    issue(:full("+12"), 3)
   })
 }
 
 test "on a changed coast, a short bulletin is refused before its gaps are" {
   with_breeze(() => {
-    issue("+12", 1)
+    issue(:full("+12"), 1)
     restart_with(sample_config.replace("Vardø", "Kiberg"))
     expect send("ann", "PROOF +6") == too_short(1, "2027-01-07T18")
     expect send("ann", "PROOF +12").starts_with("ERR gap")
@@ -616,7 +617,7 @@ test "on a changed coast, a short bulletin is refused before its gaps are" {
 test "a proof that has become too short can't be approved" {
   with_breeze(() => {
     run("bo", ["PROOF +6"])
-    issue("+24", 1)
+    issue(:full("+24"), 1)
     expect send("bo", "APPROVE") == too_short(1, "2027-01-08T06")
     expect send("bo", "BULLETIN 2").starts_with("ERR missing")
   })
@@ -637,22 +638,22 @@ test "of a short and a long bulletin that are approved at once, the later one is
 
 test "a clock that's put back before the latest bulletin doesn't lock the desk out" {
   with_breeze(() => {
-    issue("+12", 1)
+    issue(:full("+12"), 1)
     move_clock(-3h)
     run("ann", ["SELECT all now +1"])
     expect set("wind sw 15 waves 2 vis 20000") == ["  {early}"]
-    issue("+1", 2)
+    issue(:full("+1"), 2)
   })
 }
 
 test "nor does one that's put back before the latest amendment" {
   with_breeze(() => {
-    issue("+12", 1)
+    issue(:full("+12"), 1)
     move_clock(3h)
     run("ann", ["SELECT 5 now +3", "SET waves 4"])
-    issue("", 2)
+    issue(:amendment, 2)
     move_clock(-1h)
-    issue("+1", 3)
+    issue(:full("+1"), 3)
   })
 }
 
@@ -660,7 +661,7 @@ test "nor does one that's put back before the latest amendment" {
 
 test "a SET past the bulletin's end names the warnings that its own values reach" {
   with_breeze(() => {
-    issue("+12", 1)
+    issue(:full("+12"), 1)
     run("ann", ["SELECT 11-12 +12 +18"])
     expect set("wind nw 26") == [uncovered("gale, storm", "2027-01-07T18")]
     expect set("waves 3").is_empty()
@@ -675,7 +676,7 @@ test "a SET past the bulletin's end names the warnings that its own values reach
 
 test "that follows the reminder of an amendment, and begins where the bulletin ends" {
   with_breeze(() => {
-    issue("+12", 1)
+    issue(:full("+12"), 1)
     run("ann", ["SELECT 5 +3 +12"])
     expect set("waves 7 wind nw 15") == [one_is_due]
     run("ann", ["SELECT 5 +3 +13"])
@@ -692,11 +693,11 @@ test "with nothing issued, a warning is uncovered even in hours that have no oth
 
 test "once the bulletin has ended, a warning is uncovered, and the next may be of any length" {
   with_breeze(() => {
-    issue("+12", 1)
+    issue(:full("+12"), 1)
     move_clock(12h)
     run("ann", ["SELECT 3 now +2"])
     expect set("wind sw 15") == [uncovered("gale", "2027-01-07T18")]
-    issue("+1", 2)
+    issue(:full("+1"), 2)
   })
 }
 
@@ -710,7 +711,7 @@ test "hours that have passed since they were selected aren't called uncovered" {
 
 test "a storm that races a longer bulletin stops it as uncovered, or is due for an amendment" {
   with_breeze(() => {
-    issue("+12", 1)
+    issue(:full("+12"), 1)
     run("ann", ["SELECT 5 +12 +18"])
     run("bo", ["PROOF +24"])
     commands = [("ann", "SET wind nw 26"), ("bo", "APPROVE")]
@@ -726,7 +727,7 @@ test "a storm that races a longer bulletin stops it as uncovered, or is due for 
 
 test "a gap in the bulletin's hours doesn't hide a storm, inside them or past them" {
   with_breeze(() => {
-    issue("+12", 1)
+    issue(:full("+12"), 1)
     move_clock(200h)  // An edit on a clock that's this fast drops its stretch's values.
     run("ann", ["SELECT 1 now +1", "SET waves 2"])
     move_clock(-200h)
@@ -748,7 +749,7 @@ const replaces_all = "This bulletin replaces all earlier warnings."
 
 test "a bulletin with no warnings says so" {
   with_breeze(() => {
-    issue("+24", 1)
+    issue(:full("+24"), 1)
     expect send("ann", "BULLETIN")
       .contains(" UTC.\n\n  No warnings.\n\n  Swedish border to Russian border\n")
     expect warnings() == ["OK warnings at bulletin 1"]
@@ -761,7 +762,8 @@ test "each run of stretches gets a line, which is NEW if any of it wasn't in for
     set_wind(26, "13 +8 +14")
     set_wind(15, "15 now +2")
     run("ann", ["SELECT 1 +3 +5", "SET vis 200"])
-    expect issued_block("+24") == [
+    issue(:full("+24"), 1)
+    expect latest_block() == [
       "NEW WARNING: gale, Stad to Halten, Thu 12-20, in part.",
       "NEW WARNING: gale, Rørvik to Sandnessjøen, Thu 06-08.",
       "NEW WARNING: storm, Frøya to Halten, Thu 14-20.",
@@ -769,7 +771,8 @@ test "each run of stretches gets a line, which is NEW if any of it wasn't in for
     ]
 
     set_wind(15, "15 +4 +5")
-    expect issued_block("+24") == [
+    issue(:full("+24"), 2)
+    expect latest_block() == [
       "WARNING: gale, Stad to Halten, Thu 12-20, in part.",
       "NEW WARNING: gale, Rørvik to Sandnessjøen, Thu 06-11, in part.",
       "WARNING: storm, Frøya to Halten, Thu 14-20.",
@@ -781,11 +784,12 @@ test "each run of stretches gets a line, which is NEW if any of it wasn't in for
 test "an amendment cancels just what's lost, once, and its block speaks for the whole coast" {
   with_breeze(() => {
     set_wind(26, "11-13 +6 +18")
-    issue("+24", 1)
+    issue(:full("+24"), 1)
     set_wind(17, "11-12 +6 +9")
     set_wind(17, "11-12 +15 +18")
     set_wind(8, "13 +6 +18")
-    block = issued_block("")
+    issue(:amendment, 2)
+    block = latest_block()
     expect block == [
       "WARNING: gale, Stad to Frøya, Thu 12-24.",
       "WARNING: storm, Stad to Frøya, Thu 15-21.",
@@ -795,7 +799,8 @@ test "an amendment cancels just what's lost, once, and its block speaks for the 
     ]
 
     run("ann", ["SELECT 1 now +3", "SET waves 4"])
-    expect issued_block("") == block[..2]
+    issue(:amendment, 3)
+    expect latest_block() == block[..2]
     parts = send("ann", "BULLETIN").split_text("\n\n").map(part => "{part.lines()[0]}")
     expect parts[2..] == ["  Swedish border to Jomfruland", "  Other stretches are as last issued."]
   })
@@ -804,11 +809,12 @@ test "an amendment cancels just what's lost, once, and its block speaks for the 
 test "a full bulletin cancels a warning that was issued before a restart" {
   with_breeze(() => {
     set_wind(17, "11-12 +6 +12")
-    issue("+12", 1)
+    issue(:full("+12"), 1)
     restart_with(sample_config)
     set_wind(8, "11-12 +6 +12")
     expect warnings() == ["  WARNING: gale, Stad to Frøya, Thu 12-18.", "OK warnings at bulletin 1"]
-    expect issued_block("+24") == ["No warnings.", "CANCELLED: gale, Stad to Frøya, Thu 12-18."]
+    issue(:full("+24"), 2)
+    expect latest_block() == ["No warnings.", "CANCELLED: gale, Stad to Frøya, Thu 12-18."]
   })
 }
 
@@ -816,11 +822,12 @@ test "hours that are over have no warnings, and need no cancellation" {
   with_breeze(() => {
     set_wind(17, "11 now +6")
     set_wind(17, "13 now +2")
-    issue("+12", 1)
+    issue(:full("+12"), 1)
     move_clock(3h)
     expect warnings() == ["  WARNING: gale, Stad to Ona, Thu 09-12.", "OK warnings at bulletin 1"]
     set_wind(8, "11 now +3")
-    expect issued_block("") == ["No warnings.", "CANCELLED: gale, Stad to Ona, Thu 09-12."]
+    issue(:amendment, 2)
+    expect latest_block() == ["No warnings.", "CANCELLED: gale, Stad to Ona, Thu 09-12."]
     expect warnings() == ["OK warnings at bulletin 2"]
     move_clock(9h)
     expect warnings() == ["OK no bulletin is in force"]
@@ -831,10 +838,11 @@ test "once a threshold has changed, a bulletin replaces all earlier warnings" {
   with_breeze(() => {
     set_wind(17, "11 +6 +12")
     set_wind(15, "13 +6 +12")
-    issue("+24", 1)
-    restart_with(sample_config.replace(`"wind": 15`, `"wind": 16`))
+    issue(:full("+24"), 1)
+    restart_with(sample_with_gale_at(16))
     expect warnings() == ["ERR {outdated}"]
-    expect issued_block("+24") == ["NEW WARNING: gale, Stad to Ona, Thu 12-18.", replaces_all]
+    issue(:full("+24"), 2)
+    expect latest_block() == ["NEW WARNING: gale, Stad to Ona, Thu 12-18.", replaces_all]
   })
 }
 
@@ -842,20 +850,22 @@ test "so does one that's issued once the clock has been put back, even with no w
   with_breeze(() => {
     move_clock(3h)
     set_wind(17, "11 +6 +12")
-    issue("+12", 1)
+    issue(:full("+12"), 1)
     move_clock(-3h)
     expect warnings() == ["ERR {early}"]
-    expect issued_block("+2") == ["No warnings.", replaces_all]
+    issue(:full("+2"), 2)
+    expect latest_block() == ["No warnings.", replaces_all]
   })
 }
 
 test "a bulletin that has ended leaves nothing to replace, even if a threshold has changed" {
   with_breeze(() => {
     set_wind(17, "11 now +12")
-    issue("+6", 1)
+    issue(:full("+6"), 1)
     move_clock(6h)
-    restart_with(sample_config.replace(`"wind": 15`, `"wind": 16`))
-    expect issued_block("+6") == ["NEW WARNING: gale, Stad to Ona, Thu 12-18."]
+    restart_with(sample_with_gale_at(16))
+    issue(:full("+6"), 2)
+    expect latest_block() == ["NEW WARNING: gale, Stad to Ona, Thu 12-18."]
   })
 }
 
@@ -863,9 +873,10 @@ test "a warning that has two thresholds isn't cancelled while either is reached"
   with_breeze(() => {
     restart_with(sample_config.replace("high seas", "gale"))
     set_wind(17, "11 +6 +12")
-    issue("+24", 1)
+    issue(:full("+24"), 1)
     run("ann", ["SET wind nw 8", "SELECT 11 +6 +9", "SET waves 7"])
-    expect issued_block("")
+    issue(:amendment, 2)
+    expect latest_block()
       == ["WARNING: gale, Stad to Ona, Thu 12-15.", "CANCELLED: gale, Stad to Ona, Thu 15-18."]
   })
 }
@@ -882,9 +893,10 @@ test "a front that fizzles out is called off in a line for each warning" {
     }
 
     expect warnings().count(line => line.contains("UNISSUED")) == 27
-    issue("+48", 1)
+    issue(:full("+48"), 1)
     run("ann", ["SELECT all now +48", "SET wind sw 8 waves 2"])
-    expect issued_block(each("", "+48")) == [
+    issue(each(:amendment, :full("+48")), 2)
+    expect latest_block() == [
       "No warnings.",
       "CANCELLED: gale, Lindesnes to Torsvåg, Fri 04-23.",
       "CANCELLED: storm, Lindesnes to Torsvåg, Fri 09-23.",
@@ -898,10 +910,12 @@ test "neighbors that lose a warning in different hours share a line, which isn't
     set_wind(17, "11 +6 +12")
     set_wind(17, "12 +7 +13")
     set_wind(17, "13 +8 +14")
-    issue("+24", 1)
+    issue(:full("+24"), 1)
     set_wind(8, "11-13 now +24")
-    expect issued_block("") == ["No warnings.", "CANCELLED: gale, Stad to Halten, Thu 12-20."]
-    expect issued_block("+24") == ["No warnings."]
+    issue(:amendment, 2)
+    expect latest_block() == ["No warnings.", "CANCELLED: gale, Stad to Halten, Thu 12-20."]
+    issue(:full("+24"), 3)
+    expect latest_block() == ["No warnings."]
   })
 }
 
@@ -909,9 +923,10 @@ test "one label runs from the first hour that's lost through the last" {
   with_breeze(() => {
     set_wind(17, "11 +2 +4")
     set_wind(17, "11 +10 +12")
-    issue("+12", 1)
+    issue(:full("+12"), 1)
     set_wind(8, "11 now +12")
-    expect issued_block("+24") == ["No warnings.", "CANCELLED: gale, Stad to Ona, Thu 08-18."]
+    issue(:full("+24"), 2)
+    expect latest_block() == ["No warnings.", "CANCELLED: gale, Stad to Ona, Thu 08-18."]
   })
 }
 
@@ -921,9 +936,10 @@ test "cancellations go by warning and then along the coast, with a line for each
     set_wind(17, "12 +6 +12")
     set_wind(17, "14 +3 +5")
     run("ann", ["SELECT 1 +3 +5", "SET vis 200", "SELECT 2 +4 +6", "SET vis 200"])
-    issue("+24", 1)
+    issue(:full("+24"), 1)
     run("ann", ["SELECT all now +24", "SET wind sw 8 vis 20000"])
-    expect issued_block("") == [
+    issue(:amendment, 2)
+    expect latest_block() == [
       "No warnings.",
       "CANCELLED: gale, Stad to Frøya, Thu 12-20.",
       "CANCELLED: gale, Halten to Rørvik, Thu 09-11.",
@@ -936,10 +952,11 @@ test "a storm's cancellation is summed up over a gale that stays" {
   with_breeze(() => {
     set_wind(26, "11 +6 +12")
     set_wind(26, "12 +8 +14")
-    issue("+24", 1)
+    issue(:full("+24"), 1)
     set_wind(17, "11 +6 +12")
     set_wind(17, "12 +8 +14")
-    expect issued_block("") == [
+    issue(:amendment, 2)
+    expect latest_block() == [
       "WARNING: gale, Stad to Frøya, Thu 12-20, in part.",
       "CANCELLED: storm, Stad to Frøya, Thu 12-20.",
     ]
@@ -951,9 +968,10 @@ test "a cancellation is summed up while the same warning stays elsewhere" {
     set_wind(17, "11 +6 +12")
     set_wind(17, "12 +8 +14")
     set_wind(17, "20 +6 +12")
-    issue("+24", 1)
+    issue(:full("+24"), 1)
     set_wind(8, "11-12 now +24")
-    expect issued_block("") == [
+    issue(:amendment, 2)
+    expect latest_block() == [
       "WARNING: gale, Andenes to Hekkingen, Thu 12-18.",
       "CANCELLED: gale, Stad to Frøya, Thu 12-20.",
     ]
@@ -965,10 +983,11 @@ test "hours that are over add neither stretches nor hours to a cancellation" {
     set_wind(17, "11 now +6")
     set_wind(17, "12 +4 +8")
     set_wind(17, "13 now +2")
-    issue("+12", 1)
+    issue(:full("+12"), 1)
     move_clock(3h)
     set_wind(8, "11-13 now +9")
-    expect issued_block("") == ["No warnings.", "CANCELLED: gale, Stad to Frøya, Thu 09-14."]
+    issue(:amendment, 2)
+    expect latest_block() == ["No warnings.", "CANCELLED: gale, Stad to Frøya, Thu 09-14."]
   })
 }
 
@@ -977,11 +996,12 @@ test "a run isn't summed up over a gale that stays in force, but the other runs 
     set_wind(17, "11-12 +6 +12")
     set_wind(17, "14 +2 +4")
     set_wind(17, "15 +3 +5")
-    issue("+24", 1)
+    issue(:full("+24"), 1)
     set_wind(8, "11 +6 +12")
     set_wind(8, "12 +6 +9")
     set_wind(8, "14-15 now +24")
-    expect issued_block(each("", "+24")) == [
+    issue(each(:amendment, :full("+24")), 2)
+    expect latest_block() == [
       "WARNING: gale, Ona to Frøya, Thu 15-18.",
       "CANCELLED: gale, Stad to Ona, Thu 12-18.",
       "CANCELLED: gale, Ona to Frøya, Thu 12-15.",
@@ -994,10 +1014,11 @@ test "nor is it summed up over a gale that the same bulletin brings in" {
   with_breeze(() => {
     set_wind(17, "11 +2 +4")
     set_wind(17, "11 +10 +12")
-    issue("+24", 1)
+    issue(:full("+24"), 1)
     set_wind(8, "11 now +24")
     set_wind(17, "11 +6 +7")
-    expect issued_block(each("", "+24")) == [
+    issue(each(:amendment, :full("+24")), 2)
+    expect latest_block() == [
       "NEW WARNING: gale, Stad to Ona, Thu 12-13.",
       "CANCELLED: gale, Stad to Ona, Thu 08-10, Thu 16-18.",
     ]
@@ -1011,9 +1032,10 @@ test "a gale that stays just outside the line's stretches and hours doesn't stop
     for stretch in [10, 13] { set_wind(17, "{stretch} +6 +14") }
     set_wind(17, "11 +6 +12")
     set_wind(17, "12 +8 +14")
-    issue("+24", 1)
+    issue(:full("+24"), 1)
     set_wind(8, "11-12 +6 +14")
-    expect issued_block("") == [
+    issue(:amendment, 2)
+    expect latest_block() == [
       "WARNING: gale, Bulandet to Halten, Thu 11-21, in part.",
       "CANCELLED: gale, Stad to Frøya, Thu 12-20.",
     ]
@@ -1024,7 +1046,7 @@ test "a gale that stays just outside the line's stretches and hours doesn't stop
 
 test "UNISSUED lines aren't summed up" {
   with_breeze(() => {
-    issue("+24", 1)
+    issue(:full("+24"), 1)
     set_wind(17, "11 +2 +4")
     set_wind(17, "11 +6 +12")
     set_wind(17, "12 +7 +13")
@@ -1039,7 +1061,7 @@ test "UNISSUED lines aren't summed up" {
 test "another forecaster sees what's in force and what's unissued, and stays in proof mode" {
   with_breeze(() => {
     set_wind(17, "11 +6 +12")
-    issue("+12", 1)
+    issue(:full("+12"), 1)
     set_wind(17, "11-12 +6 +15")
     run("ann", ["SELECT 3 +30 +36", "SET waves 7"])
     expect block_of(send("bo", "PROOF")) == ["NEW WARNING: gale, Stad to Frøya, Thu 12-18."]
@@ -1077,7 +1099,7 @@ test "with nothing issued, every warning is unissued, and asking keeps the selec
 test "WARNINGS looks just a week ahead, and a gap doesn't stop it" {
   with_breeze(() => {
     set_wind(17, "11 +6 +12")
-    issue("+12", 1)
+    issue(:full("+12"), 1)
     move_clock(2h)
     set_wind(17, "3 +165 +168")
     move_clock(198h)  // An edit on a clock that's this fast drops its stretch's values.
@@ -1095,7 +1117,7 @@ test "WARNINGS looks just a week ahead, and a gap doesn't stop it" {
 
 test "while a gale is being approved, WARNINGS has it either as unissued or as in force" {
   with_breeze(() => {
-    issue("+12", 1)
+    issue(:full("+12"), 1)
     set_wind(17, "11 +6 +12")
     run("ann", ["PROOF"])
     commands = [("ann", "APPROVE"), ("bo", "WARNINGS")]
@@ -1112,11 +1134,11 @@ test "while a gale is being approved, WARNINGS has it either as unissued or as i
 fn split_config() -> Text { sample_config.replace(`"Stad", `, `"Stad", "Svinøy", `) }
 
 test "undoing a split doesn't bring back the breeze from before its storm" {
-  with_breezy_week(() => {
-    issue("+24", 1)
+  with_breeze(hours: 168, () => {
+    issue(:full("+24"), 1)
     restart_with(split_config())
     run("ann", ["SELECT 11-12 now +24", "SET wind nw 26 waves 8 vis 5000"])
-    issue("+24", 2)
+    issue(:full("+24"), 2)
     restart_with(sample_config)
     expect send("ann", "PROOF +24")
       == "ERR gap: stretch 11 Stad to Ona has no wind or waves or visibility at 2027-01-07T06"
@@ -1132,20 +1154,20 @@ test "undoing a split doesn't bring back the breeze from before its storm" {
       """
 
     run("ann", ["SELECT 11 now +24", "SET wind nw 26 waves 8 vis 5000"])
-    issue("+24", 3)
+    issue(:full("+24"), 3)
   })
 }
 
 test "values come back if nothing was issued in between, but even an amendment discards them" {
-  with_breezy_week(() => {
-    issue("+24", 1)
+  with_breeze(hours: 168, () => {
+    issue(:full("+24"), 1)
     restart_with(split_config())
     run("ann", ["SELECT 11-12 now +24", "SET wind sw 9 waves 2 vis 20000", "PROOF +24"])
     restart_with(sample_config)
     expect send("ann", "CHECK") == "OK 0 stretches need an amendment to bulletin 1"
 
     set_wind(26, "11 +6 +12")
-    issue("", 2)
+    issue(:amendment, 2)
     restart_with(split_config())
     expect send("ann", "PROOF +24")
       == "ERR gap: stretch 11 Stad to Svinøy has no wind or waves or visibility at 2027-01-07T06"
@@ -1153,30 +1175,27 @@ test "values come back if nothing was issued in between, but even an amendment d
 }
 
 test "an approval that's refused discards nothing" {
-  with_breezy_week(() => {
+  with_breeze(hours: 168, () => {
     restart_with(split_config())
     run("ann", ["SELECT 11-12 now +24", "SET wind sw 9 waves 2 vis 20000", "PROOF +24"])
     move_clock(1h)
     expect send("ann", "APPROVE").starts_with("ERR stale")
     restart_with(sample_config)
-    issue("+24", 1)
+    issue(:full("+24"), 1)
   })
 }
 
 test "whatever fails, values are discarded exactly if the bulletin was issued" {
   with_server(() => {
     enter_forecast()
-    restart_with(config_file.replace(`, "Rørvik"`, ""))
+    restart_with(small_config.replace(`, "Rørvik"`, ""))
     run("ann", ["PROOF +24"])
     _ = simulate(() => send("ann", "APPROVE"))
 
     wait(10s)  // An approval may still be being saved after its connection was cut.
-    power_loss()
-    scenarios.write_file("config.json", config_file)
-    start([])
-    sign_in("later", "bo")
-    is_issued = send("later", "BULLETIN").contains("OK bulletin 1")
-    expect send("later", "PROOF +24")
+    restart_with(small_config)
+    is_issued = send("bo", "BULLETIN").contains("OK bulletin 1")
+    expect send("bo", "PROOF +24")
       .starts_with(if is_issued { "ERR gap: stretch 4 " } else { "  COASTAL FORECAST 1" })
   })
 }
@@ -1184,8 +1203,8 @@ test "whatever fails, values are discarded exactly if the bulletin was issued" {
 // ## Unissued warnings that a SET overwrites
 
 test "a forecaster who fills in a breeze is told of the storm that it overwrites" {
-  with_breezy_week(() => {
-    issue("+24", 1)
+  with_breeze(hours: 168, () => {
+    issue(:full("+24"), 1)
     run("bo", ["SELECT 11 +30 +36", "SET wind nw 26"])
     run("ann", ["SELECT all now +48"])
     expect set("wind sw 9 waves 2 vis 20000") == [
@@ -1199,9 +1218,9 @@ test "a forecaster who fills in a breeze is told of the storm that it overwrites
 }
 
 test "OVERWRITTEN lines come last, and leave out what's in force or still reached" {
-  with_breezy_week(() => {
+  with_breeze(hours: 168, () => {
     set_wind(17, "11 +6 +12")
-    issue("+12", 1)
+    issue(:full("+12"), 1)
     set_wind(26, "11-12 +6 +15")
     expect set("waves 3") == ["  2 stretches need an amendment to bulletin 1: CHECK says why"]
     expect set("wind nw 17") == [
@@ -1219,20 +1238,20 @@ test "OVERWRITTEN lines come last, and leave out what's in force or still reache
 }
 
 test "after an outdated line, they count no warning as in force" {
-  with_breezy_week(() => {
+  with_breeze(hours: 168, () => {
     set_wind(17, "11 +6 +12")
-    issue("+24", 1)
-    restart_with(sample_config.replace(`"wind": 15`, `"wind": 16`))
+    issue(:full("+24"), 1)
+    restart_with(sample_with_gale_at(16))
     run("ann", ["SELECT 11 now +24"])
     expect set("wind sw 8") == ["  {outdated}", "  OVERWRITTEN: gale, Stad to Ona, Thu 12-18."]
   })
 }
 
 test "nor do they after an early line" {
-  with_breezy_week(() => {
+  with_breeze(hours: 168, () => {
     set_wind(17, "11 +6 +12")
     move_clock(3h)
-    issue("+12", 1)
+    issue(:full("+12"), 1)
     move_clock(-3h)
     expect set("wind sw 8") == ["  {early}", "  OVERWRITTEN: gale, Stad to Ona, Thu 12-18."]
   })
@@ -1240,7 +1259,7 @@ test "nor do they after an early line" {
 
 test "missing values don't stop them, in the bulletin's hours or in their own" {
   with_breeze(() => {
-    issue("+12", 1)
+    issue(:full("+12"), 1)
     move_clock(200h)  // An edit on a clock that's this fast drops its stretch's values.
     set_wind(8, "1 now +1")
     move_clock(-200h)
@@ -1282,11 +1301,12 @@ test "a gale that's lowered as it's being approved is either issued or overwritt
 // ## The day that's a week ahead
 
 test "next week's hours don't read as today's, and lose their `next` once the day has turned" {
-  with_breezy_week(() => {
+  with_breeze(hours: 168, () => {
     set_wind(17, "11 +163 +168")
     set_wind(17, "13 +156 +162")
     set_wind(17, "15 +156 +163")
-    expect issued_block("+168") == [
+    issue(:full("+168"), 1)
+    expect latest_block() == [
       "NEW WARNING: gale, Stad to Ona, next Thu 01-06.",
       "NEW WARNING: gale, Frøya to Halten, Wed 18-24.",
       "NEW WARNING: gale, Rørvik to Sandnessjøen, Wed 18-next Thu 01.",
@@ -1311,17 +1331,18 @@ test "next week's hours don't read as today's, and lose their `next` once the da
 }
 
 test "UNISSUED, OVERWRITTEN and CANCELLED lines say `next` too" {
-  with_breezy_week(() => {
+  with_breeze(hours: 168, () => {
     gale = "gale, Stad to Ona, next Thu 01-06."
     set_wind(17, "11 +163 +168")
     expect warnings()[0] == "  UNISSUED: {gale}"
     expect set("wind sw 8") == ["  OVERWRITTEN: {gale}"]
 
     set_wind(17, "11 +163 +168")
-    issue("+168", 1)
+    issue(:full("+168"), 1)
     expect warnings()[0] == "  WARNING: {gale}"
     expect set("wind sw 8") == [one_is_due]
-    expect issued_block("") == ["No warnings.", "CANCELLED: {gale}"]
+    issue(:amendment, 2)
+    expect latest_block() == ["No warnings.", "CANCELLED: {gale}"]
   })
 }
 
@@ -1339,10 +1360,10 @@ fn periods_at_stad(reply: Str) -> List<Text> {
 }
 
 test "a warning that has two thresholds is named once, in the place of the first" {
-  with_breezy_week(() => {
+  with_breeze(hours: 168, config: two_gales_config(), () => {
     run("ann", ["SELECT 11 now +24"])
     expect set("wind sw 17 waves 5") == [uncovered("gale", "2027-01-07T06")]
-    issue("+24", 1)
+    issue(:full("+24"), 1)
     expect periods_at_stad(send("ann", "BULLETIN"))
       == ["Thu 06-Fri 06: WARNING: gale. Wind southwest 17 m/s. Waves 5 m. Visibility good, 20 km."]
 
@@ -1350,13 +1371,13 @@ test "a warning that has two thresholds is named once, in the place of the first
     expect set("waves 7") == [uncovered("gale, high seas", "2027-01-08T06")]
     expect set("wind sw 15 waves 2")
       == [uncovered("gale", "2027-01-08T06"), "  OVERWRITTEN: high seas, Stad to Ona, Fri 06-12."]
-  }, two_gales_config())
+  })
 }
 
 test "it's lost only once neither threshold is reached" {
-  with_breezy_week(() => {
+  with_breeze(hours: 168, config: two_gales_config(), () => {
     run("ann", ["SELECT 11 now +24", "SET wind sw 17 waves 5"])
-    issue("+24", 1)
+    issue(:full("+24"), 1)
     expect set("waves 4.9").is_empty()
     expect set("wind sw 14 waves 5").is_empty()
     expect send("ann", "PROOF").starts_with("ERR unneeded")
@@ -1370,23 +1391,23 @@ test "it's lost only once neither threshold is reached" {
       "Thu 06-Fri 06: WARNING: gale. WARNING: high seas. Wind southwest 14 m/s. Waves 7 m. "
         + "Visibility good, 20 km.",
     ]
-  }, two_gales_config())
+  })
 }
 
 test "swapping its thresholds overwrites nothing, and doesn't change what's merged" {
-  with_breezy_week(() => {
+  with_breeze(hours: 168, config: two_gales_config(), () => {
     run("ann", ["SELECT 11 now +24", "SET wind sw 15 waves 4.9", "SELECT 11 +6 +24"])
     expect set("wind sw 14 waves 5") == [uncovered("gale", "2027-01-07T12")]
     expect periods_at_stad(send("ann", "PROOF +24"))[1]
       == "Thu 12-Fri 06: WARNING: gale. Wind decreasing 14 m/s. Waves building 5 m."
     expect set("waves 2") == ["  OVERWRITTEN: gale, Stad to Ona, Thu 12-Fri 06."]
-  }, two_gales_config())
+  })
 }
 
 // ## Heights
 
 test "a height with a sign or an exponent is refused, and any other is stored" {
-  with_breezy_week(() => {
+  with_breeze(hours: 168, () => {
     for word in ["1e1", "1E1", "2e-1", "-0", "+2"] {
       expect send("ann", "SET waves {word}")
         == "ERR value: expected waves from 0 to 40 m, with at most one decimal"
@@ -1534,10 +1555,10 @@ fn Desk.warnings_reply(self) -> List<Text> {
     + [if has_ended { "OK no bulletin is in force" } else { "OK warnings at bulletin {@count}" }]
 }
 
-fn Desk.issue(edit self, request: Str, until: Int) {
+fn Desk.issue(edit self, kind: Kind, until: Int) {
   @count += 1
-  issue(request, @count)
-  expect block_of(send("ann", "BULLETIN")) == @model().block(@in_force(), @marks(@entered, until))
+  issue(kind, @count)
+  expect latest_block() == @model().block(@in_force(), @marks(@entered, until))
   @told = @entered
 }
 
@@ -1548,7 +1569,7 @@ fn Desk.issue_full(edit self, until: Int) {
     return
   }
 
-  @issue(hour_text(until), until)
+  @issue(:full(hour_text(until)), until)
   @latest = Latest { number: @count, from: @now, until, has_lower_gale: @has_lower_gale }
 }
 
@@ -1559,7 +1580,7 @@ fn Desk.amend(edit self) {
   }
 
   latest = @latest else panic("a stretch is due")
-  @issue("", latest.until)
+  @issue(:amendment, latest.until)
   @latest = Latest { ..latest, from: @now }
 }
 
@@ -1586,8 +1607,7 @@ test "whatever has been issued, and wherever the clock goes, the desk replies as
         }
         :change_warnings => {
           desk.has_lower_gale = not desk.has_lower_gale
-          gale = if desk.has_lower_gale { 14 } else { 15 }
-          restart_with(sample_config.replace(`"wind": 15`, "\"wind\": {gale}"))
+          restart_with(sample_with_gale_at(if desk.has_lower_gale { 14 } else { 15 }))
         }
       }
 

@@ -5,7 +5,7 @@ import ../main
 
 // ## The server and its clock
 
-pub const config_file = """
+pub const small_config = """
   \{
     "coast": \{ "points": ["Lindesnes", "Obrestad", "Fedje", "Stad", "Rørvik"] },
     "warnings": [\{ "name": "gale", "at": \{ "wind": 15 } }],
@@ -18,13 +18,16 @@ pub const config_file = """
 
 pub const sample_config: Str = embed "../../norway.json"
 
+// The sample config, with the gale's threshold moved from 15 m/s.
+pub fn sample_with_gale_at(speed: Int) -> Text {
+  sample_config.replace(`"wind": 15`, "\"wind\": {speed}")
+}
+
 const forecasters = "ann:token-of-ann-0123456789,bo:token-of-bo-0123456789"
 
 // Runs `scenario` against a new server, at 06:10 on Thursday 7 January 2027. The connections "ann"
 // and "bo" are signed in.
-pub fn with_server(scenario: fn()) { with_config(config_file, scenario) }
-
-pub fn with_config(config: Str, scenario: fn()) {
+pub fn with_server(config: Str = small_config, scenario: fn()) {
   scenarios.run(
     main.main,
     settings: [
@@ -36,37 +39,32 @@ pub fn with_config(config: Str, scenario: fn()) {
     ],
     files: [("config.json", config)],
     () => {
-      morning = time.parse("2027-01-07T06:10:00Z") else panic("that's a time")
-      move_clock(morning - Moment.from_ms(checkpoint().at))
+      set_clock("2027-01-07T06:10:00Z")
       for name in ["ann", "bo"] { sign_in(name, name) }
       scenario()
     },
   )
 }
 
-// Runs `scenario` once the sample coast has a moderate breeze for 24 hours. Nothing is issued.
-pub fn with_breeze(scenario: fn()) {
-  with_config(sample_config, () => {
-    run("ann", ["SELECT all now +24"])
-    expect send("ann", "SET wind sw 8 waves 2 vis 20000").starts_with("OK set")
+// Runs `scenario` once ann has selected the whole coast for that many hours, and given it a
+// moderate breeze. Nothing is issued.
+pub fn with_breeze(hours: Int = 24, config: Str = sample_config, scenario: fn()) {
+  with_server(config, () => {
+    run("ann", ["SELECT all now +{hours}"])
+    expect set("wind sw 8 waves 2 vis 20000").is_empty()
     scenario()
   })
 }
 
-// Runs `scenario` once the coast has a moderate breeze for the whole week. Nothing is issued.
-pub fn with_breezy_week(scenario: fn(), config: Str = sample_config) {
-  with_config(config, () => {
-    run("ann", ["SELECT all now +168", "SET wind sw 8 waves 2 vis 20000"])
-    scenario()
-  })
-}
-
+// Cuts the power, and starts the server again. Both forecasters get new sessions.
 pub fn restart_with(config: Str) {
   power_loss()
   scenarios.write_file("config.json", config)
   start([])
-  expect write_bytes("ann", "", 1s).is_closed()  // The next write then makes a new connection.
-  sign_in("ann", "ann")
+  for name in ["ann", "bo"] {
+    scenarios.close(name)
+    sign_in(name, name)
+  }
 }
 
 pub fn set_clock(to: Str) {
@@ -118,23 +116,17 @@ pub fn enter_forecast() {
   ])
 }
 
-pub fn issue_forecast() {
-  enter_forecast()
-  run("ann", ["PROOF +24", "APPROVE"])
-}
+pub type Kind = full(until: Text) | amendment
 
-pub fn issue(until: Str, number: Int) {
-  run("ann", ["PROOF {until}"])
+// Has ann proof a bulletin and approve it. It has to be issued word for word, under that number.
+pub fn issue(kind: Kind, number: Int) {
+  proof = send("ann", if kind is :full(until) { "PROOF {until}" } else { "PROOF" })
+  expect proof.lines().last()?.starts_with("OK proof") == true
   expect send("ann", "APPROVE") == "OK issued bulletin {number}"
+  expect body_of(send("ann", "BULLETIN")) == body_of(proof)
 }
 
-// Issues a full bulletin, or an amendment if `until` is empty, and returns its block.
-pub fn issued_block(until: Str) -> List<Text> {
-  proof = send("ann", "PROOF {until}")
-  run("ann", ["APPROVE"])
-  expect body_of(send("ann", "BULLETIN")) == body_of(proof)
-  block_of(proof)
-}
+pub fn latest_block() -> List<Text> { block_of(send("ann", "BULLETIN")) }
 
 // ## Replies
 
