@@ -361,7 +361,7 @@ test "each bulletin speaks once of just what's due, and is true of every value" 
   play(bergen, calendar, rounds)
 }
 
-test "that holds for any coast, warnings, tolerances and thresholds" (
+test "each bulletin is true under any coast, warnings, tolerances and thresholds" (
   settings: Settings,
   calendar: Calendar,
   rounds: List<Round>,

@@ -211,7 +211,7 @@ test "however a SELECT is mistyped, the next SET changes what its reply named, o
   })
 }
 
-test "another command that's refused leaves the selection, so that it can be typed again" {
+test "a refused command other than SELECT leaves the selection, so that it can be typed again" {
   with_server(() => {
     run("ann", ["SELECT 2 now +1"])
     for line in ["SET waves 2,5", "set wind sw", "SHOW all", "CHECK", "PROOF +1", "APPROVE"] {
@@ -428,7 +428,7 @@ test "an edit that's being saved as the hour turns still says that an amendment 
   })
 }
 
-test "so does an edit that's made once the clock has been put back across the hour" {
+test "an edit says that an amendment is due once the clock has been put back across the hour" {
   with_server(() => {
     enter_forecast()
     issue(:full("+24"), 1)
@@ -590,7 +590,7 @@ test "a full bulletin may end with the latest one, or after it" {
   })
 }
 
-test "the refusal names the full bulletin, even after an amendment or a change of warnings" {
+test "ERR short names the full bulletin, even after an amendment or a change of warnings" {
   with_breeze(() => {
     issue(:full("+12"), 1)
     run("ann", ["SELECT 5 now +3", "SET waves 4"])
@@ -646,7 +646,7 @@ test "a clock that's put back before the latest bulletin doesn't lock the desk o
   })
 }
 
-test "nor does one that's put back before the latest amendment" {
+test "a clock that's put back before the latest amendment doesn't lock the desk out" {
   with_breeze(() => {
     issue(:full("+12"), 1)
     move_clock(3h)
@@ -674,7 +674,7 @@ test "a SET past the bulletin's end names the warnings that its own values reach
   })
 }
 
-test "that follows the reminder of an amendment, and begins where the bulletin ends" {
+test "an uncovered line follows the reminder of an amendment, and begins where the bulletin ends" {
   with_breeze(() => {
     issue(:full("+12"), 1)
     run("ann", ["SELECT 5 +3 +12"])
@@ -756,7 +756,7 @@ test "a bulletin with no warnings says so" {
   })
 }
 
-test "each run of stretches gets a line, which is NEW if any of it wasn't in force" {
+test "each run of stretches gets a WARNING line, which is NEW if any of it wasn't in force" {
   with_breeze(() => {
     set_wind(17, "11-12 +6 +12")
     set_wind(26, "13 +8 +14")
@@ -846,7 +846,7 @@ test "once a threshold has changed, a bulletin replaces all earlier warnings" {
   })
 }
 
-test "so does one that's issued once the clock has been put back, even with no warnings" {
+test "once the clock has been put back, even a bulletin with no warnings replaces all earlier ones" {
   with_breeze(() => {
     move_clock(3h)
     set_wind(17, "11 +6 +12")
@@ -919,7 +919,7 @@ test "neighbors that lose a warning in different hours share a line, which isn't
   })
 }
 
-test "one label runs from the first hour that's lost through the last" {
+test "a cancellation's label runs from the first hour that's lost through the last" {
   with_breeze(() => {
     set_wind(17, "11 +2 +4")
     set_wind(17, "11 +10 +12")
@@ -991,7 +991,7 @@ test "hours that are over add neither stretches nor hours to a cancellation" {
   })
 }
 
-test "a run isn't summed up over a gale that stays in force, but the other runs are" {
+test "a run's cancellation isn't summed up over a gale that stays in force, but other runs' are" {
   with_breeze(() => {
     set_wind(17, "11-12 +6 +12")
     set_wind(17, "14 +2 +4")
@@ -1010,7 +1010,7 @@ test "a run isn't summed up over a gale that stays in force, but the other runs 
   })
 }
 
-test "nor is it summed up over a gale that the same bulletin brings in" {
+test "a cancellation isn't summed up over a gale that the same bulletin brings in" {
   with_breeze(() => {
     set_wind(17, "11 +2 +4")
     set_wind(17, "11 +10 +12")
@@ -1025,7 +1025,7 @@ test "nor is it summed up over a gale that the same bulletin brings in" {
   })
 }
 
-test "a gale that stays just outside the line's stretches and hours doesn't stop the summing up" {
+test "a cancellation is summed up though a gale stays just outside its stretches and hours" {
   with_breeze(() => {
     set_wind(17, "10-13 +5 +6")
     set_wind(17, "10-13 +14 +15")
@@ -1058,7 +1058,7 @@ test "UNISSUED lines aren't summed up" {
   })
 }
 
-test "another forecaster sees what's in force and what's unissued, and stays in proof mode" {
+test "WARNINGS shows a colleague what's in force and what's unissued, and keeps proof mode" {
   with_breeze(() => {
     set_wind(17, "11 +6 +12")
     issue(:full("+12"), 1)
@@ -1083,7 +1083,7 @@ test "another forecaster sees what's in force and what's unissued, and stays in 
   })
 }
 
-test "with nothing issued, every warning is unissued, and asking keeps the selection" {
+test "with nothing issued, every warning is unissued, and WARNINGS keeps the selection" {
   with_breeze(() => {
     set_wind(25, "11 +6 +12")
     expect send("ann", "WARNINGS now") == "ERR usage: WARNINGS"
@@ -1237,7 +1237,7 @@ test "OVERWRITTEN lines come last, and leave out what's in force or still reache
   })
 }
 
-test "after an outdated line, they count no warning as in force" {
+test "after an outdated line, OVERWRITTEN lines count no warning as in force" {
   with_breeze(hours: 168, () => {
     set_wind(17, "11 +6 +12")
     issue(:full("+24"), 1)
@@ -1247,7 +1247,7 @@ test "after an outdated line, they count no warning as in force" {
   })
 }
 
-test "nor do they after an early line" {
+test "after an early line, OVERWRITTEN lines count no warning as in force" {
   with_breeze(hours: 168, () => {
     set_wind(17, "11 +6 +12")
     move_clock(3h)
@@ -1257,7 +1257,7 @@ test "nor do they after an early line" {
   })
 }
 
-test "missing values don't stop them, in the bulletin's hours or in their own" {
+test "missing values don't stop OVERWRITTEN lines, in the bulletin's hours or in their own" {
   with_breeze(() => {
     issue(:full("+12"), 1)
     move_clock(200h)  // An edit on a clock that's this fast drops its stretch's values.
@@ -1374,7 +1374,7 @@ test "a warning that has two thresholds is named once, in the place of the first
   })
 }
 
-test "it's lost only once neither threshold is reached" {
+test "a warning that has two thresholds is lost only once neither is reached" {
   with_breeze(hours: 168, config: two_gales_config(), () => {
     run("ann", ["SELECT 11 now +24", "SET wind sw 17 waves 5"])
     issue(:full("+24"), 1)
@@ -1394,7 +1394,7 @@ test "it's lost only once neither threshold is reached" {
   })
 }
 
-test "swapping its thresholds overwrites nothing, and doesn't change what's merged" {
+test "swapping a warning's thresholds overwrites nothing, and doesn't change what's merged" {
   with_breeze(hours: 168, config: two_gales_config(), () => {
     run("ann", ["SELECT 11 now +24", "SET wind sw 15 waves 4.9", "SELECT 11 +6 +24"])
     expect set("wind sw 14 waves 5") == [uncovered("gale", "2027-01-07T12")]
