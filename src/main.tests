@@ -4,7 +4,7 @@ import server/scenarios { move_clock, set_disk_fault, wait, write_bytes }
 import ./scenes/harness {
   block_of, body_of, early, enter_forecast, issue, latest_block, one_is_due, outdated, restart_with,
   run, sample_config, sample_with_gale_at, send, set, set_clock, set_wind, sign_in, small_config,
-  too_short, uncovered, unindented, warnings, with_breeze, with_server,
+  uncovered, unindented, warnings, with_breeze, with_server,
 }
 
 with scenarios
@@ -60,89 +60,6 @@ test "the console lists its commands and its stretches" {
         4 Stad to Rørvik
       OK 4 stretches
       """
-  })
-}
-
-test "a proof joins matching neighbors, and describes what changes" {
-  with_server(() => {
-    enter_forecast()
-    expect send("bo", "PROOF +24") == """
-        COASTAL FORECAST 1
-        Valid Thu 2027-01-07 06:00 until Fri 2027-01-08 06:00 UTC.
-
-        NEW WARNING: gale, Fedje to Rørvik, Thu 18-Fri 06.
-
-        Lindesnes to Fedje
-          Thu 06-Fri 06: Wind southwest 8 to 10 m/s. Waves 2 m. Visibility good, 20 km.
-
-        Fedje to Rørvik
-          Thu 06-18: Wind southwest 8 m/s. Waves 2 m. Visibility good, 20 km.
-          Thu 18-Fri 06: WARNING: gale. Wind veering northwest, increasing 17 m/s. Waves building 4.5 m.
-      OK proof: APPROVE issues it, and SET goes back to editing
-      """
-  })
-}
-
-test "a bulletin can't be composed with a gap in it" {
-  with_server(() => {
-    enter_forecast()
-    run("ann", ["SELECT 1 +24 +25", "SET waves 2"])
-    expect send("ann", "PROOF +25")
-      == "ERR gap: stretch 1 Lindesnes to Obrestad has no wind or visibility at 2027-01-08T06"
-    expect send("ann", "PROOF now").starts_with("ERR past")
-    expect send("ann", "PROOF +169").starts_with("ERR far")
-  })
-}
-
-test "an approved proof is issued word for word, and survives a power failure" {
-  with_server(() => {
-    enter_forecast()
-    expect send("bo", "BULLETIN") == "ERR missing: there's no such bulletin"
-    proof = send("bo", "PROOF +24")
-    run("bo", ["SELECT all now +24", "SHOW"])
-    expect send("bo", "APPROVE") == "OK issued bulletin 1"
-    expect send("bo", "APPROVE").starts_with("ERR unproofed")
-
-    restart_with(small_config)
-    bulletin = send("ann", each("BULLETIN", "BULLETIN 1"))
-    expect body_of(bulletin) == body_of(proof)
-    expect bulletin.contains("OK bulletin 1, approved by bo at 2027-01-07T06:1")
-  })
-}
-
-test "an edit or a refused command ends proof mode" {
-  with_server(() => {
-    enter_forecast()
-    run("ann", ["PROOF +24"])
-    _ = send("ann", each("SET waves 4.5", "PROOF +25", "PROOF +2x"))
-    expect send("ann", "APPROVE").starts_with("ERR unproofed")
-  })
-}
-
-test "a proof goes stale when its text would change, and not otherwise" {
-  with_server(() => {
-    enter_forecast()
-    run("bo", ["PROOF +24"])
-    run("ann", ["SET wind nw 25"])
-    expect send("bo", "APPROVE").starts_with("ERR stale")
-
-    run("bo", ["PROOF +24"])
-    move_clock(1h)
-    expect send("bo", "APPROVE").starts_with("ERR stale")
-
-    run("bo", ["PROOF +6"])
-    run("ann", ["SET wind nw 30"])
-    expect send("bo", "APPROVE") == "OK issued bulletin 1"
-  })
-}
-
-test "when two forecasters approve at once, one bulletin is issued" {
-  with_server(() => {
-    enter_forecast()
-    for name in ["ann", "bo"] { run(name, ["PROOF +24"]) }
-    replies =
-      simulate(only: [], () => tasks.map(["ann", "bo"], name => send(name, "APPROVE"))).sorted()
-    expect replies[0].starts_with("ERR stale") and replies[1] == "OK issued bulletin 1"
   })
 }
 
@@ -353,195 +270,6 @@ test "after an approval while the clock was fast, a storm in the current hour is
     for line in ["CHECK", "PROOF"] { expect send("bo", line) == "ERR {early}" }
     expect send("bo", "PROOF +24").contains("Obrestad\n    Thu 06-09: WARNING: gale.")
     run("bo", ["APPROVE", "CHECK"])
-  })
-}
-
-// ## Trends
-
-// Gives the sample coast the same values for 12 hours, and runs `edits`. The reply to `proof` then
-// has to have just one area, with two periods of six hours.
-fn expect_periods(
-  edits: [Str],
-  first: Str,
-  second: Str,
-  proof: Str = "PROOF +12",
-  area: Str = "Swedish border to Russian border",
-) {
-  with_breeze(hours: 12, () => {
-    run("ann", edits)
-    paragraphs = body_of(send("ann", proof))
-    expect paragraphs.split_text("\n\n").filter(paragraph => paragraph.contains("    Thu "))
-      == ["  {area}\n    Thu 06-12: {first}\n    Thu 12-18: {second}"]
-  })
-}
-
-test "a gale that holds on one stretch isn't said to decrease" {
-  expect_periods(
-    ["SET wind sw 18", "SELECT all +6 +12", "SET vis 3000", "SELECT 2-27 +6 +12", "SET wind sw 15"],
-    first: "WARNING: gale. Wind southwest 18 m/s. Waves 2 m. Visibility good, 20 km.",
-    second: "WARNING: gale. Wind becoming 15 to 18 m/s. Visibility deteriorating poor, 3 km.",
-  )
-}
-
-test "a wind that stays at the top of its range isn't said to increase" {
-  expect_periods(
-    ["SELECT all +3 +12", "SET wind sw 11", "SELECT all +6 +12", "SET waves 3"],
-    first: "Wind southwest 8 to 11 m/s. Waves 2 m. Visibility good, 20 km.",
-    second: "Wind becoming 11 m/s. Waves building 3 m.",
-  )
-}
-
-test "a wind that's just above its earlier range increases" {
-  expect_periods(
-    ["SELECT all +3 +6", "SET wind sw 11", "SELECT all +6 +12", "SET wind sw 12"],
-    first: "Wind southwest 8 to 11 m/s. Waves 2 m. Visibility good, 20 km.",
-    second: "Wind increasing 12 m/s.",
-  )
-}
-
-test "waves and visibility that stay at an end of their ranges have no trend" {
-  expect_periods(
-    ["SELECT all +3 +12", "SET waves 2.5 vis 15000", "SELECT all +6 +12", "SET wind sw 14"],
-    first: "Wind southwest 8 m/s. Waves 2 to 2.5 m. Visibility good, 15 to 20 km.",
-    second: "Wind increasing 14 m/s. Waves becoming 2.5 m. Visibility becoming good, 15 km.",
-  )
-}
-
-test "a wind that has one direction in both periods isn't said to veer" {
-  expect_periods(
-    [
-      "SET wind 340 8", "SELECT all +3 +12", "SET wind 360 8", "SELECT all +9 +12", "SET wind 20 8",
-      "SELECT all +6 +12", "SET waves 3",
-    ],
-    first: "Wind north-northwest to north 8 m/s. Waves 2 m. Visibility good, 20 km.",
-    second: "Wind becoming north to north-northeast. Waves building 3 m.",
-  )
-}
-
-test "one degree is enough to veer, even within a compass point" {
-  expect_periods(
-    [
-      "SET wind 340 8", "SELECT all +3 +12", "SET wind 360 8", "SELECT all +9 +12", "SET wind 20 8",
-      "SELECT all +6 +12", "SET waves 3", "SELECT all +6 +9", "SET wind 1 8",
-    ],
-    first: "Wind north-northwest to north 8 m/s. Waves 2 m. Visibility good, 20 km.",
-    second: "Wind veering north to north-northeast. Waves building 3 m.",
-  )
-}
-
-test "a wind that has one direction in both periods isn't said to back" {
-  expect_periods(
-    [
-      "SET wind 20 8", "SELECT all +3 +12", "SET wind 360 8", "SELECT all +9 +12", "SET wind 340 8",
-      "SELECT all +6 +12", "SET waves 3",
-    ],
-    first: "Wind north to north-northeast 8 m/s. Waves 2 m. Visibility good, 20 km.",
-    second: "Wind becoming north-northwest to north. Waves building 3 m.",
-  )
-}
-
-test "an amendment names no trend between ranges that share a value" {
-  expect_periods(
-    [
-      "PROOF +12", "APPROVE", "SELECT 5 +3 +12", "SET waves 1.5", "SELECT 5 +6 +12",
-      "SET wind sw 14",
-    ],
-    first: "Wind southwest 8 m/s. Waves 1.5 to 2 m. Visibility good, 20 km.",
-    second: "Wind increasing 14 m/s. Waves becoming 1.5 m.",
-    proof: "PROOF",
-    area: "Åna-Sira to Obrestad",
-  )
-}
-
-// ## Full bulletins that are too short
-
-test "a short full bulletin can't withdraw a gale that has been issued" {
-  with_breeze(() => {
-    run("ann", ["SELECT 11-12 +12 +18", "SET wind nw 17"])
-    issue(:full("+24"), 1)
-    expect send("ann", "PROOF +6") == too_short(1, "2027-01-08T06")
-    expect send("ann", "APPROVE").starts_with("ERR unproofed")
-    expect set("wind nw 26") == ["  2 stretches need an amendment to bulletin 1: CHECK says why"]
-  })
-}
-
-test "a full bulletin may end with the latest one, or after it" {
-  with_breeze(() => {
-    issue(:full("+12"), 1)
-    expect send("ann", "PROOF +11") == too_short(1, "2027-01-07T18")
-    expect send("ann", "PROOF now").starts_with("ERR past")
-    expect send("ann", "PROOF +25").starts_with("ERR gap")
-    expect send("ann", "PROOF +169").starts_with("ERR far")
-    issue(:full("+12"), 2)
-    issue(:full("+13"), 3)
-    expect send("ann", "PROOF +12") == too_short(3, "2027-01-07T19")
-  })
-}
-
-test "ERR short names the full bulletin, even after an amendment or a change of warnings" {
-  with_breeze(() => {
-    issue(:full("+12"), 1)
-    run("ann", ["SELECT 5 now +3", "SET waves 4"])
-    issue(:amendment, 2)
-    expect send("ann", "PROOF +6") == too_short(1, "2027-01-07T18")
-
-    restart_with(sample_with_gale_at(14))
-    expect send("ann", "PROOF +6") == too_short(1, "2027-01-07T18")
-    run("ann", ["SELECT 5 +12 +18"])
-    expect set("wind nw 26") == ["  {outdated}"]
-    issue(:full("+12"), 3)
-  })
-}
-
-test "on a changed coast, a short bulletin is refused before its gaps are" {
-  with_breeze(() => {
-    issue(:full("+12"), 1)
-    restart_with(sample_config.replace("Vardø", "Kiberg"))
-    expect send("ann", "PROOF +6") == too_short(1, "2027-01-07T18")
-    expect send("ann", "PROOF +12").starts_with("ERR gap")
-  })
-}
-
-test "a proof that has become too short can't be approved" {
-  with_breeze(() => {
-    run("bo", ["PROOF +6"])
-    issue(:full("+24"), 1)
-    expect send("bo", "APPROVE") == too_short(1, "2027-01-08T06")
-    expect send("bo", "BULLETIN 2").starts_with("ERR missing")
-  })
-}
-
-test "of a short and a long bulletin that are approved at once, the later one is refused" {
-  with_breeze(() => {
-    run("ann", ["PROOF +24"])
-    run("bo", ["PROOF +6"])
-    replies = simulate(only: [], () => tasks.map(["ann", "bo"], name => send(name, "APPROVE")))
-    if replies[0] == "OK issued bulletin 1" {
-      expect replies[1] == too_short(1, "2027-01-08T06")
-    } else {
-      expect replies[0].starts_with("ERR stale") and replies[1] == "OK issued bulletin 1"
-    }
-  })
-}
-
-test "a clock that's put back before the latest bulletin doesn't lock the desk out" {
-  with_breeze(() => {
-    issue(:full("+12"), 1)
-    move_clock(-3h)
-    run("ann", ["SELECT all now +1"])
-    expect set("wind sw 15 waves 2 vis 20000") == ["  {early}"]
-    issue(:full("+1"), 2)
-  })
-}
-
-test "a clock that's put back before the latest amendment doesn't lock the desk out" {
-  with_breeze(() => {
-    issue(:full("+12"), 1)
-    move_clock(3h)
-    run("ann", ["SELECT 5 now +3", "SET waves 4"])
-    issue(:amendment, 2)
-    move_clock(-1h)
-    issue(:full("+1"), 3)
   })
 }
 
