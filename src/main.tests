@@ -1,6 +1,9 @@
 // Scenes of the server's start and of its connections. Those of its commands are in scenes/.
-import server/scenarios { wait, write_bytes }
-import ./scenes/harness { run, send, with_server }
+import io
+import server/scenarios { run_command, wait, write_bytes }
+import ./scenes/harness {
+  forecasters, issue, run, sample_config, sample_with_points, send, with_breeze, with_server,
+}
 
 with scenarios
 
@@ -55,5 +58,37 @@ test "the console lists its commands and its stretches" {
         4 Stad to Rørvik
       OK 4 stretches
       """
+  })
+}
+
+test "a second LOGIN is an unknown command, and doesn't change who approves" {
+  with_breeze(() => {
+    run("ann", ["PROOF +24"])
+    expect send("ann", "LOGIN token-of-bo-0123456789").starts_with("ERR unknown")
+    expect send("ann", "APPROVE").starts_with("ERR unproofed")
+    expect send("ann", "SHOW").starts_with("ERR unselected")
+    issue(:full("+24"), 1)
+    expect send("ann", "BULLETIN").contains("OK bulletin 1, approved by ann ")
+  })
+}
+
+test "a bad config stops the server before it listens or saves, with the reason" {
+  bad_points = "must be 2 to 101 different names"
+  (config, reason) = each(
+    (sample_with_points(points => points + [`"Stad"`]), bad_points),
+    (sample_with_points(points => points[..1]), bad_points),
+    (sample_with_points(_ => List.filled_by(102, at => "\"Point {at}\"")), bad_points),
+    (sample_config.replace("gale", "x".repeat(41)), "must be 1 to 40 bytes of printable text"),
+    (sample_config.replace(`"speed": 5`, `"speed": 0`), "speed must be at least 1"),
+    (sample_config.replace(`"direction": 30`, `"direction": 91`), "direction must be 0 to 90"),
+  )
+
+  // A scene's disk already has a folder named data.
+  scenarios.run(main, autostart: false, settings: ["FORECASTERS={forecasters}", "DATA=new"], () => {
+    scenarios.write_file("config.json", config)
+    outcome = run_command("--listen 127.0.0.1:8090 --config config.json")
+    expect outcome.exit_code == 2 and outcome.stderr.contains(reason)
+    expect outcome.stdout.is_empty()
+    expect io.list_names("new") fails io.Error { reason: :missing, .. }
   })
 }

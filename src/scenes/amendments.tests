@@ -2,8 +2,8 @@
 import tasks
 import server/scenarios { move_clock, wait }
 import ./harness {
-  body_of, early, enter_forecast, issue, one_is_due, restart_with, run, send, sign_in, small_config,
-  with_server,
+  body_of, early, enter_forecast, issue, one_is_due, periods_at_stad, restart_with, run,
+  sample_config, send, set, sign_in, small_config, with_breeze, with_server,
 }
 
 with scenarios
@@ -182,5 +182,50 @@ test "after an approval while the clock was fast, a storm in the current hour is
     for line in ["CHECK", "PROOF"] { expect send("bo", line) == "ERR {early}" }
     expect send("bo", "PROOF +24").contains("Obrestad\n    Thu 06-09: WARNING: gale.")
     run("bo", ["APPROVE", "CHECK"])
+  })
+}
+
+test "reading doesn't end proof mode, and each bulletin keeps its own text and approver" {
+  with_breeze(() => {
+    issue(:full("+24"), 1)
+    first = send("ann", "BULLETIN")
+    run("bo", ["SELECT 11 +6 +12", "SET wind nw 17"])
+    proof = send("bo", "PROOF")
+    run("bo", ["HELP", "COAST", "CHECK", "BULLETIN 1"])
+    expect send("bo", "APPROVE") == "OK issued bulletin 2"
+
+    expect send("bo", "BULLETIN 1") == first and first.contains("OK bulletin 1, approved by ann ")
+    second = send("bo", "BULLETIN")
+    expect body_of(second) == body_of(proof) and second.contains("2, AMENDING 1")
+    expect second.contains("OK bulletin 2, approved by bo ")
+
+    expect send("bo", "BULLETIN 0") == "ERR missing: there's no such bulletin"
+    for word in ["x", "-1"] {
+      expect send("bo", "BULLETIN {word}") == "ERR value: expected a bulletin's number"
+    }
+
+    expect send("bo", "BULLETIN 1 2") == "ERR usage: BULLETIN [NUMBER]"
+  })
+}
+
+test "new limits for amending and merging apply at once, and don't outdate the bulletin" {
+  with_breeze(() => {
+    issue(:full("+24"), 1)
+    run("ann", ["SELECT 11 +6 +12"])
+    expect set("wind sw 11").is_empty()
+
+    restart_with(
+      sample_config.replace(`"speed": 3`, `"speed": 2`).replace(`"speed": 5`, `"speed": 3`)
+    )
+    expect send("ann", "CHECK") == """
+        11 Stad to Ona
+          2027-01-07T12 2027-01-07T18  wind 8 -> 11 m/s
+      OK 1 stretch needs an amendment to bulletin 1
+      """
+    expect periods_at_stad(send("ann", "PROOF")) == [
+      "Thu 06-12: Wind southwest 8 m/s. Waves 2 m. Visibility good, 20 km.",
+      "Thu 12-18: Wind increasing 11 m/s.",
+      "Thu 18-Fri 06: Wind decreasing 8 m/s.",
+    ]
   })
 }

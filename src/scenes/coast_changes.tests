@@ -1,8 +1,8 @@
 // What becomes of the values of stretches that leave the coast.
 import server/scenarios { move_clock, wait }
 import ./harness {
-  body_of, enter_forecast, issue, restart_with, run, sample_config, send, set_wind, small_config,
-  with_breeze, with_server,
+  body_of, enter_forecast, issue, restart_with, run, sample_config, sample_with_points, send,
+  set_wind, small_config, with_breeze, with_server,
 }
 
 with scenarios
@@ -73,5 +73,14 @@ test "whatever fails, values are discarded exactly if the bulletin was issued" {
     is_issued = send("bo", "BULLETIN").contains("OK bulletin 1")
     expect send("bo", "PROOF +24")
       .starts_with(if is_issued { "ERR gap: stretch 4 " } else { "  COASTAL FORECAST 1" })
+  })
+}
+
+test "a coast that's listed in reverse has none of the values" {
+  with_breeze(() => {
+    restart_with(sample_with_points(points => points.reversed()))
+    expect send("ann", "PROOF +24")
+      == "ERR gap: stretch 1 Russian border to Vardø has no wind or waves or visibility at "
+        + "2027-01-07T06"
   })
 }

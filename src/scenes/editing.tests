@@ -1,7 +1,7 @@
 // Selecting stretches and hours, and setting and showing their values.
 import tasks
-import server/scenarios
-import ./harness { enter_forecast, run, send, sign_in, with_breeze, with_server }
+import server/scenarios { move_clock }
+import ./harness { body_of, enter_forecast, run, send, sign_in, with_breeze, with_server }
 
 with scenarios
 
@@ -130,6 +130,22 @@ test "a height with a sign or an exponent is refused, and any other is stored" {
     ] {
       run("ann", ["SET waves {word}"])
       expect send("ann", "SHOW").count("waves {stored} ") == 27
+    }
+  })
+}
+
+test "hours drop out of a selection as they pass, until it's all over" {
+  with_breeze(() => {
+    run("ann", ["SELECT 1 now +3"])
+    move_clock(2h)
+    expect body_of(send("ann", "SHOW")) == """
+        1 Swedish border to Jomfruland
+          2027-01-07T08 2027-01-07T09  wind 225 8 waves 2.0 vis 20000
+      """
+
+    move_clock(1h)
+    for line in ["SHOW", "SET waves 3"] {
+      expect send("ann", line) == "ERR past: those hours are over"
     }
   })
 }

@@ -23,7 +23,14 @@ pub fn sample_with_gale_at(speed: Int) -> Text {
   sample_config.replace(`"wind": 15`, "\"wind\": {speed}")
 }
 
-const forecasters = "ann:token-of-ann-0123456789,bo:token-of-bo-0123456789"
+// The sample config, with other points. `edit_points` gets each of them in its quotes.
+pub fn sample_with_points(edit_points: fn(List<Text>) -> List<Text>) -> Text {
+  listed = (sample_config.cut('[').1 else panic("the points are its first list")).cut(']').0
+  points = edit_points(listed.split(',').map(point => "{point.trim()}"))
+  sample_config.replace(listed, points.join(", "))
+}
+
+pub const forecasters = "ann:token-of-ann-0123456789,bo:token-of-bo-0123456789"
 
 // Runs `scenario` against a new server, at 06:10 on Thursday 7 January 2027. The connections "ann"
 // and "bo" are signed in.
@@ -138,6 +145,11 @@ pub fn unindented(lines: Str) -> List<Text> {
 }
 
 pub fn block_of(reply: Str) -> List<Text> { unindented(reply.split_text("\n\n").list()[1]) }
+
+pub fn periods_at_stad(reply: Str) -> List<Text> {
+  rest = reply.cut_text("\n  Stad to Ona\n").1 else panic("it has that area")
+  rest.cut_text("\n\n").0.lines().map(line => "{line.trim()}")
+}
 
 pub const one_is_due = "  1 stretch needs an amendment to bulletin 1: CHECK says why"
 pub const outdated = "outdated: the coast or the warnings have changed, so issue a full bulletin"

@@ -1,7 +1,8 @@
 // Thresholds that share a name, and so make one warning.
 import server/scenarios
 import ./harness {
-  body_of, issue, one_is_due, run, sample_config, send, set, uncovered, with_breeze,
+  body_of, issue, one_is_due, outdated, periods_at_stad, restart_with, run, sample_config, send,
+  set, uncovered, with_breeze,
 }
 
 with scenarios
@@ -10,11 +11,6 @@ with scenarios
 fn two_gales_config() -> Text {
   fog = `{ "visibility": 200 } }`
   sample_config.replace(fog, fog + `, { "name": "gale", "at": { "waves": 5 } }`)
-}
-
-fn periods_at_stad(reply: Str) -> List<Text> {
-  rest = reply.cut_text("\n  Stad to Ona\n").1 else panic("it has that area")
-  rest.cut_text("\n\n").0.lines().map(line => "{line.trim()}")
 }
 
 test "a warning that has two thresholds is named once, in the place of the first" {
@@ -59,5 +55,14 @@ test "swapping a warning's thresholds overwrites nothing, and doesn't change wha
     expect periods_at_stad(send("ann", "PROOF +24"))[1]
       == "Thu 12-Fri 06: WARNING: gale. Wind decreasing 14 m/s. Waves building 5 m."
     expect set("waves 2") == ["  OVERWRITTEN: gale, Stad to Ona, Thu 12-Fri 06."]
+  })
+}
+
+test "moving a warning's second threshold up the config outdates the bulletin" {
+  with_breeze(config: two_gales_config(), () => {
+    issue(:full("+24"), 1)
+    gale = `{ "wind": 15 } }`
+    restart_with(sample_config.replace(gale, gale + `, { "name": "gale", "at": { "waves": 5 } }`))
+    expect send("ann", "CHECK") == "ERR {outdated}"
   })
 }

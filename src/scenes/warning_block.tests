@@ -1,8 +1,8 @@
 // The block of warnings at the top of a bulletin.
 import server/scenarios { move_clock }
 import ./harness {
-  early, issue, latest_block, outdated, restart_with, run, sample_config, sample_with_gale_at, send,
-  set_wind, warnings, with_breeze,
+  block_of, body_of, early, issue, latest_block, outdated, periods_at_stad, restart_with, run,
+  sample_config, sample_with_gale_at, send, set, set_wind, warnings, with_breeze,
 }
 
 with scenarios
@@ -140,5 +140,49 @@ test "a warning that has two thresholds isn't cancelled while either is reached"
     issue(:amendment, 2)
     expect latest_block()
       == ["WARNING: gale, Stad to Ona, Thu 12-15.", "CANCELLED: gale, Stad to Ona, Thu 15-18."]
+  })
+}
+
+test "warnings in another order outdate the bulletin, until they're put back" {
+  with_breeze(() => {
+    set_wind(26, "11 +6 +12")
+    issue(:full("+24"), 1)
+
+    gale = `{ "name": "gale", "at": { "wind": 15 } },`
+    storm = `{ "name": "storm", "at": { "wind": 25 } },`
+    restart_with(sample_config.replace(gale, "").replace(storm, storm + gale))
+    for line in ["CHECK", "WARNINGS"] { expect send("ann", line) == "ERR {outdated}" }
+    proof = send("ann", "PROOF +24")
+    expect periods_at_stad(proof)[1].starts_with("Thu 12-18: WARNING: storm. WARNING: gale.")
+    expect block_of(proof) == [
+      "NEW WARNING: storm, Stad to Ona, Thu 12-18.",
+      "NEW WARNING: gale, Stad to Ona, Thu 12-18.",
+      replaces_all,
+    ]
+
+    restart_with(sample_config)
+    expect warnings() == [
+      "  WARNING: gale, Stad to Ona, Thu 12-18.",
+      "  WARNING: storm, Stad to Ona, Thu 12-18.",
+      "OK warnings at bulletin 1",
+    ]
+  })
+}
+
+test "with no warnings in the config, even the most extreme values have none" {
+  (start, rest) = sample_config.cut_text(`"warnings": [`)
+  end = rest?.cut(']').1 else panic("the sample lists its warnings")
+  with_breeze(config: start + `"warnings": []` + end, () => {
+    expect set("wind n 99 waves 40 vis 0").is_empty()
+    expect warnings() == ["OK no bulletin is in force"]
+    proof = send("ann", "PROOF +24")
+    expect block_of(proof) == ["No warnings."]
+    area = "\n  Swedish border to Russian border\n    Thu 06-Fri 06:"
+    expect body_of(proof)
+      .ends_with("{area} Wind north 99 m/s. Waves 40 m. Visibility very poor, 0 m.")
+
+    expect set("wind calm waves 0 vis 100000").is_empty()
+    expect body_of(send("ann", "PROOF +24"))
+      .ends_with("{area} Wind calm. Waves 0 m. Visibility good, 100 km.")
   })
 }
