@@ -2,34 +2,34 @@
 import json { Json }
 import ./compass
 import ./grid { Grid }
-import ./warning { Group, Warning }
+import ./warning { Threshold, Warning, holds }
 import ./weather { Conditions, Height, Speed, Visibility }
 
 // A threshold of 0 would have unchanged values need an amendment for ever.
-pub type ShiftThreshold = Int where 1 <= it <= 180
-pub type SpeedThreshold = Speed where it >= 1
-pub type HeightThreshold = Height where it > 0
+pub type ShiftLimit = Int where 1 <= it <= 180
+pub type SpeedLimit = Speed where it >= 1
+pub type HeightLimit = Height where it > 0
 
 // A change of this much, or more, needs an amendment.
-pub data Thresholds is Json {
-  direction: ShiftThreshold,
+pub data AmendmentLimits is Json {
+  direction: ShiftLimit,
   direction_from_speed: Speed,  // A shift counts if the wind is this strong before or after it.
-  speed: SpeedThreshold,
-  waves: HeightThreshold,
+  speed: SpeedLimit,
+  waves: HeightLimit,
   // Falling to one of these counts, and so does rising above it.
   visibility_steps: List<Visibility>,
 }
 
 // The warnings are grouped just once, since every hour of every stretch is compared.
 pub type Rules {
-  pub readonly thresholds: Thresholds,
-  pub readonly warnings: List<Warning>,
-  groups: List<Group>,
+  pub readonly limits: AmendmentLimits,
+  pub readonly thresholds: List<Threshold>,
+  warnings: List<Warning>,
 }
-  claim warning.are_groups_of(@groups, @warnings)
+  claim warning.are_gathered_from(@warnings, @thresholds)
 
-pub fn Rules.new(thresholds: Thresholds, warnings: [Warning]) -> Rules {
-  Rules { thresholds, warnings, groups: warning.groups(warnings) }
+pub fn Rules.new(limits: AmendmentLimits, thresholds: [Threshold]) -> Rules {
+  Rules { limits, thresholds, warnings: warning.gather(thresholds) }
 }
 
 pub type Reason =
@@ -44,8 +44,8 @@ pub type Reason =
 pub spec fn is_significant(
   issued: Conditions,
   current: Conditions,
-  limit: Thresholds,
-  warnings: [Warning],
+  limit: AmendmentLimits,
+  thresholds: [Threshold],
 ) -> Bool {
   apart = (issued.wind.direction - current.wind.direction).abs()
   (min(apart, 360 - apart) >= limit.direction
@@ -58,22 +58,22 @@ pub spec fn is_significant(
         <= step
         < max(issued.visibility, current.visibility)
     })
-    or not warning.are_same(warnings, issued, current)
+    or not warning.are_same(thresholds, issued, current)
 }
 
 // Why one hour of one stretch needs an amendment. It needs none if this is empty.
 pub fn reasons(issued: Conditions, current: Conditions, rules: Rules) -> List<Reason> {
-  claim result.is_empty() == not is_significant(issued, current, rules.thresholds, rules.warnings)
+  claim result.is_empty() == not is_significant(issued, current, rules.limits, rules.thresholds)
 
   // **Harm.** A warning is said to be lost, or gained, exactly when a reader would find it so.
   claim every name: Text {
-    had = warning.holds(name, rules.warnings, issued)
-    has = warning.holds(name, rules.warnings, current)
+    had = holds(name, rules.thresholds, issued)
+    has = holds(name, rules.thresholds, current)
     result.has(:loses(name)) == (had and not has) and result.has(:gains(name)) == (has and not had)
   }
 
   var found = warning_changes(issued, current, rules)
-  limit = rules.thresholds
+  limit = rules.limits
   (before, after) = (issued.wind, current.wind)
   shift = compass.shift(before.direction, after.direction)
   has_direction = before != weather.calm and after != weather.calm
@@ -98,22 +98,22 @@ pub fn reasons(issued: Conditions, current: Conditions, rules: Rules) -> List<Re
 }
 
 fn warning_changes(issued: Conditions, current: Conditions, rules: Rules) -> List<Reason> {
-  claim result.is_empty() == warning.are_same(rules.warnings, issued, current)
+  claim result.is_empty() == warning.are_same(rules.thresholds, issued, current)
   claim every name: Text {
-    had = warning.holds(name, rules.warnings, issued)
-    has = warning.holds(name, rules.warnings, current)
+    had = holds(name, rules.thresholds, issued)
+    has = holds(name, rules.thresholds, current)
     result.has(:loses(name)) == (had and not has) and result.has(:gains(name)) == (has and not had)
   }
 
-  prove every group in rules.groups {
-    group.applies_to(issued) == warning.holds(group.name, rules.warnings, issued)
-      and group.applies_to(current) == warning.holds(group.name, rules.warnings, current)
+  prove every warning in rules.warnings {
+    warning.applies_to(issued) == holds(warning.name, rules.thresholds, issued)
+      and warning.applies_to(current) == holds(warning.name, rules.thresholds, current)
   }
 
-  rules.groups.filter_map(group => warning_change(issued, current, group))
+  rules.warnings.filter_map(warning => warning_change(issued, current, warning))
 }
 
-fn warning_change(issued: Conditions, current: Conditions, warning: Group) -> Reason? {
+fn warning_change(issued: Conditions, current: Conditions, warning: Warning) -> Reason? {
   match (warning.applies_to(issued), warning.applies_to(current)) {
     (false, true) => :gains(warning.name)
     (true, false) => :loses(warning.name)
@@ -137,8 +137,8 @@ pub fn plan(issued: Grid, current: Grid, rules: Rules) -> Amendment {
       is_significant(
         issued.rows[stretch][hour],
         current.rows[stretch][hour],
+        rules.limits,
         rules.thresholds,
-        rules.warnings,
       )
     })
   }
@@ -154,11 +154,11 @@ pub fn plan(issued: Grid, current: Grid, rules: Rules) -> Amendment {
       not is_significant(
         result.values.rows[stretch][hour],
         current.rows[stretch][hour],
+        rules.limits,
         rules.thresholds,
-        rules.warnings,
       )
         and warning.are_same(
-          rules.warnings,
+          rules.thresholds,
           result.values.rows[stretch][hour],
           current.rows[stretch][hour],
         )
@@ -182,7 +182,7 @@ pub fn plan(issued: Grid, current: Grid, rules: Rules) -> Amendment {
 fn has_changed(issued: [Conditions], current: [Conditions], rules: Rules) -> Bool {
   require issued.size == current.size
   claim result == any hour in 0..issued.size {
-    is_significant(issued[hour], current[hour], rules.thresholds, rules.warnings)
+    is_significant(issued[hour], current[hour], rules.limits, rules.thresholds)
   }
 
   for hour in 0..issued.size {

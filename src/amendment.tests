@@ -1,6 +1,6 @@
 import ./samples { sea }
 
-const rules = Rules(samples.thresholds, samples.warnings)
+const rules = Rules(samples.limits, samples.thresholds)
 
 fn why(issued: Conditions, current: Conditions) -> List<Reason> { reasons(issued, current, rules) }
 
@@ -32,7 +32,7 @@ test "the smallest change counts if it starts or ends a warning" {
 
 test "a warning that has two thresholds is gained once, in the place of the first" {
   two_gales =
-    Rules(samples.thresholds, samples.warnings + [Warning { name: "gale", at: :waves(7) }])
+    Rules(samples.limits, samples.thresholds + [Threshold { name: "gale", at: :waves(7) }])
   expect reasons(sea(200, 14, 6.9), sea(200, each(14, 15), 7), two_gales)
     == [:gains("gale"), :gains("high seas")]
 }

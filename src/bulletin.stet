@@ -6,7 +6,7 @@ import ./layout
 import ./merge { Area }
 import ./office { Office }
 import ./phrases
-import ./warning { Group }
+import ./warning { Warning }
 
 // `block` is the lines of warnings, and `grid` has a column for each hour of `span`.
 pub fn full(number: Int, block: Str, grid: Grid, span: Span, office: Office) -> Text {
@@ -53,12 +53,12 @@ fn body(block: Str, grid: Grid, wanted: [Bool], span: Span, office: Office) -> T
 fn area_text(area: Area, span: Span, office: Office) -> Text {
   claim layout.is_paragraph(result, area, span, office)
 
-  warnings = office.warning_groups()
+  warnings = office.warnings()
   lines = List.filled_by(area.periods.size, at => period_text(area, at, span, warnings))
   "\n{office.coast.name(area.stretches)}\n" + lines.join("")
 }
 
-fn period_text(area: Area, at: Size, span: Span, warnings: [Group]) -> Text {
+fn period_text(area: Area, at: Size, span: Span, warnings: [Warning]) -> Text {
   claim layout.is_line(result, area, at, span, warnings)
 
   period = area.periods[at]

@@ -1,6 +1,6 @@
 // Makes random edits and approvals, and compares each bulletin's words with a model, which uses
 // none of the code that composes them.
-import ./amendment { Thresholds }
+import ./amendment { AmendmentLimits }
 import ./coast { Coast, Name, Stretches }
 import ./draft { Draft, Selection }
 import ./issued { Issued, Request }
@@ -8,14 +8,14 @@ import ./reader { Cell, Element, Reading }
 import ./refusal { Refusal }
 import ./samples
 import ./summary { Tolerances }
-import ./warning { Warning }
+import ./warning { Threshold }
 import ./warning_model { Mark, Model }
 import ./weather { Conditions, Entry, Height, Visibility, Wind }
 
 // ## The model
 
-fn thresholds_for(sea: Conditions, office: Office) -> List<Warning> {
-  office.warnings.filter(warning => match warning.at {
+fn thresholds_for(sea: Conditions, office: Office) -> List<Threshold> {
+  office.thresholds.filter(threshold => match threshold.at {
     :wind(speed) => not (sea.wind.speed < speed)
     :waves(height) => not (sea.waves < height)
     :visibility(metres) => not (sea.visibility > metres)
@@ -23,12 +23,12 @@ fn thresholds_for(sea: Conditions, office: Office) -> List<Warning> {
 }
 
 fn names_in(office: Office) -> List<Text> {
-  Set.of(office.warnings.map(warning => "{warning.name}")).keys()
+  Set.of(office.thresholds.map(threshold => "{threshold.name}")).keys()
 }
 
 fn warnings_for(sea: Conditions, office: Office) -> List<Text> {
   reached = thresholds_for(sea, office)
-  names_in(office).filter(name => reached.any(warning => warning.name == name))
+  names_in(office).filter(name => reached.any(threshold => threshold.name == name))
 }
 
 // The angle between two winds, by trigonometry.
@@ -146,7 +146,7 @@ fn entry_for(change: Change) -> Entry {
 
 // An office's limits are drawn from the same values, and from the distances between them.
 type Limit = wind(Choice) | waves(Choice) | visibility(Choice)
-data Settings { stretches: Choice, warnings: Limits, merge: [Choice; 3], amend: [Choice; 5] }
+data Settings { stretches: Choice, thresholds: Limits, merge: [Choice; 3], amend: [Choice; 5] }
 type Limits = List<(Alarm, Limit)> where it.size <= 4
 type Alarm = Int where 0 <= it < 4  // There are few names, so limits often share one.
 
@@ -160,7 +160,7 @@ fn numbered_coast(stretches: Size) -> Coast {
 fn Settings.office(self) -> Office {
   Office {
     coast: numbered_coast(@stretches + 1),
-    warnings: @warnings.map(((alarm, limit)) => Warning {
+    thresholds: @thresholds.map(((alarm, limit)) => Threshold {
       name: "alarm {alarm}",
       at: match limit {
         :wind(choice) => :wind(speeds[choice])
@@ -173,7 +173,7 @@ fn Settings.office(self) -> Office {
       speed: [3, 0, 1, 2, 4, 8, 12, 99][@merge[1]],
       waves: tolerated_heights[@merge[2]],
     },
-    amend_at: Thresholds {
+    amend_at: AmendmentLimits {
       direction: [45, 1, 10, 20, 30, 60, 160, 180][@amend[0]],
       direction_from_speed: speeds[@amend[1]],
       speed: [5, 1, 2, 3, 4, 11, 14, 99][@amend[2]],
@@ -349,9 +349,9 @@ fn play(office: Office, calendar: Calendar, rounds: [Round]) {
 
 const bergen = Office {
   coast: numbered_coast(4),
-  warnings: samples.warnings,
+  thresholds: samples.thresholds,
   merge_within: samples.tolerances,
-  amend_at: samples.thresholds,
+  amend_at: samples.limits,
 }
 
 test "each bulletin speaks once of just what's due, and is true of every value" (

@@ -114,26 +114,26 @@ fn reminder(state: State, office: Office, change: Entry, changed: Selection, now
   // **Harm.** If it's silent, a bulletin gives each warning that the edit reached, wherever and
   // whenever that's still forecast.
   claim if result.is_empty() {
-    every warning in office.warnings {
+    every threshold in office.thresholds {
       every stretch in changed.stretches.first..min(changed.stretches.end, office.coast.size()) {
         every hour in max(changed.span.from, now)..changed.span.until {
           entered = state.draft.entry(office.coast.key(stretch), hour)
-          if warning.is_reached_by(change) and warning.is_reached_by(entered) {
-            state.issued.warns(warning.name, office.coast, stretch, hour)
+          if threshold.is_reached_by(change) and threshold.is_reached_by(entered) {
+            state.issued.warns(threshold.name, office.coast, stretch, hour)
           }
         }
       }
     }
   }
 
-  reached = office.warning_groups().filter(group => group.is_reached_by(change))
+  reached = office.warnings().filter(warning => warning.is_reached_by(change))
 
   // Every threshold is in a group, so none that the edit reaches is missed.
   prove if reached.is_empty() {
-    every warning in office.warnings { not warning.is_reached_by(change) }
+    every threshold in office.thresholds { not threshold.is_reached_by(change) }
   }
 
-  names = reached.map(group => group.name).join(", ")
+  names = reached.map(warning => warning.name).join(", ")
   uncovered = match state.issued.first_uncovered(changed.span) {
     some(hour) if not reached.is_empty() =>
       "uncovered: no bulletin warns of {names} from {hours.text(hour)}\n"

@@ -120,9 +120,9 @@ pub fn Draft.entries(self, coast: Coast, stretch: Size, span: Span) -> List<Entr
 pub spec fn Draft.reaches(self, mark: Mark, office: Office, now: Hour) -> Bool {
   now <= mark.hour < now + 7 * 24
     and mark.stretch < office.coast.size()
-    and any warning in office.warnings {
-      warning.name == mark.name
-        and warning.is_reached_by(@entry(office.coast.key(mark.stretch), mark.hour))
+    and any threshold in office.thresholds {
+      threshold.name == mark.name
+        and threshold.is_reached_by(@entry(office.coast.key(mark.stretch), mark.hour))
     }
 }
 
@@ -133,11 +133,11 @@ pub fn Draft.chart(self, name: Str, office: Office, now: Hour) -> Chart {
     result.has(mark) == (mark.name == name and @reaches(mark, office, now))
   }
 
-  named = office.warnings.filter(warning => warning.name == name)
+  named = office.thresholds.filter(threshold => threshold.name == name)
   week = Span { from: now, until: now + hours.max_hours_ahead }
   rows = List.filled_by(office.coast.size(), stretch => {
     entries = @entries(office.coast, stretch, week)
-    entries.map(entry => named.any(warning => warning.is_reached_by(entry)))
+    entries.map(entry => named.any(threshold => threshold.is_reached_by(entry)))
   })
 
   Chart { name, from: now, rows }
@@ -148,9 +148,9 @@ pub fn Draft.is_lowered_in(self, later: Draft, selection: Selection, office: Off
   claim result or every stretch in selection.stretches.first..selection.stretches.end {
     key = office.coast.key(stretch)
     every hour in selection.span.from..selection.span.until {
-      every warning in office.warnings {
-        if warning.is_reached_by(@entry(key, hour)) {
-          warning.is_reached_by(later.entry(key, hour))
+      every threshold in office.thresholds {
+        if threshold.is_reached_by(@entry(key, hour)) {
+          threshold.is_reached_by(later.entry(key, hour))
         }
       }
     }
@@ -159,8 +159,8 @@ pub fn Draft.is_lowered_in(self, later: Draft, selection: Selection, office: Off
   for stretch in selection.stretches.first..selection.stretches.end {
     after = later.entries(office.coast, stretch, selection.span)
     for at, entry in @entries(office.coast, stretch, selection.span) {
-      if office.warnings.any(
-        warning => warning.is_reached_by(entry) and not warning.is_reached_by(after[at])
+      if office.thresholds.any(
+        threshold => threshold.is_reached_by(entry) and not threshold.is_reached_by(after[at])
       ) {
         return true
       }

@@ -13,7 +13,7 @@ import ./hours { Hour, Span }
 import ./layout
 import ./office { Office }
 import ./refusal { Refusal }
-import ./warning { Warning }
+import ./warning { Threshold }
 import ./weather { Conditions }
 
 const max_bulletins_kept = 1000
@@ -26,15 +26,22 @@ pub data Proof { request: Request, text: Text }
 pub data Bulletin { text: Text, approved_by: Text, approved_at: Moment }
 
 // The values behind the latest full bulletin and its amendments, and the settings that it had.
-pub data Baseline { number: Int, coast: Coast, warnings: List<Warning>, span: Span, values: Grid }
-  where values.rows.size == coast.points.size - 1 and values.hours == span.until - span.from
+pub data Baseline {
+  number: Int,
+  coast: Coast,
+  thresholds: List<Threshold>,
+  span: Span,
+  values: Grid,
+} where values.rows.size == coast.points.size - 1 and values.hours == span.until - span.from
+
+pub Baseline is store.Row { thresholds as "warnings" }
 
 fn Baseline.chart(self, name: Str) -> Chart {
   claim result.name == name and result.from == @span.from
   claim every mark: Mark { result.has(mark) == (mark.name == name and @gives(mark)) }
 
-  named = @warnings.filter(warning => warning.name == name)
-  rows = @values.rows.map(row => row.map(sea => named.any(warning => warning.applies_to(sea))))
+  named = @thresholds.filter(threshold => threshold.name == name)
+  rows = @values.rows.map(row => row.map(sea => named.any(threshold => threshold.applies_to(sea))))
   Chart { name, from: @span.from, rows }
 }
 
@@ -69,7 +76,7 @@ fn Issued.in_force(self, office: Office, now: Hour) -> Baseline {
   if baseline.span.until <= now { fail Refusal.unissued }
 
   // An unchanged value may reach a new threshold, and no comparison of values would notice.
-  if baseline.coast != office.coast or baseline.warnings != office.warnings {
+  if baseline.coast != office.coast or baseline.thresholds != office.thresholds {
     fail Refusal.outdated
   }
 
@@ -107,9 +114,9 @@ pub fn Issued.compare(self, draft: Draft, office: Office, now: Hour) -> Comparis
     every stretch in 0..office.coast.size() {
       every hour in now..result.baseline.span.until {
         entered = draft.entry(office.coast.key(stretch), hour)
-        every warning in office.warnings {
-          if not result.plan.is_needed[stretch] and warning.is_reached_by(entered) {
-            @warns(warning.name, office.coast, stretch, hour)
+        every threshold in office.thresholds {
+          if not result.plan.is_needed[stretch] and threshold.is_reached_by(entered) {
+            @warns(threshold.name, office.coast, stretch, hour)
           }
         }
       }
@@ -150,8 +157,8 @@ pub fn Issued.compare(self, draft: Draft, office: Office, now: Hour) -> Comparis
 // A chart for each warning, in the config's order. They're blank if no bulletin is in force.
 fn charts_of(latest: Baseline?, office: Office, now: Hour) -> List<Chart> {
   require if latest is some(baseline) { baseline.span.from == now }
-  claim every warning in office.warnings {
-    any chart in result { chart.name == warning.name }
+  claim every threshold in office.thresholds {
+    any chart in result { chart.name == threshold.name }
   }
 
   claim every chart in result {
@@ -161,7 +168,7 @@ fn charts_of(latest: Baseline?, office: Office, now: Hour) -> List<Chart> {
     }
   }
 
-  warning.names(office.warnings).map(name => latest?.chart(name) else Chart { name, from: now })
+  warning.names(office.thresholds).map(name => latest?.chart(name) else Chart { name, from: now })
 }
 
 // `number` is the latest bulletin's, or none if no bulletin is in force.
@@ -257,7 +264,7 @@ fn Issued.check_length(self, span: Span) {
 
 // The block of a bulletin that would leave `next` as the baseline.
 fn Issued.block(self, next: Baseline, office: Office, now: Hour) -> Block {
-  require next.warnings == office.warnings and next.span.from == now
+  require next.thresholds == office.thresholds and next.span.from == now
   claim @is_block_of(result, next, office, now)
 
   var replaces_all = false
@@ -305,7 +312,7 @@ fn Issued.compose(self, request: Request, draft: Draft, office: Office, now: Hou
       span = span_ahead(now, until, now)
       @check_length(span)
       values = draft.grid(office.coast, span)
-      next = Baseline { number, coast: office.coast, warnings: office.warnings, span, values }
+      next = Baseline { number, coast: office.coast, thresholds: office.thresholds, span, values }
       block = @block(next, office, now).text(office.coast, now)
       Composed { text: bulletin.full(number, block, values, span, office), baseline: next }
     }

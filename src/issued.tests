@@ -8,9 +8,9 @@ import ./weather { Entry }
 
 const bergen = Office {
   coast: Coast { points: ["A", "B"] },
-  warnings: samples.warnings,
+  thresholds: samples.thresholds,
   merge_within: samples.tolerances,
-  amend_at: samples.thresholds,
+  amend_at: samples.limits,
 }
 
 fn one_calm_hour() -> Draft {
@@ -42,7 +42,7 @@ test "a new coast or new warnings need a full bulletin" {
 
   changed = each(
     Office { ..bergen, coast: Coast { points: ["A", "C"] } },
-    Office { ..bergen, warnings: [Warning { name: "high seas", at: :waves(5) }] },
+    Office { ..bergen, thresholds: [Threshold { name: "high seas", at: :waves(5) }] },
   )
   expect issued.proof(:amendment, draft, changed, 0) fails Refusal.outdated
 }

@@ -19,19 +19,19 @@ pub spec fn Baseline.is_due(self, stretch: Int, draft: Draft, office: Office, no
   any hour in now..@span.until {
     @at(stretch, hour) is some(issued)
       and draft.at(office.coast, stretch, hour) is some(current)
-      and amendment.is_significant(issued, current, office.amend_at, office.warnings)
+      and amendment.is_significant(issued, current, office.amend_at, office.thresholds)
   }
 }
 
 spec fn Baseline.is_in_force(self, office: Office, now: Hour) -> Bool {
-  @span.from <= now < @span.until and @coast == office.coast and @warnings == office.warnings
+  @span.from <= now < @span.until and @coast == office.coast and @thresholds == office.thresholds
 }
 
 // It's for the same full bulletin as `earlier`, and leaves out just the hours that are over.
 spec fn Baseline.continues(self, earlier: Baseline, now: Hour) -> Bool {
   @number == earlier.number
     and @coast == earlier.coast
-    and @warnings == earlier.warnings
+    and @thresholds == earlier.thresholds
     and @span.from == now
     and @span.until == earlier.span.until
 }
@@ -48,11 +48,11 @@ pub spec fn Issued.warns(self, name: Str, coast: Coast, stretch: Int, hour: Hour
   @baseline() is some(stored)
     and stored.coast == coast
     and stored.at(stretch, hour) is some(told)
-    and warning.holds(name, stored.warnings, told)
+    and warning.holds(name, stored.thresholds, told)
 }
 
 spec fn Baseline.gives(self, mark: Mark) -> Bool {
-  @at(mark.stretch, mark.hour) is some(told) and warning.holds(mark.name, @warnings, told)
+  @at(mark.stretch, mark.hour) is some(told) and warning.holds(mark.name, @thresholds, told)
 }
 
 // The stretch is counted along the coast that the latest bulletin had.
@@ -120,7 +120,7 @@ spec fn Issued.leaves(
   office: Office,
   now: Hour,
 ) -> Bool {
-  next.coast == office.coast and next.warnings == office.warnings and match request {
+  next.coast == office.coast and next.thresholds == office.thresholds and match request {
     :full(until) => next.number == @last_number + 1
       and next.span.from == now
       and next.span.until == until
@@ -172,7 +172,7 @@ spec fn Baseline.has_current_warnings(self, stretch: Int, draft: Draft) -> Bool 
   every hour in @span.from..@span.until {
     @at(stretch, hour) is some(told)
       and draft.at(@coast, stretch, hour) is some(entered)
-      and warning.are_same(@warnings, told, entered)
+      and warning.are_same(@thresholds, told, entered)
   }
 }
 

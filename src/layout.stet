@@ -7,7 +7,7 @@ import ./merge { Area }
 import ./office { Office }
 import ./phrases
 import ./summary { Summary }
-import ./warning { Group, Warning, are_groups_of }
+import ./warning { Threshold, Warning, are_gathered_from }
 
 // A full bulletin tells of every stretch on the coast.
 pub spec fn is_full(
@@ -96,15 +96,15 @@ pub spec fn covers(areas: [Area], grid: Grid, wanted: [Bool], office: Office) ->
     and every area in areas {
       area.has_each_hour_once(grid)
         and merge.are_in_order(area.periods)
-        and area.hides_nothing(grid, office.warnings)
+        and area.hides_nothing(grid, office.thresholds)
     }
 }
 
 // A paragraph names the area's two ends, and has a line for each of its periods.
 pub spec fn is_paragraph(text: [u8], area: Area, span: Span, office: Office) -> Bool {
-  area.stretches.end < office.coast.points.size and any lines: List<Text>, warnings: List<Group> {
+  area.stretches.end < office.coast.points.size and any lines: List<Text>, warnings: List<Warning> {
     text == heading(area, office) + lines.join("")
-      and are_groups_of(warnings, office.warnings)
+      and are_gathered_from(warnings, office.thresholds)
       and lines.size == area.periods.size
       and every at in 0..lines.size { is_line(lines[at], area, at, span, warnings) }
   }
@@ -117,7 +117,7 @@ spec fn heading(area: Area, office: Office) -> [u8] {
 }
 
 // A line has the period's hours, its warnings, and its weather as compared with the line before.
-pub spec fn is_line(text: [u8], area: Area, at: Int, span: Span, warnings: [Group]) -> Bool {
+pub spec fn is_line(text: [u8], area: Area, at: Int, span: Span, warnings: [Warning]) -> Bool {
   period = area.periods.get(at) else return false
   before = area.periods.get(at - 1)?.summary
   text
@@ -139,24 +139,24 @@ pub proof fn no_warning_is_left_out(
   office: Office,
   stretch: Size,
   hour: Size,
-  warning: Warning,
+  threshold: Threshold,
 ) {
   require tells(text, block, grid, wanted, span, office)
   require stretch < wanted.size and wanted[stretch] and hour < grid.hours
-  require office.warnings.has(warning) and warning.applies_to(grid.rows[stretch][hour])
-  claim text.bytes.contains(phrases.notice(warning.name))
+  require office.thresholds.has(threshold) and threshold.applies_to(grid.rows[stretch][hour])
+  claim text.bytes.contains(phrases.notice(threshold.name))
 
   unfold tells(text, block, grid, wanted, span, office)
   prove every areas: List<Area>, paragraphs: List<Text> {
     if are_paragraphs(paragraphs, areas, span, office) and covers(areas, grid, wanted, office) {
-      (opening(span, block) + paragraphs.join("")).contains(phrases.notice(warning.name))
+      (opening(span, block) + paragraphs.join("")).contains(phrases.notice(threshold.name))
     }
   } by {
     prove areas.count(area => area.has(stretch)) == 1
     if areas.find_where(area => area.has(stretch)) is some(at) {
-      area_warns(areas[at], grid, office.warnings, stretch, hour, warning)
-      paragraph_warns(paragraphs[at], areas[at], span, office, warning)
-      join_contains(opening(span, block), paragraphs, at, phrases.notice(warning.name))
+      area_warns(areas[at], grid, office.thresholds, stretch, hour, threshold)
+      paragraph_warns(paragraphs[at], areas[at], span, office, threshold)
+      join_contains(opening(span, block), paragraphs, at, phrases.notice(threshold.name))
     }
   }
 }

@@ -26,36 +26,36 @@ pub proof fn tells_by(
 proof fn area_warns(
   area: Area,
   grid: Grid,
-  warnings: [Warning],
+  thresholds: [Threshold],
   stretch: Size,
   hour: Size,
-  warning: Warning,
+  threshold: Threshold,
 ) {
-  require area.has_each_hour_once(grid) and area.hides_nothing(grid, warnings)
+  require area.has_each_hour_once(grid) and area.hides_nothing(grid, thresholds)
   require area.has(stretch) and hour < grid.hours
-  require warnings.has(warning) and warning.applies_to(grid.rows[stretch][hour])
-  claim any period in area.periods { period.summary.reaches(warning) }
+  require thresholds.has(threshold) and threshold.applies_to(grid.rows[stretch][hour])
+  claim any period in area.periods { period.summary.reaches(threshold) }
 
   prove area.periods.count(period => period.has(hour)) == 1
 }
 
-proof fn paragraph_warns(text: [u8], area: Area, span: Span, office: Office, warning: Warning) {
-  require is_paragraph(text, area, span, office) and office.warnings.has(warning)
-  require any period in area.periods { period.summary.reaches(warning) }
-  claim text.contains(phrases.notice(warning.name))
+proof fn paragraph_warns(text: [u8], area: Area, span: Span, office: Office, threshold: Threshold) {
+  require is_paragraph(text, area, span, office) and office.thresholds.has(threshold)
+  require any period in area.periods { period.summary.reaches(threshold) }
+  claim text.contains(phrases.notice(threshold.name))
 
-  if area.periods.find_where(period => period.summary.reaches(warning)) is some(at) {
-    prove every lines: List<Text>, groups: List<Group> {
+  if area.periods.find_where(period => period.summary.reaches(threshold)) is some(at) {
+    prove every lines: List<Text>, warnings: List<Warning> {
       if at < lines.size
-          and are_groups_of(groups, office.warnings)
-          and is_line(lines[at], area, at, span, groups) {
-        (heading(area, office) + lines.join("")).contains(phrases.notice(warning.name))
+          and are_gathered_from(warnings, office.thresholds)
+          and is_line(lines[at], area, at, span, warnings) {
+        (heading(area, office) + lines.join("")).contains(phrases.notice(threshold.name))
       }
     } by {
-      line_warns(lines[at], area, at, span, groups, warning)
+      line_warns(lines[at], area, at, span, warnings, threshold)
 
       // What's in one line is in the paragraph.
-      join_contains(heading(area, office), lines, at, phrases.notice(warning.name))
+      join_contains(heading(area, office), lines, at, phrases.notice(threshold.name))
     }
   }
 }
@@ -65,21 +65,27 @@ proof fn line_warns(
   area: Area,
   at: Int,
   span: Span,
-  groups: [Group],
-  warning: Warning,
+  warnings: [Warning],
+  threshold: Threshold,
 ) {
-  require is_line(text, area, at, span, groups)
-  require any group in groups { group.name == warning.name and group.thresholds.has(warning) }
-  require area.periods[at].summary.reaches(warning)
-  claim text.contains(phrases.notice(warning.name))
+  require is_line(text, area, at, span, warnings)
+  require any warning in warnings {
+    warning.name == threshold.name and warning.thresholds.has(threshold)
+  }
 
-  words_warn(area.periods[at].summary, groups, warning)
+  require area.periods[at].summary.reaches(threshold)
+  claim text.contains(phrases.notice(threshold.name))
+
+  words_warn(area.periods[at].summary, warnings, threshold)
 }
 
-proof fn words_warn(summary: Summary, warnings: [Group], warning: Warning) {
-  require any group in warnings { group.name == warning.name and group.thresholds.has(warning) }
-  require summary.reaches(warning)
-  claim phrases.warning_words(summary, warnings).contains(phrases.notice(warning.name))
+proof fn words_warn(summary: Summary, warnings: [Warning], threshold: Threshold) {
+  require any warning in warnings {
+    warning.name == threshold.name and warning.thresholds.has(threshold)
+  }
+
+  require summary.reaches(threshold)
+  claim phrases.warning_words(summary, warnings).contains(phrases.notice(threshold.name))
 }
 
 proof fn join_contains(start: [u8], parts: [Text], at: Int, words: [u8]) {

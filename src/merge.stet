@@ -5,7 +5,7 @@
 import ./coast { Stretches }
 import ./grid { Grid }
 import ./summary { Summary, Tolerances }
-import ./warning { Warning }
+import ./warning { Threshold }
 import ./weather { Conditions }
 
 // `first` and `end` are columns of the grid, and the one at `end` isn't in the period.
@@ -13,9 +13,9 @@ pub data Period { first: Size, end: Size, summary: Summary }
 
 pub data Area { stretches: Stretches, periods: List<Period> }
 
-pub data Rules { tolerances: Tolerances, warnings: List<Warning> }
+pub data Rules { tolerances: Tolerances, thresholds: List<Threshold> }
 
-fn Rules.allow(self, summary: Summary) -> Bool { summary.is_uniform(@tolerances, @warnings) }
+fn Rules.allow(self, summary: Summary) -> Bool { summary.is_uniform(@tolerances, @thresholds) }
 
 pub spec fn Area.has(self, stretch: Int) -> Bool { @stretches.first <= stretch < @stretches.end }
 pub spec fn Period.has(self, hour: Int) -> Bool { @first <= hour < @end }
@@ -30,12 +30,12 @@ pub spec fn are_in_order(periods: [Period]) -> Bool {
 }
 
 // Each value is within its period's ranges, and has exactly its period's warnings.
-pub spec fn Area.hides_nothing(self, grid: Grid, warnings: [Warning]) -> Bool {
+pub spec fn Area.hides_nothing(self, grid: Grid, thresholds: [Threshold]) -> Bool {
   @stretches.end <= grid.rows.size and every period in @periods {
     period.first < period.end <= grid.hours and every stretch in @stretches.first..@stretches.end {
       every hour in period.first..period.end {
-        period.summary.includes(grid.rows[stretch][hour]) and every warning in warnings {
-          period.summary.reaches(warning) == warning.applies_to(grid.rows[stretch][hour])
+        period.summary.includes(grid.rows[stretch][hour]) and every threshold in thresholds {
+          period.summary.reaches(threshold) == threshold.applies_to(grid.rows[stretch][hour])
         }
       }
     }
@@ -54,7 +54,7 @@ pub fn areas(grid: Grid, wanted: [Bool], rules: Rules) -> List<Area> {
   claim every area in result { area.has_each_hour_once(grid) and are_in_order(area.periods) }
 
   // **Warnings.** Merging never hides a value that reaches a threshold.
-  claim every area in result { area.hides_nothing(grid, rules.warnings) }
+  claim every area in result { area.hides_nothing(grid, rules.thresholds) }
 
   var found = List<Area>(), next = 0
   while next < wanted.size {
@@ -80,7 +80,7 @@ fn area_from(first: Size, grid: Grid, wanted: [Bool], rules: Rules) -> Area {
   claim result.stretches.first == first and result.stretches.end <= wanted.size
   claim every stretch in first..result.stretches.end { wanted[stretch] }
   claim result.has_each_hour_once(grid) and are_in_order(result.periods)
-  claim result.hides_nothing(grid, rules.warnings)
+  claim result.hides_nothing(grid, rules.thresholds)
 
   var hourly = grid.rows[first].map(conditions => Summary.of(conditions)), end = first + 1
   while end < wanted.size and wanted[end] {

@@ -1,6 +1,6 @@
 import ./samples { sea }
 
-const rules = Rules { tolerances: samples.tolerances, warnings: samples.warnings }
+const rules = Rules { tolerances: samples.tolerances, thresholds: samples.thresholds }
 
 // Merges a grid of wind speeds. Each area is given as its stretches, and then its periods' hours.
 fn layout(speeds: List<List<weather.Speed>>, left_out: [Int] = []) -> Text {

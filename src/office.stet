@@ -1,22 +1,24 @@
 // What the forecast office supplies, in the file that --config names.
 import json { Json }
-import ./amendment { Thresholds }
+import ./amendment { AmendmentLimits }
 import ./coast { Coast }
 import ./merge
 import ./summary { Tolerances }
-import ./warning { Group, Warning }
+import ./warning { Threshold, Warning }
 
-pub data Office is Json {
+pub data Office {
   coast: Coast,
-  warnings: List<Warning>,
+  thresholds: List<Threshold>,
   merge_within: Tolerances,
-  amend_at: Thresholds,
+  amend_at: AmendmentLimits,
 }
 
-pub fn Office.warning_groups(self) -> List<Group> { warning.groups(@warnings) }
+pub Office is Json { thresholds as "warnings" }
+
+pub fn Office.warnings(self) -> List<Warning> { warning.gather(@thresholds) }
 
 pub fn Office.merge_rules(self) -> merge.Rules {
-  merge.Rules { tolerances: @merge_within, warnings: @warnings }
+  merge.Rules { tolerances: @merge_within, thresholds: @thresholds }
 }
 
-pub fn Office.amendment_rules(self) -> amendment.Rules { amendment.Rules(@amend_at, @warnings) }
+pub fn Office.amendment_rules(self) -> amendment.Rules { amendment.Rules(@amend_at, @thresholds) }

@@ -1,7 +1,7 @@
 // Puts a period's conditions into stock phrases.
 import ./compass { Arc, Direction }
 import ./summary { Range, Summary }
-import ./warning { Group }
+import ./warning { Warning }
 import ./weather { Height, Speed, Visibility, VisibilityClass }
 
 // A trend is named exactly when it holds between every earlier value and every later one. If the
@@ -55,24 +55,20 @@ fn turn(before: Arc, after: Arc) -> Trend {
 }
 
 // Warnings come first, and are repeated for as long as they hold.
-pub fn describe(before: Summary?, summary: Summary, warnings: [Group]) -> Text {
+pub fn describe(before: Summary?, summary: Summary, warnings: [Warning]) -> Text {
   claim result == warning_words(summary, warnings) + weather_words(before, summary)
 
   var text = ""
   for warning in warnings {
-    if summary.reaches_any(warning.thresholds) { text.add("WARNING: {warning.name}. ") }
+    if summary.has_warning(warning) { text.add("WARNING: {warning.name}. ") }
   }
 
   text + weather_words(before, summary)
 }
 
 // Each warning that the period reaches, and no other.
-pub spec fn warning_words(summary: Summary, warnings: [Group]) -> [u8] {
-  warnings.flat_map(warning => if summary.reaches_any(warning.thresholds) {
-    notice(warning.name)
-  } else {
-    ""
-  })
+pub spec fn warning_words(summary: Summary, warnings: [Warning]) -> [u8] {
+  warnings.flat_map(warning => if summary.has_warning(warning) { notice(warning.name) } else { "" })
 }
 
 pub spec fn notice(name: [u8]) -> [u8] { "WARNING: " + name + ". " }

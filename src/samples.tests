@@ -1,13 +1,13 @@
 // Values that several modules' tests use.
-import ./amendment { Thresholds }
+import ./amendment { AmendmentLimits }
 import ./compass { Direction }
 import ./summary { Tolerances }
-import ./warning { Warning }
+import ./warning { Threshold }
 import ./weather { Conditions, Height, Speed, Visibility, Wind }
 
 pub const tolerances = Tolerances { direction: 30, speed: 3, waves: 0.5 }
 
-pub const thresholds = Thresholds {
+pub const limits = AmendmentLimits {
   direction: 45,
   direction_from_speed: 6,
   speed: 5,
@@ -15,11 +15,11 @@ pub const thresholds = Thresholds {
   visibility_steps: [1000, 4000],
 }
 
-pub const warnings: List<Warning> = [
-  Warning { name: "gale", at: :wind(15) },
-  Warning { name: "storm", at: :wind(25) },
-  Warning { name: "high seas", at: :waves(7) },
-  Warning { name: "dense fog", at: :visibility(200) },
+pub const thresholds: List<Threshold> = [
+  Threshold { name: "gale", at: :wind(15) },
+  Threshold { name: "storm", at: :wind(25) },
+  Threshold { name: "high seas", at: :waves(7) },
+  Threshold { name: "dense fog", at: :visibility(200) },
 ]
 
 pub fn sea(

@@ -1,7 +1,7 @@
 // The range of some conditions, and the rule for when they match well enough to be merged.
 import json { Json }
 import ./compass { Arc }
-import ./warning { Warning }
+import ./warning { Threshold, Warning }
 import ./weather { Conditions, Height, Speed, Visibility, Wind }
 
 // Both ends are included.
@@ -54,22 +54,22 @@ pub fn Summary.join(self, other: Summary) -> Summary {
   }
 }
 
-// Whether the worst of the values reaches the warning's threshold.
-pub fn Summary.reaches(self, warning: Warning) -> Bool {
-  match warning.at {
+// Whether the worst of the values reaches the threshold.
+pub fn Summary.reaches(self, threshold: Threshold) -> Bool {
+  match threshold.at {
     :wind(speed) => @speed.high >= speed
     :waves(height) => @waves.high >= height
     :visibility(metres) => @visibility.low <= metres
   }
 }
 
-pub fn Summary.reaches_any(self, warnings: [Warning]) -> Bool {
-  warnings.any(warning => @reaches(warning))
+pub fn Summary.has_warning(self, warning: Warning) -> Bool {
+  warning.thresholds.any(threshold => @reaches(threshold))
 }
 
-// Whether some of the values reach the warning's threshold, and others don't.
-fn Summary.straddles(self, warning: Warning) -> Bool {
-  match warning.at {
+// Whether some of the values reach the threshold, and others don't.
+fn Summary.straddles(self, threshold: Threshold) -> Bool {
+  match threshold.at {
     :wind(speed) => @speed.low < speed <= @speed.high
     :waves(height) => @waves.low < height <= @waves.high
     :visibility(metres) => @visibility.low <= metres < @visibility.high
@@ -83,11 +83,11 @@ pub type DirectionTolerance = Int where 0 <= it <= 90
 pub data Tolerances is Json { direction: DirectionTolerance, speed: Speed, waves: Height }
 
 // Whether the values are alike enough to be described together.
-pub fn Summary.is_uniform(self, tolerances: Tolerances, warnings: [Warning]) -> Bool {
+pub fn Summary.is_uniform(self, tolerances: Tolerances, thresholds: [Threshold]) -> Bool {
   // The values of a uniform summary all have the same warnings, which are the summary's own.
   claim every conditions: Conditions {
     if result and @includes(conditions) {
-      every warning in warnings { @reaches(warning) == warning.applies_to(conditions) }
+      every threshold in thresholds { @reaches(threshold) == threshold.applies_to(conditions) }
     }
   }
 
@@ -96,10 +96,10 @@ pub fn Summary.is_uniform(self, tolerances: Tolerances, warnings: [Warning]) -> 
     and (@speed.low == 0) == (@speed.high == 0)  // A calm has no direction to match a wind's.
     and @waves.high - @waves.low <= tolerances.waves
     and weather.class_of(@visibility.low) == weather.class_of(@visibility.high)
-    and not warnings.any(warning => @straddles(warning))
+    and not thresholds.any(threshold => @straddles(threshold))
 }
 
 // Equal conditions always match, whatever the office supplies.
-pub proof fn equals_match(conditions: Conditions, tolerances: Tolerances, warnings: [Warning]) {
-  claim Summary.of(conditions).join(Summary.of(conditions)).is_uniform(tolerances, warnings)
+pub proof fn equals_match(conditions: Conditions, tolerances: Tolerances, thresholds: [Threshold]) {
+  claim Summary.of(conditions).join(Summary.of(conditions)).is_uniform(tolerances, thresholds)
 }

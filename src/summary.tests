@@ -1,7 +1,7 @@
 import ./samples { sea }
 
 fn is_match(a: Conditions, b: Conditions) -> Bool {
-  Summary.of(a).join(Summary.of(b)).is_uniform(samples.tolerances, samples.warnings)
+  Summary.of(a).join(Summary.of(b)).is_uniform(samples.tolerances, samples.thresholds)
 }
 
 test "values match up to the tolerances" {

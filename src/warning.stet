@@ -3,12 +3,13 @@ import json { Json }
 import ./coast { Name }
 import ./weather { Conditions, Entry, Height, Speed, Visibility }
 
-pub type Threshold = wind(Speed) | waves(Height) | visibility(Visibility)
+pub type Level = wind(Speed) | waves(Height) | visibility(Visibility)
 
-pub data Warning is Json { name: Name, at: Threshold }
+// One item of the config's list of warnings. `name` is that of the warning which it sets off.
+pub data Threshold is Json { name: Name, at: Level }
 
 // A value that equals the threshold reaches it. Visibility reaches it by falling.
-pub fn Warning.applies_to(self, conditions: Conditions) -> Bool {
+pub fn Threshold.applies_to(self, conditions: Conditions) -> Bool {
   match @at {
     :wind(speed) => conditions.wind.speed >= speed
     :waves(height) => conditions.waves >= height
@@ -17,7 +18,7 @@ pub fn Warning.applies_to(self, conditions: Conditions) -> Bool {
 }
 
 // The same, for values that may lack an element. One that's missing reaches nothing.
-pub fn Warning.is_reached_by(self, entry: Entry) -> Bool {
+pub fn Threshold.is_reached_by(self, entry: Entry) -> Bool {
   claim every sea: Conditions {
     shares_element = match @at {
       :wind(_) => entry.wind == sea.wind
@@ -36,74 +37,78 @@ pub fn Warning.is_reached_by(self, entry: Entry) -> Bool {
 }
 
 // The conditions reach one of the thresholds that have this name.
-pub spec fn holds(name: Str, warnings: [Warning], conditions: Conditions) -> Bool {
-  any warning in warnings { warning.name == name and warning.applies_to(conditions) }
+pub spec fn holds(name: Str, thresholds: [Threshold], conditions: Conditions) -> Bool {
+  any threshold in thresholds { threshold.name == name and threshold.applies_to(conditions) }
 }
 
 // The same warnings hold in both, though perhaps by different thresholds.
-pub spec fn are_same(warnings: [Warning], a: Conditions, b: Conditions) -> Bool {
-  every warning in warnings {
-    holds(warning.name, warnings, a) == holds(warning.name, warnings, b)
+pub spec fn are_same(thresholds: [Threshold], a: Conditions, b: Conditions) -> Bool {
+  every threshold in thresholds {
+    holds(threshold.name, thresholds, a) == holds(threshold.name, thresholds, b)
   }
 }
 
-spec fn first_place(name: Str, warnings: [Warning]) -> Int {
-  warnings.find_where(warning => warning.name == name) else warnings.size
+spec fn first_place(name: Str, thresholds: [Threshold]) -> Int {
+  thresholds.find_where(threshold => threshold.name == name) else thresholds.size
 }
 
 // The names in order, each once. A reader can't tell apart two thresholds that share a name.
-pub fn names(warnings: [Warning]) -> List<Text> {
-  claim every warning in warnings { result.has(warning.name) }
+pub fn names(thresholds: [Threshold]) -> List<Text> {
+  claim every threshold in thresholds { result.has(threshold.name) }
   claim every at in 1..result.size {
-    first_place(result[at - 1], warnings) < first_place(result[at], warnings)
+    first_place(result[at - 1], thresholds) < first_place(result[at], thresholds)
   }
 
   var found = List<Text>()
-  for place, warning in warnings {
-    invariant every name in found { first_place(name, warnings) < place }
+  for place, threshold in thresholds {
+    invariant every name in found { first_place(name, thresholds) < place }
 
-    found.push_unique(warning.name)
+    found.push_unique(threshold.name)
   }
 
   found
 }
 
-// The thresholds that share a name, which make one warning.
-pub data Group { name: Text, thresholds: List<Warning> }
+// What a bulletin warns of, such as a gale. It holds wherever any of its thresholds is reached.
+pub data Warning { name: Text, thresholds: List<Threshold> }
 
-pub fn Group.applies_to(self, conditions: Conditions) -> Bool {
-  @thresholds.any(warning => warning.applies_to(conditions))
+pub fn Warning.applies_to(self, conditions: Conditions) -> Bool {
+  @thresholds.any(threshold => threshold.applies_to(conditions))
 }
 
-pub fn Group.is_reached_by(self, entry: Entry) -> Bool {
-  @thresholds.any(warning => warning.is_reached_by(entry))
+pub fn Warning.is_reached_by(self, entry: Entry) -> Bool {
+  @thresholds.any(threshold => threshold.is_reached_by(entry))
 }
 
-// Each name has one group, which has just the thresholds of that name, and the place of the first.
-pub spec fn are_groups_of(found: [Group], warnings: [Warning]) -> Bool {
+// Each name has one warning, which has just the thresholds of that name, and the place of the
+// first.
+pub spec fn are_gathered_from(found: [Warning], thresholds: [Threshold]) -> Bool {
   (every at in 1..found.size {
-    first_place(found[at - 1].name, warnings) < first_place(found[at].name, warnings)
+    first_place(found[at - 1].name, thresholds) < first_place(found[at].name, thresholds)
   })
-    and (every warning in warnings {
-      any group in found { group.name == warning.name }
+    and (every threshold in thresholds {
+      any warning in found { warning.name == threshold.name }
     })
-    and every group in found {
-      every warning: Warning {
-        group.thresholds.has(warning) == (warnings.has(warning) and warning.name == group.name)
+    and every warning in found {
+      every threshold: Threshold {
+        warning.thresholds.has(threshold)
+          == (thresholds.has(threshold) and threshold.name == warning.name)
       }
     }
 }
 
-pub fn groups(warnings: [Warning]) -> List<Group> {
-  claim are_groups_of(result, warnings)
+pub fn gather(thresholds: [Threshold]) -> List<Warning> {
+  claim are_gathered_from(result, thresholds)
 
-  names(warnings)
-    .map(name => Group { name, thresholds: warnings.filter(warning => warning.name == name) })
+  names(thresholds).map(name => Warning {
+    name,
+    thresholds: thresholds.filter(threshold => threshold.name == name),
+  })
 }
 
 test "an element that isn't given reaches no threshold" {
-  at = each(Threshold.wind(0), :waves(0), :visibility(100_000))
-  expect not Warning { name: "always", at }.is_reached_by(Entry {})
+  at = each(Level.wind(0), :waves(0), :visibility(100_000))
+  expect not Threshold { name: "always", at }.is_reached_by(Entry {})
 }
 
 test "a threshold is reached at its own value, and not just short of it" {
@@ -113,11 +118,11 @@ test "a threshold is reached at its own value, and not just short of it" {
     visibility: 1000,
   }
 
-  for at in [Threshold.wind(15), :waves(7), :visibility(1000)] {
-    expect Warning { name: "reached", at }.applies_to(conditions)
+  for at in [Level.wind(15), :waves(7), :visibility(1000)] {
+    expect Threshold { name: "reached", at }.applies_to(conditions)
   }
 
-  for at in [Threshold.wind(16), :waves(7.1), :visibility(999)] {
-    expect not Warning { name: "not reached", at }.applies_to(conditions)
+  for at in [Level.wind(16), :waves(7.1), :visibility(999)] {
+    expect not Threshold { name: "not reached", at }.applies_to(conditions)
   }
 }
