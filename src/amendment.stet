@@ -1,36 +1,9 @@
 // Compares the working values with those that were issued, to decide which stretches to amend.
-import json { Json }
 import ./compass
 import ./grid { Grid }
+import ./office { AmendmentLimits, Office }
 import ./warning { Threshold, Warning, holds }
 import ./weather { Conditions, Height, Speed, Visibility }
-
-// A threshold of 0 would have unchanged values need an amendment for ever.
-pub type ShiftLimit = Int where 1 <= it <= 180
-pub type SpeedLimit = Speed where it >= 1
-pub type HeightLimit = Height where it > 0
-
-// A change of this much, or more, needs an amendment.
-pub data AmendmentLimits is Json {
-  direction: ShiftLimit,
-  direction_from_speed: Speed,  // A shift counts if the wind is this strong before or after it.
-  speed: SpeedLimit,
-  waves: HeightLimit,
-  // Falling to one of these counts, and so does rising above it.
-  visibility_steps: List<Visibility>,
-}
-
-// The warnings are grouped just once, since every hour of every stretch is compared.
-pub type Rules {
-  pub readonly limits: AmendmentLimits,
-  pub readonly thresholds: List<Threshold>,
-  warnings: List<Warning>,
-}
-  claim warning.are_gathered_from(@warnings, @thresholds)
-
-pub fn Rules.new(limits: AmendmentLimits, thresholds: [Threshold]) -> Rules {
-  Rules { limits, thresholds, warnings: warning.gather(thresholds) }
-}
 
 pub type Reason =
   | gains(warning: Text)
@@ -62,18 +35,18 @@ pub spec fn is_significant(
 }
 
 // Why one hour of one stretch needs an amendment. It needs none if this is empty.
-pub fn reasons(issued: Conditions, current: Conditions, rules: Rules) -> List<Reason> {
-  claim result.is_empty() == not is_significant(issued, current, rules.limits, rules.thresholds)
+pub fn reasons(issued: Conditions, current: Conditions, office: Office) -> List<Reason> {
+  claim result.is_empty() == not is_significant(issued, current, office.amend_at, office.thresholds)
 
   // **Harm.** A warning is said to be lost, or gained, exactly when a reader would find it so.
   claim every name: Text {
-    had = holds(name, rules.thresholds, issued)
-    has = holds(name, rules.thresholds, current)
+    had = holds(name, office.thresholds, issued)
+    has = holds(name, office.thresholds, current)
     result.has(:loses(name)) == (had and not has) and result.has(:gains(name)) == (has and not had)
   }
 
-  var found = warning_changes(issued, current, rules)
-  limit = rules.limits
+  var found = warning_changes(issued, current, office)
+  limit = office.amend_at
   (before, after) = (issued.wind, current.wind)
   shift = compass.shift(before.direction, after.direction)
   has_direction = before != weather.calm and after != weather.calm
@@ -97,20 +70,20 @@ pub fn reasons(issued: Conditions, current: Conditions, rules: Rules) -> List<Re
   found
 }
 
-fn warning_changes(issued: Conditions, current: Conditions, rules: Rules) -> List<Reason> {
-  claim result.is_empty() == warning.are_same(rules.thresholds, issued, current)
+fn warning_changes(issued: Conditions, current: Conditions, office: Office) -> List<Reason> {
+  claim result.is_empty() == warning.are_same(office.thresholds, issued, current)
   claim every name: Text {
-    had = holds(name, rules.thresholds, issued)
-    has = holds(name, rules.thresholds, current)
+    had = holds(name, office.thresholds, issued)
+    has = holds(name, office.thresholds, current)
     result.has(:loses(name)) == (had and not has) and result.has(:gains(name)) == (has and not had)
   }
 
-  prove every warning in rules.warnings {
-    warning.applies_to(issued) == holds(warning.name, rules.thresholds, issued)
-      and warning.applies_to(current) == holds(warning.name, rules.thresholds, current)
+  prove every warning in office.warnings {
+    warning.applies_to(issued) == holds(warning.name, office.thresholds, issued)
+      and warning.applies_to(current) == holds(warning.name, office.thresholds, current)
   }
 
-  rules.warnings.filter_map(warning => warning_change(issued, current, warning))
+  office.warnings.filter_map(warning => warning_change(issued, current, warning))
 }
 
 fn warning_change(issued: Conditions, current: Conditions, warning: Warning) -> Reason? {
@@ -126,7 +99,7 @@ pub data Amendment { is_needed: List<Bool>, values: Grid }
 
 // A stretch that isn't amended keeps its issued values, so later edits are still measured from
 // what was last published for it.
-pub fn plan(issued: Grid, current: Grid, rules: Rules) -> Amendment {
+pub fn plan(issued: Grid, current: Grid, office: Office) -> Amendment {
   require issued.rows.size == current.rows.size and issued.hours == current.hours
   claim result.is_needed.size == result.values.rows.size == issued.rows.size
     and result.values.hours == issued.hours
@@ -137,8 +110,8 @@ pub fn plan(issued: Grid, current: Grid, rules: Rules) -> Amendment {
       is_significant(
         issued.rows[stretch][hour],
         current.rows[stretch][hour],
-        rules.limits,
-        rules.thresholds,
+        office.amend_at,
+        office.thresholds,
       )
     })
   }
@@ -154,11 +127,11 @@ pub fn plan(issued: Grid, current: Grid, rules: Rules) -> Amendment {
       not is_significant(
         result.values.rows[stretch][hour],
         current.rows[stretch][hour],
-        rules.limits,
-        rules.thresholds,
+        office.amend_at,
+        office.thresholds,
       )
         and warning.are_same(
-          rules.thresholds,
+          office.thresholds,
           result.values.rows[stretch][hour],
           current.rows[stretch][hour],
         )
@@ -168,7 +141,7 @@ pub fn plan(issued: Grid, current: Grid, rules: Rules) -> Amendment {
   count = issued.rows.size
   is_needed = List.filled_by(
     count,
-    stretch => has_changed(issued.rows[stretch], current.rows[stretch], rules),
+    stretch => has_changed(issued.rows[stretch], current.rows[stretch], office),
   )
   rows = List.filled_by(count, stretch => if is_needed[stretch] {
     current.rows[stretch]
@@ -179,14 +152,14 @@ pub fn plan(issued: Grid, current: Grid, rules: Rules) -> Amendment {
   Amendment { is_needed, values: Grid { hours: issued.hours, rows } }
 }
 
-fn has_changed(issued: [Conditions], current: [Conditions], rules: Rules) -> Bool {
+fn has_changed(issued: [Conditions], current: [Conditions], office: Office) -> Bool {
   require issued.size == current.size
   claim result == any hour in 0..issued.size {
-    is_significant(issued[hour], current[hour], rules.limits, rules.thresholds)
+    is_significant(issued[hour], current[hour], office.amend_at, office.thresholds)
   }
 
   for hour in 0..issued.size {
-    if not reasons(issued[hour], current[hour], rules).is_empty() { return true }
+    if not reasons(issued[hour], current[hour], office).is_empty() { return true }
   }
 
   false

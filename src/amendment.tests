@@ -1,8 +1,7 @@
-import ./samples { sea }
+import ./office { Config }
+import ./samples { bergen, sea }
 
-const rules = Rules(samples.limits, samples.thresholds)
-
-fn why(issued: Conditions, current: Conditions) -> List<Reason> { reasons(issued, current, rules) }
+fn why(issued: Conditions, current: Conditions) -> List<Reason> { reasons(issued, current, bergen) }
 
 test "a change counts from its threshold on, in either direction" {
   expect why(sea(200, 9, 2), sea(244, 13, 3.4)) == []
@@ -31,8 +30,8 @@ test "the smallest change counts if it starts or ends a warning" {
 }
 
 test "a warning that has two thresholds is gained once, in the place of the first" {
-  two_gales =
-    Rules(samples.limits, samples.thresholds + [Threshold { name: "gale", at: :waves(7) }])
+  thresholds = samples.thresholds + [Threshold { name: "gale", at: :waves(7) }]
+  two_gales = Office(Config { ..samples.config, thresholds })
   expect reasons(sea(200, 14, 6.9), sea(200, each(14, 15), 7), two_gales)
     == [:gains("gale"), :gains("high seas")]
 }
@@ -40,7 +39,7 @@ test "a warning that has two thresholds is gained once, in the place of the firs
 test "only the stretches that need it take their new values" {
   issued = Grid { hours: 2, rows: [[sea(200, 5), sea(200, 5)], [sea(200, 5), sea(200, 5)]] }
   current = Grid { hours: 2, rows: [[sea(200, 9), sea(200, 9)], [sea(200, 6), sea(200, 10)]] }
-  expect plan(issued, current, rules) == Amendment {
+  expect plan(issued, current, bergen) == Amendment {
     is_needed: [false, true],
     values: Grid { hours: 2, rows: [issued.rows[0], current.rows[1]] },
   }

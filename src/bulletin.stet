@@ -53,8 +53,7 @@ fn body(block: Str, grid: Grid, wanted: [Bool], span: Span, office: Office) -> T
 fn area_text(area: Area, span: Span, office: Office) -> Text {
   claim layout.is_paragraph(result, area, span, office)
 
-  warnings = office.warnings()
-  lines = List.filled_by(area.periods.size, at => period_text(area, at, span, warnings))
+  lines = List.filled_by(area.periods.size, at => period_text(area, at, span, office.warnings))
   "\n{office.coast.name(area.stretches)}\n" + lines.join("")
 }
 

@@ -1,9 +1,9 @@
 // Makes random edits and approvals, and compares each bulletin's words with a model, which uses
 // none of the code that composes them.
-import ./amendment { AmendmentLimits }
 import ./coast { Coast, Name, Stretches }
 import ./draft { Draft, Selection }
 import ./issued { Issued, Request }
+import ./office { AmendmentLimits, Config }
 import ./reader { Cell, Element, Reading }
 import ./refusal { Refusal }
 import ./samples
@@ -157,8 +157,8 @@ fn numbered_coast(stretches: Size) -> Coast {
   Coast { points: List.filled_by(stretches + 1, point => Name("{point}")) }
 }
 
-fn Settings.office(self) -> Office {
-  Office {
+fn Settings.config(self) -> Config {
+  Config {
     coast: numbered_coast(@stretches + 1),
     thresholds: @thresholds.map(((alarm, limit)) => Threshold {
       name: "alarm {alarm}",
@@ -347,12 +347,7 @@ fn play(office: Office, calendar: Calendar, rounds: [Round]) {
   }
 }
 
-const bergen = Office {
-  coast: numbered_coast(4),
-  thresholds: samples.thresholds,
-  merge_within: samples.tolerances,
-  amend_at: samples.limits,
-}
+const bergen = Office(Config { ..samples.config, coast: numbered_coast(4) })
 
 test "each bulletin speaks once of just what's due, and is true of every value" (
   calendar: Calendar,
@@ -366,7 +361,7 @@ test "each bulletin is true under any coast, warnings, tolerances and thresholds
   calendar: Calendar,
   rounds: List<Round>,
 ) {
-  play(settings.office(), calendar, rounds)
+  play(Office(settings.config()), calendar, rounds)
 }
 
 test "a whole week reads truly, whatever hour it begins at" {

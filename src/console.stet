@@ -126,9 +126,9 @@ fn reminder(state: State, office: Office, change: Entry, changed: Selection, now
     }
   }
 
-  reached = office.warnings().filter(warning => warning.is_reached_by(change))
+  reached = office.warnings.filter(warning => warning.is_reached_by(change))
 
-  // Every threshold is in a group, so none that the edit reaches is missed.
+  // Every threshold belongs to a warning, so none that the edit reaches is missed.
   prove if reached.is_empty() {
     every threshold in office.thresholds { not threshold.is_reached_by(change) }
   }

@@ -6,6 +6,7 @@ import ./grid { Grid }
 import ./hours { Hour, Span }
 import ./office { Office }
 import ./refusal { Refusal }
+import ./warning { Warning }
 import ./weather { Conditions, Entry }
 
 pub data Selection { stretches: Stretches, span: Span }
@@ -127,20 +128,19 @@ pub spec fn Draft.reaches(self, mark: Mark, office: Office, now: Hour) -> Bool {
 }
 
 // Where the values for the week ahead reach a warning, whatever other elements are missing.
-pub fn Draft.chart(self, name: Str, office: Office, now: Hour) -> Chart {
-  claim result.name == name and result.from == now
+pub fn Draft.chart(self, warning: Warning, office: Office, now: Hour) -> Chart {
+  proved require warning.is_gathered_from(office.thresholds)
+  claim result.name == warning.name and result.from == now
   claim every mark: Mark {
-    result.has(mark) == (mark.name == name and @reaches(mark, office, now))
+    result.has(mark) == (mark.name == warning.name and @reaches(mark, office, now))
   }
 
-  named = office.thresholds.filter(threshold => threshold.name == name)
   week = Span { from: now, until: now + hours.max_hours_ahead }
   rows = List.filled_by(office.coast.size(), stretch => {
-    entries = @entries(office.coast, stretch, week)
-    entries.map(entry => named.any(threshold => threshold.is_reached_by(entry)))
+    @entries(office.coast, stretch, week).map(entry => warning.is_reached_by(entry))
   })
 
-  Chart { name, from: now, rows }
+  Chart { name: warning.name, from: now, rows }
 }
 
 // Whether any of the selection's values reaches a threshold here, but not in `later`.

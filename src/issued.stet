@@ -13,7 +13,7 @@ import ./hours { Hour, Span }
 import ./layout
 import ./office { Office }
 import ./refusal { Refusal }
-import ./warning { Threshold }
+import ./warning { Threshold, Warning }
 import ./weather { Conditions }
 
 const max_bulletins_kept = 1000
@@ -36,13 +36,15 @@ pub data Baseline {
 
 pub Baseline is store.Row { thresholds as "warnings" }
 
-fn Baseline.chart(self, name: Str) -> Chart {
-  claim result.name == name and result.from == @span.from
-  claim every mark: Mark { result.has(mark) == (mark.name == name and @gives(mark)) }
+fn Baseline.chart(self, warning: Warning) -> Chart {
+  proved require warning.is_gathered_from(@thresholds)
+  claim result.name == warning.name and result.from == @span.from
+  claim every mark: Mark {
+    result.has(mark) == (mark.name == warning.name and @gives(mark))
+  }
 
-  named = @thresholds.filter(threshold => threshold.name == name)
-  rows = @values.rows.map(row => row.map(sea => named.any(threshold => threshold.applies_to(sea))))
-  Chart { name, from: @span.from, rows }
+  rows = @values.rows.map(row => row.map(sea => warning.applies_to(sea)))
+  Chart { name: warning.name, from: @span.from, rows }
 }
 
 // Every change copies the fields that aren't tables, so the one baseline has a table to itself.
@@ -150,25 +152,23 @@ pub fn Issued.compare(self, draft: Draft, office: Office, now: Hour) -> Comparis
 
   baseline = @in_force(office, now)
   current = draft.grid(office.coast, baseline.span)
-  plan = amendment.plan(baseline.values, current, office.amendment_rules())
+  plan = amendment.plan(baseline.values, current, office)
   Comparison { baseline, current, plan }
 }
 
-// A chart for each warning, in the config's order. They're blank if no bulletin is in force.
-fn charts_of(latest: Baseline?, office: Office, now: Hour) -> List<Chart> {
-  require if latest is some(baseline) { baseline.span.from == now }
-  claim every threshold in office.thresholds {
-    any chart in result { chart.name == threshold.name }
+// The chart is blank if no bulletin is in force.
+fn chart_of(warning: Warning, latest: Baseline?, now: Hour) -> Chart {
+  proved require if latest is some(baseline) {
+    baseline.span.from == now and warning.is_gathered_from(baseline.thresholds)
   }
 
-  claim every chart in result {
-    chart.from == now and every mark: Mark {
-      chart.has(mark)
-        == (mark.name == chart.name and latest is some(baseline) and baseline.gives(mark))
-    }
+  claim result.name == warning.name and result.from == now
+  claim every mark: Mark {
+    result.has(mark)
+      == (mark.name == warning.name and latest is some(baseline) and baseline.gives(mark))
   }
 
-  warning.names(office.thresholds).map(name => latest?.chart(name) else Chart { name, from: now })
+  latest?.chart(warning) else Chart { name: warning.name, from: now }
 }
 
 // `number` is the latest bulletin's, or none if no bulletin is in force.
@@ -193,31 +193,42 @@ pub fn Issued.overview(self, draft: Draft, office: Office, now: Hour) -> Overvie
   }
 
   latest = some(@in_force(office, now)) catch :unissued { none }
-  charts = charts_of(latest, office, now)
+  charts = office.warnings.map(warning => charts_of(warning, latest, draft, office, now))
 
   // Each chart has just what's in force of its warning. The proof is unsteady without this step.
-  prove every chart in charts {
+  prove every pair in charts {
     every mark: Mark {
-      chart.has(mark) == (mark.name == chart.name and @has_in_force(mark, now))
+      pair.issued.has(mark) == (mark.name == pair.issued.name and @has_in_force(mark, now))
     }
   }
 
   Overview {
-    in_force: charts.flat_map(chart => chart.outlines()),
-    unissued: charts.flat_map(chart => unissued(chart, draft, office)),
+    in_force: charts.flat_map(pair => pair.issued.outlines()),
+    unissued: charts.flat_map(pair => pair.unissued.patches()),
     number: latest.map(_ => @last_number),
   }
 }
 
-fn unissued(in_force: Chart, draft: Draft, office: Office) -> List<Patch> {
+// Where one warning is in force, and where else the working values reach it.
+data Charts { issued: Chart, unissued: Chart }
+
+fn charts_of(
+  warning: Warning,
+  latest: Baseline?,
+  draft: Draft,
+  office: Office,
+  now: Hour,
+) -> Charts {
   claim every mark: Mark {
-    (any patch in result { patch.has(mark) })
-      == (mark.name == in_force.name
-        and draft.reaches(mark, office, in_force.from)
-        and not in_force.has(mark))
+    result.unissued.has(mark)
+      == (mark.name == warning.name
+        and draft.reaches(mark, office, now)
+        and not result.issued.has(mark))
   }
 
-  draft.chart(in_force.name, office, in_force.from).without(in_force).patches()
+  issued = chart_of(warning, latest, now)
+  unissued = draft.chart(warning, office, now).without(issued)
+  Charts { issued, unissued }
 }
 
 // The unissued warnings that an edit from `before` to `after` takes away.
@@ -234,23 +245,10 @@ pub fn Issued.overwritten(
   }
 
   latest = some(@in_force(office, now)) catch _ { none }
-  charts_of(latest, office, now).flat_map(chart => taken_away(chart, before, after, office))
-}
-
-fn taken_away(in_force: Chart, before: Draft, after: Draft, office: Office) -> List<Patch> {
-  claim every mark: Mark {
-    (any patch in result { patch.has(mark) })
-      == (mark.name == in_force.name
-        and before.reaches(mark, office, in_force.from)
-        and not after.reaches(mark, office, in_force.from)
-        and not in_force.has(mark))
-  }
-
-  Chart { name, from, .. } = in_force
-  before.chart(name, office, from)
-    .without(after.chart(name, office, from))
-    .without(in_force)
-    .patches()
+  office.warnings.flat_map(warning => {
+    unissued = charts_of(warning, latest, before, office, now).unissued
+    unissued.without(after.chart(warning, office, now)).patches()
+  })
 }
 
 // A full bulletin replaces the latest one, so it has to reach as far, even if the settings have
@@ -273,8 +271,11 @@ fn Issued.block(self, next: Baseline, office: Office, now: Hour) -> Block {
     none
   }
 
-  changes =
-    charts_of(latest, office, now).map(before => Change { before, after: next.chart(before.name) })
+  changes = office.warnings.map(warning => Change {
+    before: chart_of(warning, latest, now),
+    after: next.chart(warning),
+  })
+
   prove every change in changes {
     every mark: Mark {
       if change.loses(mark) {

@@ -2,16 +2,10 @@ import server/saved_state
 import ./coast { Coast, Stretches }
 import ./draft { Selection }
 import ./hours { Span }
-import ./samples
+import ./office { Config }
+import ./samples { bergen }
 import ./state { State }
 import ./weather { Entry }
-
-const bergen = Office {
-  coast: Coast { points: ["A", "B"] },
-  thresholds: samples.thresholds,
-  merge_within: samples.tolerances,
-  amend_at: samples.limits,
-}
 
 fn one_calm_hour() -> Draft {
   selection = Selection {
@@ -41,10 +35,10 @@ test "a new coast or new warnings need a full bulletin" {
   _ = issue_full(edit issued, draft)
 
   changed = each(
-    Office { ..bergen, coast: Coast { points: ["A", "C"] } },
-    Office { ..bergen, thresholds: [Threshold { name: "high seas", at: :waves(5) }] },
+    Config { ..samples.config, coast: Coast { points: ["A", "C"] } },
+    Config { ..samples.config, thresholds: [Threshold { name: "high seas", at: :waves(5) }] },
   )
-  expect issued.proof(:amendment, draft, changed, 0) fails Refusal.outdated
+  expect issued.proof(:amendment, draft, Office(changed), 0) fails Refusal.outdated
 }
 
 // ## The rules for every change. No command breaks them, so these tests do.

@@ -7,7 +7,7 @@ import ./merge { Area }
 import ./office { Office }
 import ./phrases
 import ./summary { Summary }
-import ./warning { Threshold, Warning, are_gathered_from }
+import ./warning { Threshold, Warning }
 
 // A full bulletin tells of every stretch on the coast.
 pub spec fn is_full(
@@ -102,11 +102,10 @@ pub spec fn covers(areas: [Area], grid: Grid, wanted: [Bool], office: Office) ->
 
 // A paragraph names the area's two ends, and has a line for each of its periods.
 pub spec fn is_paragraph(text: [u8], area: Area, span: Span, office: Office) -> Bool {
-  area.stretches.end < office.coast.points.size and any lines: List<Text>, warnings: List<Warning> {
+  area.stretches.end < office.coast.points.size and any lines: List<Text> {
     text == heading(area, office) + lines.join("")
-      and are_gathered_from(warnings, office.thresholds)
       and lines.size == area.periods.size
-      and every at in 0..lines.size { is_line(lines[at], area, at, span, warnings) }
+      and every at in 0..lines.size { is_line(lines[at], area, at, span, office.warnings) }
   }
 }
 

@@ -45,14 +45,12 @@ proof fn paragraph_warns(text: [u8], area: Area, span: Span, office: Office, thr
   claim text.contains(phrases.notice(threshold.name))
 
   if area.periods.find_where(period => period.summary.reaches(threshold)) is some(at) {
-    prove every lines: List<Text>, warnings: List<Warning> {
-      if at < lines.size
-          and are_gathered_from(warnings, office.thresholds)
-          and is_line(lines[at], area, at, span, warnings) {
+    prove every lines: List<Text> {
+      if at < lines.size and is_line(lines[at], area, at, span, office.warnings) {
         (heading(area, office) + lines.join("")).contains(phrases.notice(threshold.name))
       }
     } by {
-      line_warns(lines[at], area, at, span, warnings, threshold)
+      line_warns(lines[at], area, at, span, office.warnings, threshold)
 
       // What's in one line is in the paragraph.
       join_contains(heading(area, office), lines, at, phrases.notice(threshold.name))

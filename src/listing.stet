@@ -38,13 +38,12 @@ pub fn overwritten(patches: [Patch], coast: Coast, now: Hour) -> Text {
 
 pub fn reasons(comparison: Comparison, office: Office) -> Text {
   Comparison { baseline, current, plan } = comparison
-  rules = office.amendment_rules()
   var text = ""
   for stretch, is_needed in plan.is_needed {
     if not is_needed { continue }
     hourly = List.filled_by(current.hours, hour => {
       found =
-        amendment.reasons(baseline.values.rows[stretch][hour], current.rows[stretch][hour], rules)
+        amendment.reasons(baseline.values.rows[stretch][hour], current.rows[stretch][hour], office)
       found.map(reason => reason_text(reason)).join(", ")
     })
 

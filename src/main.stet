@@ -10,7 +10,7 @@ import tasks
 import server/config { Tokens }
 import server/listener
 import server/saved_state
-import ./office { Office }
+import ./office { Config, Office }
 import ./state { database }
 import ./talk
 
@@ -22,7 +22,7 @@ data Options is cli.Cli {
 fn main() {
   system.private_file_modes()  // so that this machine's other users can't read what it saves
   options = cli.read<Options>("composer")
-  office = settings.json_file<Office>(options.config.path())
+  office = Office(settings.json_file<Config>(options.config.path()))
   tokens = config.tokens_from_env("FORECASTERS")
   with saved_state.Store = database.open() {
     database.upkeep().run(() => serve(options.listen, office, tokens))

@@ -4,13 +4,13 @@ import ./weather { Conditions }
 fn around(a: Conditions, b: Conditions) -> Summary { Summary.of(a).join(Summary.of(b)) }
 
 fn change(before: Conditions, after: Conditions) -> Text {
-  describe(Summary.of(before), Summary.of(after), warning.gather(samples.thresholds))
+  describe(Summary.of(before), Summary.of(after), samples.bergen.warnings)
 }
 
 test "a first period gives every element, with its range" {
   expect describe(none, around(sea(10, 8, 2, 1500), sea(340, 10, 2.5, 4000)), [])
     == "Wind north-northwest to north 8 to 10 m/s. Waves 2 to 2.5 m. Visibility poor, 1.5 to 4 km."
-  expect describe(none, Summary.of(sea(0, 0, 0, 100)), warning.gather(samples.thresholds))
+  expect describe(none, Summary.of(sea(0, 0, 0, 100)), samples.bergen.warnings)
     == "WARNING: dense fog. Wind calm. Waves 0 m. Visibility very poor, 100 m."
 }
 

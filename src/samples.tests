@@ -1,13 +1,14 @@
 // Values that several modules' tests use.
-import ./amendment { AmendmentLimits }
+import ./coast { Coast }
 import ./compass { Direction }
+import ./office { AmendmentLimits, Config, Office }
 import ./summary { Tolerances }
 import ./warning { Threshold }
 import ./weather { Conditions, Height, Speed, Visibility, Wind }
 
 pub const tolerances = Tolerances { direction: 30, speed: 3, waves: 0.5 }
 
-pub const limits = AmendmentLimits {
+const limits = AmendmentLimits {
   direction: 45,
   direction_from_speed: 6,
   speed: 5,
@@ -21,6 +22,15 @@ pub const thresholds: List<Threshold> = [
   Threshold { name: "high seas", at: :waves(7) },
   Threshold { name: "dense fog", at: :visibility(200) },
 ]
+
+pub const config = Config {
+  coast: Coast { points: ["A", "B"] },
+  thresholds,
+  merge_within: tolerances,
+  amend_at: limits,
+}
+
+pub const bergen = Office(config)
 
 pub fn sea(
   direction: Direction,

@@ -53,7 +53,7 @@ spec fn first_place(name: Str, thresholds: [Threshold]) -> Int {
 }
 
 // The names in order, each once. A reader can't tell apart two thresholds that share a name.
-pub fn names(thresholds: [Threshold]) -> List<Text> {
+fn names(thresholds: [Threshold]) -> List<Text> {
   claim every threshold in thresholds { result.has(threshold.name) }
   claim every at in 1..result.size {
     first_place(result[at - 1], thresholds) < first_place(result[at], thresholds)
@@ -80,21 +80,22 @@ pub fn Warning.is_reached_by(self, entry: Entry) -> Bool {
   @thresholds.any(threshold => threshold.is_reached_by(entry))
 }
 
-// Each name has one warning, which has just the thresholds of that name, and the place of the
-// first.
-pub spec fn are_gathered_from(found: [Warning], thresholds: [Threshold]) -> Bool {
-  (every at in 1..found.size {
-    first_place(found[at - 1].name, thresholds) < first_place(found[at].name, thresholds)
+// It has just the thresholds of its name.
+pub spec fn Warning.is_gathered_from(self, thresholds: [Threshold]) -> Bool {
+  every threshold: Threshold {
+    @thresholds.has(threshold) == (thresholds.has(threshold) and threshold.name == @name)
+  }
+}
+
+// Each name has one warning, in the place of its first threshold.
+pub spec fn are_gathered_from(warnings: [Warning], thresholds: [Threshold]) -> Bool {
+  (every at in 1..warnings.size {
+    first_place(warnings[at - 1].name, thresholds) < first_place(warnings[at].name, thresholds)
   })
     and (every threshold in thresholds {
-      any warning in found { warning.name == threshold.name }
+      any warning in warnings { warning.name == threshold.name }
     })
-    and every warning in found {
-      every threshold: Threshold {
-        warning.thresholds.has(threshold)
-          == (thresholds.has(threshold) and threshold.name == warning.name)
-      }
-    }
+    and every warning in warnings { warning.is_gathered_from(thresholds) }
 }
 
 pub fn gather(thresholds: [Threshold]) -> List<Warning> {

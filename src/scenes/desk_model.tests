@@ -1,7 +1,7 @@
 // Plays random steps at the console, and compares its replies with a model of what has been issued.
 import json
 import server/scenarios
-import ../office { Office }
+import ../office { Config }
 import ../warning_model { Mark, Model }
 import ./harness {
   Kind, early, issue, latest_block, outdated, restart_with, run, sample_config, sample_with_gale_at,
@@ -94,7 +94,7 @@ fn Desk.enter(edit self, stretch: Int, hours: [Int], wind: Wind?, sea: Sea?) {
 }
 
 fn Desk.model(self) -> Model {
-  sample = json.try_decode<Office>(sample_config) else panic("the sample is valid")
+  sample = json.try_decode<Config>(sample_config) else panic("the sample is valid")
   Model {
     names: ["gale", "storm", "high seas"],
     points: sample.coast.points.map(point => "{point}"),
