@@ -2,6 +2,7 @@
 import time
 import server/rules
 import server/saved_state
+import ./chart { Mark }
 import ./coast { Coast }
 import ./draft { Draft, Selection }
 import ./hours { Hour }
@@ -119,7 +120,7 @@ fn reminder(state: State, office: Office, change: Entry, changed: Selection, now
         every hour in max(changed.span.from, now)..changed.span.until {
           entered = state.draft.entry(office.coast.key(stretch), hour)
           if threshold.is_reached_by(change) and threshold.is_reached_by(entered) {
-            state.issued.warns(threshold.name, office.coast, stretch, hour)
+            state.issued.warns(Mark { name: threshold.name, stretch, hour }, office.coast)
           }
         }
       }

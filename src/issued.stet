@@ -3,6 +3,7 @@ part issued_terms
 
 import server/store
 import ./amendment { Amendment }
+import ./baseline { Baseline, Latest }
 import ./block { Block, Change }
 import ./bulletin
 import ./chart { Chart, Mark, Outline, Patch }
@@ -25,28 +26,6 @@ pub data Proof { request: Request, text: Text }
 
 pub data Bulletin { text: Text, approved_by: Text, approved_at: Moment }
 
-// The values behind the latest full bulletin and its amendments, and the settings that it had.
-pub data Baseline {
-  number: Int,
-  coast: Coast,
-  thresholds: List<Threshold>,
-  span: Span,
-  values: Grid,
-} where values.rows.size == coast.points.size - 1 and values.hours == span.until - span.from
-
-pub Baseline is store.Row { thresholds as "warnings" }
-
-fn Baseline.chart(self, warning: Warning) -> Chart {
-  proved require warning.is_gathered_from(@thresholds)
-  claim result.name == warning.name and result.from == @span.from
-  claim every mark: Mark {
-    result.has(mark) == (mark.name == warning.name and @gives(mark))
-  }
-
-  rows = @values.rows.map(row => row.map(sea => warning.applies_to(sea)))
-  Chart { name: warning.name, from: @span.from, rows }
-}
-
 // Every change copies the fields that aren't tables, so the one baseline has a table to itself.
 const baseline_key = 0
 
@@ -61,36 +40,31 @@ pub Issued is store.Tables
 
 pub fn Issued.new() -> Issued { Issued {} }
 
-// Returns what's left of the baseline, since hours that are over aren't amended.
-fn Issued.in_force(self, office: Office, now: Hour) -> Baseline {
-  claim succeeds == (@baseline() is some(stored) and stored.is_in_force(office, now))
-  claim if succeeds and @baseline() is some(stored) {
-    result.continues(stored, now)
-      and every stretch in 0..office.coast.size() { result.has_values_of(stretch, stored) }
+pub fn Issued.latest(self, office: Office, now: Hour) -> Latest {
+  claim (result is :comparable(_))
+    == (@baseline() is some(stored) and stored.is_comparable(office, now))
+  claim if result is :comparable(rest) and @baseline() is some(stored) {
+    rest.continues(stored, now)
+      and every stretch in 0..office.coast.size() { rest.has_values_of(stretch, stored) }
   }
 
-  claim (fails Refusal.outdated or fails Refusal.early) == @is_incomparable(office, now)
-  claim if succeeds {
-    every mark: Mark { result.gives(mark) == @has_in_force(mark, now) }
+  claim (result is :outdated | :early) == @is_incomparable(office, now)
+  claim if result is :comparable(rest) {
+    every mark: Mark { rest.gives(mark) == @has_in_force(mark, now) }
   }
 
-  baseline = @baselines.get(baseline_key) else fail Refusal.unissued
-  if baseline.span.until <= now { fail Refusal.unissued }
+  stored = @baselines.get(baseline_key) else return :absent
+  if stored.span.until <= now { return :absent }
 
   // An unchanged value may reach a new threshold, and no comparison of values would notice.
-  if baseline.coast != office.coast or baseline.thresholds != office.thresholds {
-    fail Refusal.outdated
-  }
+  if stored.coast != office.coast or stored.thresholds != office.thresholds { return :outdated }
 
-  // The clock has been put back, and there's nothing to compare the first hours with.
-  if now < baseline.span.from { fail Refusal.early }
+  // There's nothing to compare the first hours with.
+  if now < stored.span.from { return :early }
 
-  span = Span { from: now, until: baseline.span.until }
-  Baseline {
-    ..baseline,
-    span,
-    values: baseline.values.without_first_hours(now - baseline.span.from),
-  }
+  span = Span { from: now, until: stored.span.until }
+  values = stored.values.without_first_hours(now - stored.span.from)
+  :comparable(Baseline { ..stored, span, values })
 }
 
 // Returns the first of the span's hours that no bulletin has reached, if there is one.
@@ -118,7 +92,7 @@ pub fn Issued.compare(self, draft: Draft, office: Office, now: Hour) -> Comparis
         entered = draft.entry(office.coast.key(stretch), hour)
         every threshold in office.thresholds {
           if not result.plan.is_needed[stretch] and threshold.is_reached_by(entered) {
-            @warns(threshold.name, office.coast, stretch, hour)
+            @warns(Mark { name: threshold.name, stretch, hour }, office.coast)
           }
         }
       }
@@ -150,29 +124,20 @@ pub fn Issued.compare(self, draft: Draft, office: Office, now: Hour) -> Comparis
       }
   }
 
-  baseline = @in_force(office, now)
+  baseline = match @latest(office, now) {
+    :comparable(rest) => rest
+    :absent => fail Refusal.unissued
+    :outdated => fail Refusal.outdated
+    :early => fail Refusal.early
+  }
+
   current = draft.grid(office.coast, baseline.span)
   plan = amendment.plan(baseline.values, current, office)
   Comparison { baseline, current, plan }
 }
 
-// The chart is blank if no bulletin is in force.
-fn chart_of(warning: Warning, latest: Baseline?, now: Hour) -> Chart {
-  proved require if latest is some(baseline) {
-    baseline.span.from == now and warning.is_gathered_from(baseline.thresholds)
-  }
-
-  claim result.name == warning.name and result.from == now
-  claim every mark: Mark {
-    result.has(mark)
-      == (mark.name == warning.name and latest is some(baseline) and baseline.gives(mark))
-  }
-
-  latest?.chart(warning) else Chart { name: warning.name, from: now }
-}
-
 // `number` is the latest bulletin's, or none if no bulletin is in force.
-pub data Overview { in_force: List<Outline>, unissued: List<Patch>, number: Int? }
+pub data Overview { issued: List<Outline>, unissued: List<Patch>, number: Int? }
 
 pub fn Issued.overview(self, draft: Draft, office: Office, now: Hour) -> Overview {
   claim fails == @is_incomparable(office, now)
@@ -181,7 +146,7 @@ pub fn Issued.overview(self, draft: Draft, office: Office, now: Hour) -> Overvie
   // unissued.
   claim every mark: Mark {
     if succeeds and @has_in_force(mark, now) {
-      any outline in result.in_force { outline.has(mark) }
+      any outline in result.issued { outline.has(mark) }
     }
   }
 
@@ -192,7 +157,14 @@ pub fn Issued.overview(self, draft: Draft, office: Office, now: Hour) -> Overvie
     }
   }
 
-  latest = some(@in_force(office, now)) catch :unissued { none }
+  // A bulletin that can't be compared with may still have warnings, which an empty list would deny.
+  latest = @latest(office, now)
+  match latest {
+    :outdated => fail Refusal.outdated
+    :early => fail Refusal.early
+    :absent | :comparable(_) => {}
+  }
+
   charts = office.warnings.map(warning => charts_of(warning, latest, draft, office, now))
 
   // Each chart has just what's in force of its warning. The proof is unsteady without this step.
@@ -203,22 +175,17 @@ pub fn Issued.overview(self, draft: Draft, office: Office, now: Hour) -> Overvie
   }
 
   Overview {
-    in_force: charts.flat_map(pair => pair.issued.outlines()),
+    issued: charts.flat_map(pair => pair.issued.outlines()),
     unissued: charts.flat_map(pair => pair.unissued.patches()),
-    number: latest.map(_ => @last_number),
+    number: if latest is :absent { none } else { @last_number },
   }
 }
 
 // Where one warning is in force, and where else the working values reach it.
 data Charts { issued: Chart, unissued: Chart }
 
-fn charts_of(
-  warning: Warning,
-  latest: Baseline?,
-  draft: Draft,
-  office: Office,
-  now: Hour,
-) -> Charts {
+fn charts_of(warning: Warning, latest: Latest, draft: Draft, office: Office, now: Hour) -> Charts {
+  proved require warning.is_gathered_from(office.thresholds) and latest.can_chart(warning, now)
   claim every mark: Mark {
     result.unissued.has(mark)
       == (mark.name == warning.name
@@ -226,7 +193,7 @@ fn charts_of(
         and not result.issued.has(mark))
   }
 
-  issued = chart_of(warning, latest, now)
+  issued = latest.chart(warning, now)
   unissued = draft.chart(warning, office, now).without(issued)
   Charts { issued, unissued }
 }
@@ -244,7 +211,9 @@ pub fn Issued.overwritten(
       == (@is_unissued(mark, before, office, now) and not after.reaches(mark, office, now))
   }
 
-  latest = some(@in_force(office, now)) catch _ { none }
+  // An edit isn't refused for a bulletin that can't be compared with. None of its warnings then
+  // counts as in force, so the forecaster hears of all that the edit takes away.
+  latest = @latest(office, now)
   office.warnings.flat_map(warning => {
     unissued = charts_of(warning, latest, before, office, now).unissued
     unissued.without(after.chart(warning, office, now)).patches()
@@ -265,14 +234,12 @@ fn Issued.block(self, next: Baseline, office: Office, now: Hour) -> Block {
   require next.thresholds == office.thresholds and next.span.from == now
   claim @is_block_of(result, next, office, now)
 
-  var replaces_all = false
-  latest = some(@in_force(office, now)) catch refusal {
-    replaces_all = refusal is :outdated | :early
-    none
-  }
-
+  // A new bulletin is the way out when the latest can't be compared with, so it isn't refused. It
+  // can't tell what's lost, so it replaces every warning instead.
+  latest = @latest(office, now)
+  replaces_all = latest is :outdated | :early
   changes = office.warnings.map(warning => Change {
-    before: chart_of(warning, latest, now),
+    before: latest.chart(warning, now),
     after: next.chart(warning),
   })
 

@@ -1,58 +1,16 @@
 // The terms that issued.stet's claims use. None of this runs.
 part of issued
 
-// What was last issued for a stretch and an hour, if anything.
-pub spec fn Baseline.at(self, stretch: Int, hour: Int) -> Conditions? {
-  (try @values.rows.get(stretch)).get(hour - @span.from)
-}
-
-spec fn Baseline.has_working_values(self, stretch: Int, draft: Draft) -> Bool {
-  every hour in @span.from..@span.until { @at(stretch, hour) == draft.at(@coast, stretch, hour) }
-}
-
-spec fn Baseline.has_values_of(self, stretch: Int, earlier: Baseline) -> Bool {
-  every hour in @span.from..@span.until { @at(stretch, hour) == earlier.at(stretch, hour) }
-}
-
-// Rule 4: in an hour that's still to come, the stretch has moved from what was last issued for it.
-pub spec fn Baseline.is_due(self, stretch: Int, draft: Draft, office: Office, now: Hour) -> Bool {
-  any hour in now..@span.until {
-    @at(stretch, hour) is some(issued)
-      and draft.at(office.coast, stretch, hour) is some(current)
-      and amendment.is_significant(issued, current, office.amend_at, office.thresholds)
-  }
-}
-
-spec fn Baseline.is_in_force(self, office: Office, now: Hour) -> Bool {
-  @span.from <= now < @span.until and @coast == office.coast and @thresholds == office.thresholds
-}
-
-// It's for the same full bulletin as `earlier`, and leaves out just the hours that are over.
-spec fn Baseline.continues(self, earlier: Baseline, now: Hour) -> Bool {
-  @number == earlier.number
-    and @coast == earlier.coast
-    and @thresholds == earlier.thresholds
-    and @span.from == now
-    and @span.until == earlier.span.until
-}
-
 pub spec fn Issued.baseline(self) -> Baseline? { @baselines.row(baseline_key) }
 
 spec fn Issued.covers(self, hour: Hour) -> Bool {
   @baseline() is some(stored) and stored.span.from <= hour < stored.span.until
 }
 
-// What was last issued for this stretch and hour has the warning.
-pub spec fn Issued.warns(self, name: Str, coast: Coast, stretch: Int, hour: Hour) -> Bool {
+// What was last issued gives the mark, and was for this coast.
+pub spec fn Issued.warns(self, mark: Mark, coast: Coast) -> Bool {
   opaque
-  @baseline() is some(stored)
-    and stored.coast == coast
-    and stored.at(stretch, hour) is some(told)
-    and warning.holds(name, stored.thresholds, told)
-}
-
-spec fn Baseline.gives(self, mark: Mark) -> Bool {
-  @at(mark.stretch, mark.hour) is some(told) and warning.holds(mark.name, @thresholds, told)
+  @baseline() is some(stored) and stored.coast == coast and stored.gives(mark)
 }
 
 // The stretch is counted along the coast that the latest bulletin had.
@@ -62,7 +20,7 @@ spec fn Issued.has_in_force(self, mark: Mark, now: Hour) -> Bool {
 
 // The latest bulletin hasn't ended, but it had other settings or begins after the current hour.
 spec fn Issued.is_incomparable(self, office: Office, now: Hour) -> Bool {
-  @baseline() is some(stored) and now < stored.span.until and not stored.is_in_force(office, now)
+  @baseline() is some(stored) and now < stored.span.until and not stored.is_comparable(office, now)
 }
 
 // The values reach the mark, and it isn't in force. Nothing is, if old and new can't be compared.
@@ -89,7 +47,7 @@ spec fn Issued.is_block_of(self, block: Block, next: Baseline, office: Office, n
 
 spec fn Issued.can_compare(self, draft: Draft, office: Office, now: Hour) -> Bool {
   @baseline() is some(stored)
-    and stored.is_in_force(office, now)
+    and stored.is_comparable(office, now)
     and draft.is_complete(office.coast, now, stored.span.until)
 }
 
@@ -165,20 +123,6 @@ spec fn Issued.is_text_of(
         office,
       )
     }
-  }
-}
-
-spec fn Baseline.has_current_warnings(self, stretch: Int, draft: Draft) -> Bool {
-  every hour in @span.from..@span.until {
-    @at(stretch, hour) is some(told)
-      and draft.at(@coast, stretch, hour) is some(entered)
-      and warning.are_same(@thresholds, told, entered)
-  }
-}
-
-spec fn Baseline.is_up_to_date(self, draft: Draft, office: Office, now: Hour) -> Bool {
-  every stretch in 0..office.coast.size() {
-    not @is_due(stretch, draft, office, now) and @has_current_warnings(stretch, draft)
   }
 }
 

@@ -26,7 +26,7 @@ pub fn values(draft: Draft, coast: Coast, selection: Selection) -> Text {
 }
 
 pub fn warnings(overview: Overview, coast: Coast, now: Hour) -> Text {
-  overview.in_force.map(outline => outline.line("WARNING", coast, now)).join("")
+  overview.issued.map(outline => outline.line("WARNING", coast, now)).join("")
     + overview.unissued.map(patch => patch.line("UNISSUED", coast, now)).join("")
 }
 
