@@ -12,6 +12,7 @@ import ./office { Office }
 import ./protocol
 import ./refusal { Refusal }
 import ./state { State, database }
+import ./warning_lines
 import ./weather { Entry }
 
 // `body` is any number of whole lines, and `status` is what follows the OK.
@@ -165,7 +166,7 @@ fn verdict(comparison: Comparison) -> Text {
 
 fn list_warnings(office: Office, now: Hour) -> Reply {
   state = database.state()
-  overview = state.issued.overview(state.draft, office, now)
+  overview = warning_lines.overview(state.issued, state.draft, office, now)
   status = match overview.number {
     some(number) => "warnings at bulletin {number}"
     none => "no bulletin is in force"

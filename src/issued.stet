@@ -14,7 +14,7 @@ import ./hours { Hour, Span }
 import ./layout
 import ./office { Office }
 import ./refusal { Refusal }
-import ./warning { Threshold, Warning }
+import ./warning_lines
 import ./weather { Conditions }
 
 const max_bulletins_kept = 1000
@@ -136,90 +136,6 @@ pub fn Issued.compare(self, draft: Draft, office: Office, now: Hour) -> Comparis
   Comparison { baseline, current, plan }
 }
 
-// `number` is the latest bulletin's, or none if no bulletin is in force.
-pub data Overview { issued: List<Outline>, unissued: List<Patch>, number: Int? }
-
-pub fn Issued.overview(self, draft: Draft, office: Office, now: Hour) -> Overview {
-  claim fails == @is_incomparable(office, now)
-
-  // **Overview.** It takes in all that's in force, and exactly the rest of what's entered is
-  // unissued.
-  claim every mark: Mark {
-    if succeeds and @has_in_force(mark, now) {
-      any outline in result.issued { outline.has(mark) }
-    }
-  }
-
-  claim every mark: Mark {
-    if succeeds {
-      (any patch in result.unissued { patch.has(mark) })
-        == (draft.reaches(mark, office, now) and not @has_in_force(mark, now))
-    }
-  }
-
-  // A bulletin that can't be compared with may still have warnings, which an empty list would deny.
-  latest = @latest(office, now)
-  match latest {
-    :outdated => fail Refusal.outdated
-    :early => fail Refusal.early
-    :absent | :comparable(_) => {}
-  }
-
-  charts = office.warnings.map(warning => charts_of(warning, latest, draft, office, now))
-
-  // Each chart has just what's in force of its warning. The proof is unsteady without this step.
-  prove every pair in charts {
-    every mark: Mark {
-      pair.issued.has(mark) == (mark.name == pair.issued.name and @has_in_force(mark, now))
-    }
-  }
-
-  Overview {
-    issued: charts.flat_map(pair => pair.issued.outlines()),
-    unissued: charts.flat_map(pair => pair.unissued.patches()),
-    number: if latest is :absent { none } else { @last_number },
-  }
-}
-
-// Where one warning is in force, and where else the working values reach it.
-data Charts { issued: Chart, unissued: Chart }
-
-fn charts_of(warning: Warning, latest: Latest, draft: Draft, office: Office, now: Hour) -> Charts {
-  proved require warning.is_gathered_from(office.thresholds) and latest.can_chart(warning, now)
-  claim every mark: Mark {
-    result.unissued.has(mark)
-      == (mark.name == warning.name
-        and draft.reaches(mark, office, now)
-        and not result.issued.has(mark))
-  }
-
-  issued = latest.chart(warning, now)
-  unissued = draft.chart(warning, office, now).without(issued)
-  Charts { issued, unissued }
-}
-
-// The unissued warnings that an edit from `before` to `after` takes away.
-pub fn Issued.overwritten(
-  self,
-  before: Draft,
-  after: Draft,
-  office: Office,
-  now: Hour,
-) -> List<Patch> {
-  claim every mark: Mark {
-    (any patch in result { patch.has(mark) })
-      == (@is_unissued(mark, before, office, now) and not after.reaches(mark, office, now))
-  }
-
-  // An edit isn't refused for a bulletin that can't be compared with. None of its warnings then
-  // counts as in force, so the forecaster hears of all that the edit takes away.
-  latest = @latest(office, now)
-  office.warnings.flat_map(warning => {
-    unissued = charts_of(warning, latest, before, office, now).unissued
-    unissued.without(after.chart(warning, office, now)).patches()
-  })
-}
-
 // A full bulletin replaces the latest one, so it has to reach as far, even if the settings have
 // changed. One that begins after the current hour is let off, or a wrong clock could lock the desk.
 fn Issued.check_length(self, span: Span) {
@@ -227,41 +143,6 @@ fn Issued.check_length(self, span: Span) {
   if latest.span.from <= span.from and span.until < latest.span.until {
     fail Refusal.short(latest.number, latest.span.until)
   }
-}
-
-// The block of a bulletin that would leave `next` as the baseline.
-fn Issued.block(self, next: Baseline, office: Office, now: Hour) -> Block {
-  require next.thresholds == office.thresholds and next.span.from == now
-  claim @is_block_of(result, next, office, now)
-
-  // A new bulletin is the way out when the latest can't be compared with, so it isn't refused. It
-  // can't tell what's lost, so it replaces every warning instead.
-  latest = @latest(office, now)
-  replaces_all = latest is :outdated | :early
-  changes = office.warnings.map(warning => Change {
-    before: latest.chart(warning, now),
-    after: next.chart(warning),
-  })
-
-  prove every change in changes {
-    every mark: Mark {
-      if change.loses(mark) {
-        not replaces_all and @has_in_force(mark, now) and not next.gives(mark)
-      }
-    }
-  }
-
-  prove every change in changes {
-    every mark: Mark {
-      if change.may_cancel(mark) {
-        not replaces_all
-          and not next.gives(mark)
-          and mark.is_amid(other => @has_in_force(other, now) and not next.gives(other))
-      }
-    }
-  }
-
-  Block(changes, replaces_all)
 }
 
 // A bulletin's text, and the baseline that issuing it would leave.
@@ -281,14 +162,14 @@ fn Issued.compose(self, request: Request, draft: Draft, office: Office, now: Hou
       @check_length(span)
       values = draft.grid(office.coast, span)
       next = Baseline { number, coast: office.coast, thresholds: office.thresholds, span, values }
-      block = @block(next, office, now).text(office.coast, now)
+      block = warning_lines.next_block(self, next, office, now).text(office.coast, now)
       Composed { text: bulletin.full(number, block, values, span, office), baseline: next }
     }
     :amendment => {
       Comparison { baseline, plan, .. } = @compare(draft, office, now)
       if not plan.is_needed.has(true) { fail Refusal.unneeded }
       next = Baseline { ..baseline, values: plan.values }
-      block = @block(next, office, now).text(office.coast, now)
+      block = warning_lines.next_block(self, next, office, now).text(office.coast, now)
       Composed {
         text: bulletin.amending(number, next.number, block, plan, next.span, office),
         baseline: next,
@@ -349,7 +230,7 @@ pub fn Issued.approve(
   // **Harm.** The text's block leaves out no warning that's in force, and cancels none. No warning
   // goes out of force unless that block cancels or replaces it.
   claim if succeeds and @baseline() is some(next) {
-    block = (old self).block(next, office, hour)
+    block = warning_lines.next_block(old self, next, office, hour)
     every mark: Mark {
       if @has_in_force(mark, hour) {
         not block.cancels(mark) and any standing in block.standing { standing.outline.has(mark) }
@@ -365,7 +246,7 @@ pub fn Issued.approve(
   if current.text != proof.text { fail Refusal.stale }
 
   // The block's lines are in the text, which shows that it calls off each warning that's lost.
-  prove every patch in @block(current.baseline, office, hour).cancelled {
+  prove every patch in warning_lines.next_block(self, current.baseline, office, hour).cancelled {
     current.text.bytes.contains(patch.words("CANCELLED", office.coast, hour))
   }
 

@@ -6,6 +6,7 @@ import ./office { Config }
 import ./samples { bergen }
 import ./state { State }
 import ./weather { Entry }
+import ./warning
 
 fn one_calm_hour() -> Draft {
   selection = Selection {
@@ -36,7 +37,10 @@ test "a new coast or new warnings need a full bulletin" {
 
   changed = each(
     Config { ..samples.config, coast: Coast { points: ["A", "C"] } },
-    Config { ..samples.config, thresholds: [Threshold { name: "high seas", at: :waves(5) }] },
+    Config {
+      ..samples.config,
+      thresholds: [warning.Threshold { name: "high seas", at: :waves(5) }],
+    },
   )
   expect issued.proof(:amendment, draft, Office(changed), 0) fails Refusal.outdated
 }

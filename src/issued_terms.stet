@@ -14,12 +14,12 @@ pub spec fn Issued.warns(self, mark: Mark, coast: Coast) -> Bool {
 }
 
 // The stretch is counted along the coast that the latest bulletin had.
-spec fn Issued.has_in_force(self, mark: Mark, now: Hour) -> Bool {
+pub spec fn Issued.has_in_force(self, mark: Mark, now: Hour) -> Bool {
   now <= mark.hour and @baseline() is some(stored) and stored.gives(mark)
 }
 
 // The latest bulletin hasn't ended, but it had other settings or begins after the current hour.
-spec fn Issued.is_incomparable(self, office: Office, now: Hour) -> Bool {
+pub spec fn Issued.is_incomparable(self, office: Office, now: Hour) -> Bool {
   @baseline() is some(stored) and now < stored.span.until and not stored.is_comparable(office, now)
 }
 
@@ -27,22 +27,6 @@ spec fn Issued.is_incomparable(self, office: Office, now: Hour) -> Bool {
 pub spec fn Issued.is_unissued(self, mark: Mark, draft: Draft, office: Office, now: Hour) -> Bool {
   draft.reaches(mark, office, now)
     and (@is_incomparable(office, now) or not @has_in_force(mark, now))
-}
-
-// The block announces all that `next` gives. It cancels the rest of what was in force, or else
-// replaces it all. Anything more that it cancels lies amid those losses.
-spec fn Issued.is_block_of(self, block: Block, next: Baseline, office: Office, now: Hour) -> Bool {
-  block.replaces_all == @is_incomparable(office, now) and every mark: Mark {
-    was_in_force = not block.replaces_all and @has_in_force(mark, now)
-    if next.gives(mark) {
-      block.announces(mark, was_in_force) and not block.cancels(mark)
-    } else if was_in_force {
-      block.cancels(mark)
-    } else if block.cancels(mark) {
-      not block.replaces_all
-        and mark.is_amid(other => @has_in_force(other, now) and not next.gives(other))
-    }
-  }
 }
 
 spec fn Issued.can_compare(self, draft: Draft, office: Office, now: Hour) -> Bool {
@@ -105,7 +89,7 @@ spec fn Issued.is_text_of(
   office: Office,
   now: Hour,
 ) -> Bool {
-  block = @block(next, office, now).text(office.coast, now)
+  block = warning_lines.next_block(self, next, office, now).text(office.coast, now)
   match request {
     :full(_) => layout.is_full(text, @last_number + 1, block, next.values, next.span, office)
     :amendment => {

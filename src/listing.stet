@@ -5,8 +5,9 @@ import ./chart { Patch }
 import ./coast { Coast }
 import ./draft { Draft, Selection }
 import ./hours { Hour }
-import ./issued { Comparison, Overview }
+import ./issued { Comparison }
 import ./office { Office }
+import ./warning_lines { Overview }
 import ./weather { Entry, Wind }
 
 pub fn stretches(coast: Coast) -> Text {

@@ -6,6 +6,7 @@ import ./draft { Draft, Selection }
 import ./hours { Hour }
 import ./issued { Issued }
 import ./office { Office }
+import ./warning_lines
 import ./weather { Entry }
 
 pub type State { pub draft: Draft = Draft.new(), pub issued: Issued = Issued.new() }
@@ -69,7 +70,8 @@ pub fn State.set(
     return Edited { hour: now, changed, overwritten: [] }
   }
 
-  Edited { hour: now, changed, overwritten: @issued.overwritten(before, @draft, office, now) }
+  overwritten = warning_lines.overwritten(@issued, before, @draft, office, now)
+  Edited { hour: now, changed, overwritten }
 }
 
 pub const database = saved_state.Database<State>.new()
