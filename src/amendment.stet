@@ -1,4 +1,4 @@
-// Compares the working values with those that were issued, to decide which stretches to amend.
+// Which changes to the values need an amendment, and why.
 import ./compass
 import ./grid { Grid }
 import ./office { AmendmentLimits, Office }

@@ -1,8 +1,10 @@
 // Makes random edits and approvals, and compares each bulletin's words with a model, which uses
 // none of the code that composes them.
 import ./coast { Coast, Name, Stretches }
+import ./comparison { compare }
+import ./composer { Request }
 import ./draft { Draft, Selection }
-import ./issued { Issued, Request }
+import ./issued { Issued }
 import ./office { AmendmentLimits, Config }
 import ./reader { Cell, Element, Reading }
 import ./refusal { Refusal }
@@ -300,11 +302,11 @@ fn World.issue(edit self, is_full: Bool) {
   request: Request = if is_full { :full(@until()) } else { :amendment }
   due = @due_cells(is_full)
   if due.is_empty() {
-    expect @issued.proof(request, @draft, @office, now) fails Refusal.unneeded
+    expect composer.proof(@issued, request, @draft, @office, now) fails Refusal.unneeded
     return
   }
 
-  proof = @issued.proof(request, @draft, @office, now)
+  proof = composer.proof(@issued, request, @draft, @office, now)
   _ = @issued.approve(proof, @draft, @office, "ann", Moment.epoch() + 1h * now)
   heard = reader.read(proof.text)
   expect (heard.title, heard.from, heard.until) == (@next_title(is_full), now, @until())
@@ -316,7 +318,7 @@ fn World.issue(edit self, is_full: Bool) {
   @titles.push(heard.title)
 
   // Later edits have to be measured from what was published.
-  for stretch, row in @issued.compare(@draft, @office, now).baseline.values.rows {
+  for stretch, row in compare(@issued, @draft, @office, now).baseline.values.rows {
     for column, sea in row { expect sea == @published[(stretch, now + column)] }
   }
 }

@@ -4,9 +4,11 @@ import server/rules
 import server/saved_state
 import ./chart { Mark }
 import ./coast { Coast }
+import ./comparison { Comparison, compare }
+import ./composer { Proof, Request }
 import ./draft { Draft, Selection }
 import ./hours { Hour }
-import ./issued { Comparison, Issued, Proof, Request }
+import ./issued { Issued }
 import ./listing
 import ./office { Office }
 import ./protocol
@@ -62,7 +64,7 @@ fn Session.run_command(edit self, line: Str, office: Office) -> Reply {
     }
     :check => {
       state = database.state()
-      comparison = state.issued.compare(state.draft, office, now)
+      comparison = compare(state.issued, state.draft, office, now)
       Reply { body: listing.reasons(comparison, office), status: verdict(comparison) }
     }
     :warnings => list_warnings(office, now)
@@ -142,7 +144,7 @@ fn reminder(state: State, office: Office, change: Entry, changed: Selection, now
     else => ""
   }
 
-  comparison = state.issued.compare(state.draft, office, now) catch refusal {
+  comparison = compare(state.issued, state.draft, office, now) catch refusal {
     reason = "{refusal.reply()}\n"
     return match refusal {
       :unissued => uncovered
@@ -177,7 +179,7 @@ fn list_warnings(office: Office, now: Hour) -> Reply {
 
 fn Session.enter_proof_mode(edit self, request: Request, office: Office, now: Hour) -> Reply {
   state = database.state()
-  proof = state.issued.proof(request, state.draft, office, now)
+  proof = composer.proof(state.issued, request, state.draft, office, now)
   @proof = proof
   Reply { body: proof.text, status: "proof: APPROVE issues it, and SET goes back to editing" }
 }

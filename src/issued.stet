@@ -1,28 +1,20 @@
-// The bulletins that have been approved, and the step from a proof to one of them.
+// The bulletins that have been approved. Only the approval of a proof can change them.
 part issued_terms
 
 import server/store
-import ./amendment { Amendment }
 import ./baseline { Baseline, Latest }
-import ./block { Block, Change }
-import ./bulletin
-import ./chart { Chart, Mark, Outline, Patch }
+import ./block
+import ./chart { Mark }
 import ./coast { Coast }
-import ./draft { Draft, span_ahead }
-import ./grid { Grid }
+import ./composer { Proof }
+import ./draft { Draft }
 import ./hours { Hour, Span }
 import ./layout
 import ./office { Office }
 import ./refusal { Refusal }
-import ./warning_lines
-import ./weather { Conditions }
+import ./warning_lines { next_block }
 
 const max_bulletins_kept = 1000
-
-pub type Request = full(until: Hour) | amendment
-
-// What a forecaster asked for, and the text that they were shown.
-pub data Proof { request: Request, text: Text }
 
 pub data Bulletin { text: Text, approved_by: Text, approved_at: Moment }
 
@@ -73,116 +65,13 @@ pub fn Issued.first_uncovered(self, span: Span) -> Hour? {
   if latest.span.until < span.until { max(span.from, latest.span.until) } else { none }
 }
 
-// `current` has the working values for the baseline's hours.
-pub data Comparison { baseline: Baseline, current: Grid, plan: Amendment }
-
-pub fn Issued.compare(self, draft: Draft, office: Office, now: Hour) -> Comparison {
-  claim succeeds == @can_compare(draft, office, now)
-  claim if fails Refusal.unissued and @baseline() is some(stored) { stored.span.until <= now }
-
-  // **Harm.** It never says what's due without having looked at every hour from this one on.
-  claim if succeeds and @baseline() is some(stored) {
-    result.baseline.span == Span { from: now, until: stored.span.until }
-  }
-
-  // **Harm.** A stretch that isn't picked has been issued each warning that its values reach.
-  claim if succeeds {
-    every stretch in 0..office.coast.size() {
-      every hour in now..result.baseline.span.until {
-        entered = draft.entry(office.coast.key(stretch), hour)
-        every threshold in office.thresholds {
-          if not result.plan.is_needed[stretch] and threshold.is_reached_by(entered) {
-            @warns(Mark { name: threshold.name, stretch, hour }, office.coast)
-          }
-        }
-      }
-    }
-  }
-
-  // **Comparison.** The stretches that are picked are those that are due, by the stored baseline.
-  claim if succeeds and @baseline() is some(stored) {
-    result.baseline.continues(stored, now)
-      and result.plan.is_needed.size == office.coast.size()
-      and every stretch, is_needed in result.plan.is_needed {
-        is_needed == stored.is_due(stretch, draft, office, now)
-      }
-  }
-
-  claim if succeeds and @baseline() is some(stored) {
-    Span { from, until } = result.baseline.span
-    result.plan.values.rows.size == office.coast.size()
-      and result.plan.values.hours == until - from
-      and every stretch, is_needed in result.plan.is_needed {
-        every hour in from..until {
-          some(result.plan.values.rows[stretch][hour - from])
-            == if is_needed {
-              draft.at(office.coast, stretch, hour)
-            } else {
-              stored.at(stretch, hour)
-            }
-        }
-      }
-  }
-
-  baseline = match @latest(office, now) {
-    :comparable(rest) => rest
-    :absent => fail Refusal.unissued
-    :outdated => fail Refusal.outdated
-    :early => fail Refusal.early
-  }
-
-  current = draft.grid(office.coast, baseline.span)
-  plan = amendment.plan(baseline.values, current, office)
-  Comparison { baseline, current, plan }
-}
-
 // A full bulletin replaces the latest one, so it has to reach as far, even if the settings have
 // changed. One that begins after the current hour is let off, or a wrong clock could lock the desk.
-fn Issued.check_length(self, span: Span) {
+pub fn Issued.check_length(self, span: Span) {
   latest = @baselines.get(baseline_key) else return
   if latest.span.from <= span.from and span.until < latest.span.until {
     fail Refusal.short(latest.number, latest.span.until)
   }
-}
-
-// A bulletin's text, and the baseline that issuing it would leave.
-data Composed { text: Text, baseline: Baseline }
-
-fn Issued.compose(self, request: Request, draft: Draft, office: Office, now: Hour) -> Composed {
-  claim succeeds == @can_compose(request, draft, office, now)
-  claim if succeeds { @leaves(result.baseline, request, draft, office, now) }
-  claim if succeeds {
-    @is_text_of(result.text, result.baseline, request, draft, office, now)
-  }
-
-  number = @last_number + 1
-  match request {
-    :full(until) => {
-      span = span_ahead(now, until, now)
-      @check_length(span)
-      values = draft.grid(office.coast, span)
-      next = Baseline { number, coast: office.coast, thresholds: office.thresholds, span, values }
-      block = warning_lines.next_block(self, next, office, now).text(office.coast, now)
-      Composed { text: bulletin.full(number, block, values, span, office), baseline: next }
-    }
-    :amendment => {
-      Comparison { baseline, plan, .. } = @compare(draft, office, now)
-      if not plan.is_needed.has(true) { fail Refusal.unneeded }
-      next = Baseline { ..baseline, values: plan.values }
-      block = warning_lines.next_block(self, next, office, now).text(office.coast, now)
-      Composed {
-        text: bulletin.amending(number, next.number, block, plan, next.span, office),
-        baseline: next,
-      }
-    }
-  }
-}
-
-pub fn Issued.proof(self, request: Request, draft: Draft, office: Office, now: Hour) -> Proof {
-  claim succeeds == @can_compose(request, draft, office, now)
-  claim if succeeds { result.request == request }
-
-  Proof { request, text: @compose(request, draft, office, now).text }
 }
 
 // Composes the bulletin again, and issues it only if it still reads the same. So an edit by someone
@@ -210,16 +99,19 @@ pub fn Issued.approve(
 
   // **Acceptance.** A proof is accepted exactly when asking for it again would give the same text.
   spec hour = hours.hour_of(now)
-  claim if succeeds { (old self).can_compose(proof.request, draft, office, hour) }
-  claim if (old self).proof(proof.request, draft, office, hour) returns fresh {
+  claim if succeeds {
+    composer.can_compose(old self, proof.request, draft, office, hour)
+  }
+
+  claim if composer.proof(old self, proof.request, draft, office, hour) returns fresh {
     succeeds == (fresh.text == proof.text)
   }
 
   // **Baseline.** Later edits are measured from the values that the text tells of.
   claim if succeeds {
     @baseline() is some(next)
-      and (old self).leaves(next, proof.request, draft, office, hour)
-      and (old self).is_text_of(proof.text, next, proof.request, draft, office, hour)
+      and composer.leaves(old self, next, proof.request, draft, office, hour)
+      and composer.is_text_of(old self, proof.text, next, proof.request, draft, office, hour)
   }
 
   // **Harm.** An approval leaves no amendment due, and no warning missing or outdated.
@@ -230,7 +122,7 @@ pub fn Issued.approve(
   // **Harm.** The text's block leaves out no warning that's in force, and cancels none. No warning
   // goes out of force unless that block cancels or replaces it.
   claim if succeeds and @baseline() is some(next) {
-    block = warning_lines.next_block(old self, next, office, hour)
+    block = next_block(old self, next, office, hour)
     every mark: Mark {
       if @has_in_force(mark, hour) {
         not block.cancels(mark) and any standing in block.standing { standing.outline.has(mark) }
@@ -242,11 +134,11 @@ pub fn Issued.approve(
 
   claim if succeeds { @keeps_warnings(old self, hour) }
 
-  current = @compose(proof.request, draft, office, hours.hour_of(now))
+  current = composer.compose(self, proof.request, draft, office, hours.hour_of(now))
   if current.text != proof.text { fail Refusal.stale }
 
   // The block's lines are in the text, which shows that it calls off each warning that's lost.
-  prove every patch in warning_lines.next_block(self, current.baseline, office, hour).cancelled {
+  prove every patch in next_block(self, current.baseline, office, hour).cancelled {
     current.text.bytes.contains(patch.words("CANCELLED", office.coast, hour))
   }
 

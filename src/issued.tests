@@ -6,7 +6,7 @@ import ./office { Config }
 import ./samples { bergen }
 import ./state { State }
 import ./weather { Entry }
-import ./warning
+import ./warning { Threshold }
 
 fn one_calm_hour() -> Draft {
   selection = Selection {
@@ -20,7 +20,13 @@ fn one_calm_hour() -> Draft {
 }
 
 fn issue_full(edit issued: Issued, draft: Draft) -> Int {
-  issued.approve(issued.proof(:full(1), draft, bergen, 0), draft, bergen, "ann", Moment.epoch())
+  issued.approve(
+    composer.proof(issued, :full(1), draft, bergen, 0),
+    draft,
+    bergen,
+    "ann",
+    Moment.epoch(),
+  )
 }
 
 test "only the latest bulletins are kept, and their numbers keep rising" {
@@ -37,12 +43,9 @@ test "a new coast or new warnings need a full bulletin" {
 
   changed = each(
     Config { ..samples.config, coast: Coast { points: ["A", "C"] } },
-    Config {
-      ..samples.config,
-      thresholds: [warning.Threshold { name: "high seas", at: :waves(5) }],
-    },
+    Config { ..samples.config, thresholds: [Threshold { name: "high seas", at: :waves(5) }] },
   )
-  expect issued.proof(:amendment, draft, Office(changed), 0) fails Refusal.outdated
+  expect composer.proof(issued, :amendment, draft, Office(changed), 0) fails Refusal.outdated
 }
 
 // ## The rules for every change. No command breaks them, so these tests do.

@@ -3,9 +3,9 @@
 import ./amendment { Reason }
 import ./chart { Patch }
 import ./coast { Coast }
+import ./comparison { Comparison }
 import ./draft { Draft, Selection }
 import ./hours { Hour }
-import ./issued { Comparison }
 import ./office { Office }
 import ./warning_lines { Overview }
 import ./weather { Entry, Wind }

@@ -1,9 +1,9 @@
 // Parses a line into a command. README.md describes them.
 import ./coast { Coast, Stretches }
 import ./compass { Direction, Point }
+import ./composer { Request }
 import ./draft { Selection }
 import ./hours { Hour, Span }
-import ./issued { Request }
 import ./refusal { Refusal }
 import ./weather { Entry, Height, Metres, Speed, Visibility, Wind }
 
