@@ -193,13 +193,10 @@ fn Session.approve(edit self, office: Office) -> Reply {
 
   proof = @proof.take() else fail Refusal.unproofed
   forecaster = @forecaster
-  number = database.change(rules.no_caller(), (state, tx) => {
-    issued_number = state.issued.approve(proof, state.draft, office, forecaster, tx.now)
-
-    // A stretch that came back with older values could withdraw this bulletin's warnings.
-    state.draft.confine_to(office.coast)
-    issued_number
-  })
+  number = database.change(
+    rules.no_caller(),
+    (state, tx) => state.approve(office, proof, forecaster, tx.now),
+  )
 
   Reply { status: "issued bulletin {number}" }
 }

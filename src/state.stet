@@ -1,7 +1,8 @@
-// Everything that is saved.
+// Everything that is saved, and the two changes to it: an edit and an approval.
 import server/saved_state
 import server/store
 import ./chart { Mark, Patch }
+import ./composer { Proof }
 import ./draft { Draft, Selection }
 import ./hours { Hour }
 import ./issued { Issued }
@@ -72,6 +73,15 @@ pub fn State.set(
 
   overwritten = warning_lines.overwritten(@issued, before, @draft, office, now)
   Edited { hour: now, changed, overwritten }
+}
+
+// Issues the proof, and returns the new bulletin's number.
+pub fn State.approve(edit self, office: Office, proof: Proof, forecaster: Str, now: Moment) -> Int {
+  number = @issued.approve(proof, @draft, office, forecaster, now)
+
+  // A stretch that came back with older values could withdraw this bulletin's warnings.
+  @draft.confine_to(office.coast)
+  number
 }
 
 pub const database = saved_state.Database<State>.new()
