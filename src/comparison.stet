@@ -12,6 +12,13 @@ import ./refusal { Refusal }
 // `current` has the working values for the baseline's hours.
 pub data Comparison { baseline: Baseline, current: Grid, plan: Amendment }
 
+// How many stretches need an amendment, and the number of the full bulletin that it would amend.
+pub data Verdict { stretches_due: Size, number: Int }
+
+pub fn Comparison.verdict(self) -> Verdict {
+  Verdict { stretches_due: @plan.is_needed.count(is_needed => is_needed), number: @baseline.number }
+}
+
 pub fn compare(issued: Issued, draft: Draft, office: Office, now: Hour) -> Comparison {
   claim succeeds == can_compare(issued, draft, office, now)
   claim if fails Refusal.unissued and issued.baseline() is some(stored) { stored.span.until <= now }

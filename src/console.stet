@@ -2,9 +2,8 @@
 import time
 import server/rules
 import server/saved_state
-import ./chart { Mark }
 import ./coast { Coast }
-import ./comparison { Comparison, compare }
+import ./comparison { compare }
 import ./composer { Proof, Request }
 import ./draft { Draft, Selection }
 import ./hours { Hour }
@@ -13,6 +12,7 @@ import ./listing
 import ./office { Office }
 import ./protocol
 import ./refusal { Refusal }
+import ./reminder
 import ./state { State, database }
 import ./warning_lines
 import ./weather { Entry }
@@ -65,7 +65,10 @@ fn Session.run_command(edit self, line: Str, office: Office) -> Reply {
     :check => {
       state = database.state()
       comparison = compare(state.issued, state.draft, office, now)
-      Reply { body: listing.reasons(comparison, office), status: verdict(comparison) }
+      Reply {
+        body: listing.reasons(comparison, office),
+        status: listing.verdict(comparison.verdict()),
+      }
     }
     :warnings => list_warnings(office, now)
     :proof(request) => @enter_proof_mode(request, office, now)
@@ -86,14 +89,15 @@ fn Session.set(edit self, change: Entry, office: Office) -> Reply {
 
   claim if succeeds { @proof is none }
 
-  // **Reminder.** The reply's body is the reminder for the values and hours that were set, and
+  // **Reminder.** The reply's body is the reminders for the values and hours that were set, and
   // then the lines for what they overwrote.
   claim if succeeds {
     any State.set returned outcome {
-      any reminder(_, settings, entry, changed, _) returned text {
+      any reminder.due(_, settings, entry, changed, _) returned due {
         (settings, entry, changed) == (office, change, outcome.changed)
           and result.body
-            == text + listing.overwritten(outcome.overwritten, office.coast, outcome.hour)
+            == listing.reminders(due)
+              + listing.overwritten(outcome.overwritten, office.coast, outcome.hour)
       }
     }
   }
@@ -106,64 +110,12 @@ fn Session.set(edit self, change: Entry, office: Office) -> Reply {
   )
 
   now = hours.hour_of(Clock.now())  // The hour may have turned during the save.
+  reminders = reminder.due(database.state(), office, change, edited.changed, now)
   Reply {
-    body: reminder(database.state(), office, change, edited.changed, now)
+    body: listing.reminders(reminders)
       + listing.overwritten(edited.overwritten, office.coast, edited.hour),
     status: "set {describe(edited.changed, office.coast)}",
   }
-}
-
-// Follows each edit, so that nobody has to remember to CHECK.
-fn reminder(state: State, office: Office, change: Entry, changed: Selection, now: Hour) -> Text {
-  // **Harm.** If it's silent, a bulletin gives each warning that the edit reached, wherever and
-  // whenever that's still forecast.
-  claim if result.is_empty() {
-    every threshold in office.thresholds {
-      every stretch in changed.stretches.first..min(changed.stretches.end, office.coast.size()) {
-        every hour in max(changed.span.from, now)..changed.span.until {
-          entered = state.draft.entry(office.coast.key(stretch), hour)
-          if threshold.is_reached_by(change) and threshold.is_reached_by(entered) {
-            state.issued.warns(Mark { name: threshold.name, stretch, hour }, office.coast)
-          }
-        }
-      }
-    }
-  }
-
-  reached = office.warnings.filter(warning => warning.is_reached_by(change))
-
-  // Every threshold belongs to a warning, so none that the edit reaches is missed.
-  prove if reached.is_empty() {
-    every threshold in office.thresholds { not threshold.is_reached_by(change) }
-  }
-
-  names = reached.map(warning => warning.name).join(", ")
-  uncovered = match state.issued.first_uncovered(changed.span) {
-    some(hour) if not reached.is_empty() =>
-      "uncovered: no bulletin warns of {names} from {hours.text(hour)}\n"
-    else => ""
-  }
-
-  comparison = compare(state.issued, state.draft, office, now) catch refusal {
-    reason = "{refusal.reply()}\n"
-    return match refusal {
-      :unissued => uncovered
-      :outdated | :early => reason  // These already ask for a full bulletin.
-      // A gap stops the comparison, and its own line doesn't say that anything needs issuing.
-      :gap(..) if uncovered.is_empty() and not reached.is_empty() =>
-        reason + "unchecked: {names} may need an amendment, so fill the gap and CHECK\n"
-      else => reason + uncovered
-    }
-  }
-
-  is_due = comparison.plan.is_needed.has(true)
-  if is_due { "{verdict(comparison)}: CHECK says why\n{uncovered}" } else { uncovered }
-}
-
-fn verdict(comparison: Comparison) -> Text {
-  count = comparison.plan.is_needed.count(is_needed => is_needed)
-  subject = count.with_noun("stretch needs", "stretches need")
-  "{subject} an amendment to bulletin {comparison.baseline.number}"
 }
 
 fn list_warnings(office: Office, now: Hour) -> Reply {

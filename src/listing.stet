@@ -1,12 +1,13 @@
-// Lists the coast, the working values, the warnings and the reasons for an amendment, for a
-// forecaster to read.
+// Lists the coast, the working values, the warnings, the reminders and the reasons for an
+// amendment, for a forecaster to read.
 import ./amendment { Reason }
 import ./chart { Patch }
 import ./coast { Coast }
-import ./comparison { Comparison }
+import ./comparison { Comparison, Verdict }
 import ./draft { Draft, Selection }
 import ./hours { Hour }
 import ./office { Office }
+import ./reminder { Reminder }
 import ./warning_lines { Overview }
 import ./weather { Entry, Wind }
 
@@ -35,6 +36,29 @@ pub fn overwritten(patches: [Patch], coast: Coast, now: Hour) -> Text {
   claim result == patches.map(patch => patch.words("OVERWRITTEN", coast, now)).join("")
 
   patches.map(patch => patch.line("OVERWRITTEN", coast, now)).join("")
+}
+
+pub fn reminders(due: [Reminder]) -> Text {
+  // SET's reply is a bare OK only if nothing is due.
+  claim result.is_empty() == due.is_empty()
+
+  due.map(reminder => "{reminder_text(reminder)}\n").join("")
+}
+
+fn reminder_text(reminder: Reminder) -> Text {
+  match reminder {
+    :amendment(found) => "{verdict(found)}: CHECK says why"
+    :cannot_check(refusal) => refusal.reply()
+    :unchecked(names) =>
+      "unchecked: {names.join(", ")} may need an amendment, so fill the gap and CHECK"
+    :uncovered(names, from) =>
+      "uncovered: no bulletin warns of {names.join(", ")} from {hours.text(from)}"
+  }
+}
+
+pub fn verdict(found: Verdict) -> Text {
+  subject = found.stretches_due.with_noun("stretch needs", "stretches need")
+  "{subject} an amendment to bulletin {found.number}"
 }
 
 pub fn reasons(comparison: Comparison, office: Office) -> Text {
