@@ -4,12 +4,14 @@ import ./coast { Coast }
 import ./hours { Hour }
 
 // One warning, as it's in force before a bulletin and after it.
-pub data Change { before: Chart, after: Chart }
+pub data Transition { before: Chart, after: Chart }
 
-pub spec fn Change.loses(self, mark: Mark) -> Bool { @before.has(mark) and not @after.has(mark) }
+pub spec fn Transition.loses(self, mark: Mark) -> Bool {
+  @before.has(mark) and not @after.has(mark)
+}
 
 // A line may take in more than what's lost, but only amid that, and nothing that's left in force.
-pub spec fn Change.may_cancel(self, mark: Mark) -> Bool {
+pub spec fn Transition.may_cancel(self, mark: Mark) -> Bool {
   mark.is_amid(other => @loses(other)) and not @after.has(mark)
 }
 
@@ -20,7 +22,7 @@ pub spec fn Standing.announces(self, mark: Mark, was_in_force: Bool) -> Bool {
   @outline.has(mark) and (@is_new or was_in_force)
 }
 
-fn Change.standing(self) -> List<Standing> {
+fn Transition.standing(self) -> List<Standing> {
   claim every mark: Mark {
     if @after.has(mark) {
       any standing in result { standing.announces(mark, @before.has(mark)) }
@@ -32,7 +34,7 @@ fn Change.standing(self) -> List<Standing> {
 }
 
 // Each unbroken run of stretches that lose the warning is cancelled by itself.
-fn Change.cancelled(self) -> List<Patch> {
+fn Transition.cancelled(self) -> List<Patch> {
   claim every mark: Mark {
     if @loses(mark) {
       any patch in result { patch.has(mark) }
@@ -85,7 +87,7 @@ fn Change.cancelled(self) -> List<Patch> {
 
 // A run is summed up in one line, unless that would call off a warning that stays in force. Then it
 // gets its share of `exact`, which lists the losses along the whole coast.
-fn Change.cancelled_on(self, run: Outline, exact: [Patch]) -> List<Patch> {
+fn Transition.cancelled_on(self, run: Outline, exact: [Patch]) -> List<Patch> {
   claim every patch in exact {
     every mark: Mark {
       if run.has(mark) and patch.has(mark) and run.stretches.first <= patch.stretches.first {
@@ -121,30 +123,30 @@ pub spec fn Block.cancels(self, mark: Mark) -> Bool {
   any patch in @cancelled { patch.has(mark) }
 }
 
-pub fn Block.new(changes: [Change], replaces_all: Bool) -> Block {
+pub fn Block.new(transitions: [Transition], replaces_all: Bool) -> Block {
   claim result.replaces_all == replaces_all
   claim every mark: Mark {
-    if any change in changes { change.loses(mark) } { result.cancels(mark) }
+    if any transition in transitions { transition.loses(mark) } { result.cancels(mark) }
   }
 
   claim every mark: Mark {
     if result.cancels(mark) {
-      any change in changes { change.may_cancel(mark) }
+      any transition in transitions { transition.may_cancel(mark) }
     }
   }
 
-  claim every change in changes {
+  claim every transition in transitions {
     every mark: Mark {
-      if change.after.has(mark) { result.announces(mark, change.before.has(mark)) }
+      if transition.after.has(mark) { result.announces(mark, transition.before.has(mark)) }
     }
   }
 
   claim result.cancelled.size
-    <= changes.sum(change => change.before.without(change.after).patches().size)
+    <= transitions.sum(transition => transition.before.without(transition.after).patches().size)
 
   Block {
-    standing: changes.flat_map(change => change.standing()),
-    cancelled: changes.flat_map(change => change.cancelled()),
+    standing: transitions.flat_map(transition => transition.standing()),
+    cancelled: transitions.flat_map(transition => transition.cancelled()),
     replaces_all,
   }
 }

@@ -62,8 +62,7 @@ fn period_text(area: Area, at: Size, span: Span, warnings: [Warning]) -> Text {
 
   period = area.periods[at]
   before = area.periods.get(at - 1)?.summary
-  label = Span { from: span.from + period.first, until: span.from + period.end }.short_text(
-    now: span.from
-  )
+  label =
+    Span { from: span.from + period.first, until: span.from + period.end }.label(now: span.from)
   "  {label}: {phrases.describe(before, period.summary, warnings)}\n"
 }

@@ -60,7 +60,7 @@ pub spec fn Outline.has(self, mark: Mark) -> Bool {
 
 pub fn Outline.line(self, kind: Str, coast: Coast, now: Hour) -> Text {
   extent = if @is_partial { ", in part" } else { "" }
-  "{kind}: {@name}, {coast.name(@stretches)}, {@span.short_text(now)}{extent}.\n"
+  "{kind}: {@name}, {coast.name(@stretches)}, {@span.label(now)}{extent}.\n"
 }
 
 pub fn Chart.outlines(self) -> List<Outline> {
@@ -185,14 +185,14 @@ pub spec fn Patch.words(self, kind: [u8], coast: Coast, now: Hour) -> [u8] {
   opaque
   first = coast.points.get(@stretches.first)?.bytes else "?"
   last = coast.points.get(@stretches.end)?.bytes else "?"
-  labels = @spans.map(span => hours.label(span.from, span.until, now))
+  labels = @spans.map(span => hours.label_words(span.from, span.until, now))
   kind + ": " + @name.bytes + ", " + first + " to " + last + ", " + labels.join(", ") + ".\n"
 }
 
 pub fn Patch.line(self, kind: Str, coast: Coast, now: Hour) -> Text {
   claim result == @words(kind, coast, now)
 
-  labels = @spans.map(span => span.short_text(now))
+  labels = @spans.map(span => span.label(now))
   "{kind}: {@name}, {coast.name(@stretches)}, {labels.join(", ")}.\n"
 }
 

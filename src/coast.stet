@@ -47,6 +47,6 @@ pub fn Coast.name(self, stretches: Stretches) -> Text {
 }
 
 // One stretch's name, after the number that selects it at the console.
-pub fn Coast.label(self, stretch: Size) -> Text {
+pub fn Coast.numbered_name(self, stretch: Size) -> Text {
   "{stretch + 1} {@name(Stretches { first: stretch, end: stretch + 1 })}"
 }

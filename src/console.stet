@@ -54,7 +54,7 @@ fn Session.run_command(edit self, line: Str, office: Office) -> Reply {
       @selection = selection
       Reply { status: "selected {describe(selection, office.coast)}" }
     }
-    :set(change) => @set(change, office)
+    :set(new_values) => @set(new_values, office)
     :show => {
       selection = (@selection else fail Refusal.unselected).remaining(now)
       Reply {
@@ -77,14 +77,14 @@ fn Session.run_command(edit self, line: Str, office: Office) -> Reply {
   }
 }
 
-fn Session.set(edit self, change: Entry, office: Office) -> Reply {
+fn Session.set(edit self, new_values: Entry, office: Office) -> Reply {
   // **Confirmation.** The reply is OK only once the store has saved this edit of this selection.
   claim if succeeds {
     saved_state.Database.change returned _ and Draft.set returned _
   }
 
   claim before Draft.set(_, coast, selection, entry, _) {
-    coast == office.coast and old @selection == selection and entry == change
+    coast == office.coast and old @selection == selection and entry == new_values
   }
 
   claim if succeeds { @proof is none }
@@ -94,7 +94,7 @@ fn Session.set(edit self, change: Entry, office: Office) -> Reply {
   claim if succeeds {
     any State.set returned outcome {
       any reminder.due(_, settings, entry, changed, _) returned due {
-        (settings, entry, changed) == (office, change, outcome.changed)
+        (settings, entry, changed) == (office, new_values, outcome.changed)
           and result.body
             == listing.reminders(due)
               + listing.overwritten(outcome.overwritten, office.coast, outcome.hour)
@@ -106,11 +106,11 @@ fn Session.set(edit self, change: Entry, office: Office) -> Reply {
   @proof = none
   edited = database.change(
     rules.no_caller(),
-    (state, tx) => state.set(office, selection, change, hours.hour_of(tx.now)),
+    (state, tx) => state.set(office, selection, new_values, hours.hour_of(tx.now)),
   )
 
   now = hours.hour_of(Clock.now())  // The hour may have turned during the save.
-  reminders = reminder.due(database.state(), office, change, edited.changed, now)
+  reminders = reminder.due(database.state(), office, new_values, edited.changed, now)
   Reply {
     body: listing.reminders(reminders)
       + listing.overwritten(edited.overwritten, office.coast, edited.hour),

@@ -30,11 +30,11 @@ data Timeline { entries: Map<Hour, Entry> = Map() }
 spec fn Timeline.entry(self, hour: Hour) -> Entry { @entries.get(hour) else Entry {} }
 
 // Also drops the hours that are long over.
-fn Timeline.set(edit self, span: Span, change: Entry, now: Hour) {
+fn Timeline.set(edit self, span: Span, new_values: Entry, now: Hour) {
   claim every hour: Hour {
     if may_be_ahead(hour, now) {
       if span.from <= hour < span.until {
-        @entry(hour).is_overlay((old self).entry(hour), change)
+        @entry(hour).is_overlay((old self).entry(hour), new_values)
       } else {
         @entry(hour) == (old self).entry(hour)
       }
@@ -42,7 +42,7 @@ fn Timeline.set(edit self, span: Span, change: Entry, now: Hour) {
   }
 
   @entries.retain((hour, _) => hour >= now - past_hours_kept)
-  for hour in span.from..span.until { @entries.get_or_insert(hour, Entry {}).overlay(change) }
+  for hour in span.from..span.until { @entries.get_or_insert(hour, Entry {}).overlay(new_values) }
 }
 
 pub type Draft { timelines: store.Table<StretchKey, Timeline> = store.Table() }
@@ -61,7 +61,7 @@ pub fn Draft.set(
   edit self,
   coast: Coast,
   selection: Selection,
-  change: Entry,
+  new_values: Entry,
   now: Hour,
 ) -> Selection {
   require selection.stretches.end <= coast.size()
@@ -80,7 +80,7 @@ pub fn Draft.set(
           and any stretch in selection.stretches.first..selection.stretches.end {
             key == coast.key(stretch)
           } {
-        @entry(key, hour).is_overlay((old self).entry(key, hour), change)
+        @entry(key, hour).is_overlay((old self).entry(key, hour), new_values)
       } else {
         @entry(key, hour) == (old self).entry(key, hour)
       }
@@ -90,7 +90,7 @@ pub fn Draft.set(
   target = selection.remaining(now)
   for stretch in target.stretches.first..target.stretches.end {
     var timeline = @timelines.get(coast.key(stretch)) else Timeline {}
-    timeline.set(target.span, change, now)
+    timeline.set(target.span, new_values, now)
     @timelines.put(coast.key(stretch), timeline)
   }
 
@@ -117,7 +117,8 @@ pub fn Draft.entries(self, coast: Coast, stretch: Size, span: Span) -> List<Entr
   List.filled_by(span.until - span.from, i => timeline.entries.get(span.from + i) else Entry {})
 }
 
-// The mark is in the week ahead, and the value that's entered there reaches its warning.
+// The mark is in the week ahead, and the value that's entered there reaches its warning. The week
+// is written out on purpose, so that a slip in `max_hours_ahead` fails a proof.
 pub spec fn Draft.reaches(self, mark: Mark, office: Office, now: Hour) -> Bool {
   now <= mark.hour < now + 7 * 24
     and mark.stretch < office.coast.size()
@@ -202,7 +203,7 @@ pub fn Draft.grid(self, coast: Coast, span: Span) -> Grid {
     var row = List<Conditions>()
     for column, entry in @entries(coast, stretch, span) {
       conditions = entry.conditions()
-        else fail Refusal.gap(coast.label(stretch), span.from + column, entry.missing())
+        else fail Refusal.gap(coast.numbered_name(stretch), span.from + column, entry.missing())
       row.push(conditions)
     }
 
@@ -212,7 +213,8 @@ pub fn Draft.grid(self, coast: Coast, span: Span) -> Grid {
   Grid { hours: span.until - span.from, rows }
 }
 
-// Whether the hour may be still to come, if the clock that says `now` is up to a week fast.
+// Whether the hour may be still to come, if the clock that says `now` is up to a week fast. The
+// week is written out on purpose, so that lowering `past_hours_kept` fails a proof.
 spec fn may_be_ahead(hour: Hour, now: Hour) -> Bool { hour + 7 * 24 >= now }
 
 // A rule for every change: a value that may still be needed can be replaced, but never erased. A

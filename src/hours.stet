@@ -40,16 +40,16 @@ fn label_day(hour: Hour, now: Hour) -> Text {
 }
 
 // As in "Thu 06-12", "Thu 18-24", "Thu 18-Fri 06" or "Thu 22-next Thu 01".
-pub fn Span.short_text(self, now: Hour) -> Text {
-  claim result == label(@from, @until, now)
+pub fn Span.label(self, now: Hour) -> Text {
+  claim result == label_words(@from, @until, now)
 
   last = @until - 1
   last_day = if day(last) == day(@from) { "" } else { "{label_day(last, now)} " }
   "{label_day(@from, now)} {of_day(@from)}-{last_day}{(last.floor_mod(24) + 1).zero_pad(2)}"
 }
 
-// How a bulletin names a period, for claims. Midnight at its end is hour 24 of the day before.
-pub spec fn label(from: Int, until: Int, now: Int) -> [u8] {
+// A label, worked out separately for claims. Midnight at its end is hour 24 of the day before.
+pub spec fn label_words(from: Int, until: Int, now: Int) -> [u8] {
   today = now.floor_div(24)
   first_day = from.floor_div(24)
   last_day = (until - 1).floor_div(24)
@@ -82,15 +82,15 @@ spec fn two_digits(n: Int) -> [u8] { [u8(48 + (n / 10).floor_mod(10)), u8(48 + n
 pub proof fn labels_differ(a: Span, b: Span, now: Hour) {
   require min(a.from, b.from) >= 24 * now.floor_div(24)
   require max(a.until, b.until) <= now + max_hours_ahead
-  claim if label(a.from, a.until, now) == label(b.from, b.until, now) { a == b }
+  claim if label_words(a.from, a.until, now) == label_words(b.from, b.until, now) { a == b }
 }
 
 expect long_text(25) == "Fri 1970-01-02 01:00"
-expect Span { from: 18, until: 24 }.short_text(0) == "Thu 18-24"
-expect Span { from: 18, until: 25 }.short_text(0) == "Thu 18-Fri 01"
-expect Span { from: 181, until: 189 }.short_text(21) == "next Thu 13-21"
-expect Span { from: 22, until: 169 }.short_text(21) == "Thu 22-next Thu 01"
-expect Span { from: 0, until: 168 }.short_text(0) == "Thu 00-Wed 24"
+expect Span { from: 18, until: 24 }.label(0) == "Thu 18-24"
+expect Span { from: 18, until: 25 }.label(0) == "Thu 18-Fri 01"
+expect Span { from: 181, until: 189 }.label(21) == "next Thu 13-21"
+expect Span { from: 22, until: 169 }.label(21) == "Thu 22-next Thu 01"
+expect Span { from: 0, until: 168 }.label(0) == "Thu 00-Wed 24"
 expect parse("now", 100) == 100 and parse("+6", 100) == 106
 expect parse("1970-01-02T01", 0) == 25 and text(25) == "1970-01-02T01"
 

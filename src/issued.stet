@@ -157,7 +157,8 @@ pub fn Issued.approve(
 // ## Rules for every change, which State.rules applies
 
 // Bulletins are added one at a time under the next number, are never edited, and are dropped only
-// once 1,000 later ones have been issued.
+// once 1,000 later ones have been issued. That figure is written out on purpose, so that lowering
+// `max_bulletins_kept` breaks this rule and doesn't move it.
 pub fn Issued.keeps_bulletins(self, before: Issued) -> Bool {
   is_issuing = @last_number != before.last_number
   if is_issuing and not (@last_number - 1 == before.last_number and @bulletins.has(@last_number)) {

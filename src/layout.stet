@@ -121,7 +121,7 @@ pub spec fn is_line(text: [u8], area: Area, at: Int, span: Span, warnings: [Warn
   before = area.periods.get(at - 1)?.summary
   text
     == "  "
-      + hours.label(span.from + period.first, span.from + period.end, now: span.from)
+      + hours.label_words(span.from + period.first, span.from + period.end, now: span.from)
       + ": "
       + phrases.warning_words(period.summary, warnings)
       + phrases.weather_words(before, period.summary).bytes

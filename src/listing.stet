@@ -13,7 +13,7 @@ import ./weather { Entry, Wind }
 
 pub fn stretches(coast: Coast) -> Text {
   var text = ""
-  for stretch in 0..coast.size() { text.add("{coast.label(stretch)}\n") }
+  for stretch in 0..coast.size() { text.add("{coast.numbered_name(stretch)}\n") }
   text
 }
 
@@ -21,7 +21,7 @@ pub fn values(draft: Draft, coast: Coast, selection: Selection) -> Text {
   var text = ""
   for stretch in selection.stretches.first..selection.stretches.end {
     hourly = draft.entries(coast, stretch, selection.span).map(entry => entry_text(entry))
-    text.add("{coast.label(stretch)}\n{timeline(selection.span.from, hourly)}")
+    text.add("{coast.numbered_name(stretch)}\n{timeline(selection.span.from, hourly)}")
   }
 
   text
@@ -72,7 +72,7 @@ pub fn reasons(comparison: Comparison, office: Office) -> Text {
       found.map(reason => reason_text(reason)).join(", ")
     })
 
-    text.add("{office.coast.label(stretch)}\n{timeline(baseline.span.from, hourly)}")
+    text.add("{office.coast.numbered_name(stretch)}\n{timeline(baseline.span.from, hourly)}")
   }
 
   text

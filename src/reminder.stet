@@ -18,7 +18,7 @@ pub type Reminder =
 pub fn due(
   state: State,
   office: Office,
-  change: Entry,
+  new_values: Entry,
   changed: Selection,
   now: Hour,
 ) -> List<Reminder> {
@@ -29,7 +29,7 @@ pub fn due(
       every stretch in changed.stretches.first..min(changed.stretches.end, office.coast.size()) {
         every hour in max(changed.span.from, now)..changed.span.until {
           entered = state.draft.entry(office.coast.key(stretch), hour)
-          if threshold.is_reached_by(change) and threshold.is_reached_by(entered) {
+          if threshold.is_reached_by(new_values) and threshold.is_reached_by(entered) {
             state.issued.warns(Mark { name: threshold.name, stretch, hour }, office.coast)
           }
         }
@@ -37,11 +37,11 @@ pub fn due(
     }
   }
 
-  reached = office.warnings.filter(warning => warning.is_reached_by(change))
+  reached = office.warnings.filter(warning => warning.is_reached_by(new_values))
 
   // Every threshold belongs to a warning, so none that the edit reaches is missed.
   prove if reached.is_empty() {
-    every threshold in office.thresholds { not threshold.is_reached_by(change) }
+    every threshold in office.thresholds { not threshold.is_reached_by(new_values) }
   }
 
   finding = check_finding(state, office, now)

@@ -49,7 +49,7 @@ pub fn State.set(
   edit self,
   office: Office,
   selection: Selection,
-  change: Entry,
+  new_values: Entry,
   now: Hour,
 ) -> Edited {
   claim if succeeds { result.hour == now and Draft.set returned result.changed }
@@ -64,7 +64,7 @@ pub fn State.set(
   }
 
   before = copy @draft
-  changed = @draft.set(office.coast, selection, change, now)
+  changed = @draft.set(office.coast, selection, new_values, now)
 
   // Most edits lower nothing, and charting the whole week would take longer than the rest of SET.
   if not before.is_lowered_in(@draft, changed, office) {

@@ -1,7 +1,7 @@
 // Picks the lines about warnings: those of WARNINGS, those that end SET's reply, and a bulletin's
 // block.
 import ./baseline { Baseline, Latest }
-import ./block { Block, Change }
+import ./block { Block, Transition }
 import ./chart { Chart, Mark, Outline, Patch }
 import ./draft { Draft }
 import ./hours { Hour }
@@ -103,22 +103,22 @@ pub fn next_block(issued: Issued, next: Baseline, office: Office, now: Hour) -> 
   // can't tell what's lost, so it replaces every warning instead.
   latest = issued.latest(office, now)
   replaces_all = latest is :outdated | :early
-  changes = office.warnings.map(warning => Change {
+  transitions = office.warnings.map(warning => Transition {
     before: latest.chart(warning, now),
     after: next.chart(warning),
   })
 
-  prove every change in changes {
+  prove every transition in transitions {
     every mark: Mark {
-      if change.loses(mark) {
+      if transition.loses(mark) {
         not replaces_all and issued.has_in_force(mark, now) and not next.gives(mark)
       }
     }
   }
 
-  prove every change in changes {
+  prove every transition in transitions {
     every mark: Mark {
-      if change.may_cancel(mark) {
+      if transition.may_cancel(mark) {
         not replaces_all
           and not next.gives(mark)
           and mark.is_amid(other => issued.has_in_force(other, now) and not next.gives(other))
@@ -126,7 +126,7 @@ pub fn next_block(issued: Issued, next: Baseline, office: Office, now: Hour) -> 
     }
   }
 
-  Block(changes, replaces_all)
+  Block(transitions, replaces_all)
 }
 
 // The block announces all that `next` gives. It cancels the rest of what was in force, or else

@@ -50,12 +50,12 @@ pub fn Entry.missing(self) -> List<Text> {
   names
 }
 
-// The elements that `change` gives are new, and the others are as they were.
-pub spec fn Entry.is_overlay(self, earlier: Entry, change: Entry) -> Bool {
-  @wind == (if change.wind is none { earlier.wind } else { change.wind })
-    and @waves == (if change.waves is none { earlier.waves } else { change.waves })
+// The elements that `new_values` gives are replaced, and the others are as they were.
+pub spec fn Entry.is_overlay(self, earlier: Entry, new_values: Entry) -> Bool {
+  @wind == (if new_values.wind is none { earlier.wind } else { new_values.wind })
+    and @waves == (if new_values.waves is none { earlier.waves } else { new_values.waves })
     and @visibility
-      == (if change.visibility is none { earlier.visibility } else { change.visibility })
+      == (if new_values.visibility is none { earlier.visibility } else { new_values.visibility })
 }
 
 pub spec fn Entry.has_elements_of(self, earlier: Entry) -> Bool {
@@ -64,10 +64,10 @@ pub spec fn Entry.has_elements_of(self, earlier: Entry) -> Bool {
     and (@visibility is not none or earlier.visibility is none)
 }
 
-pub fn Entry.overlay(edit self, change: Entry) {
-  claim @is_overlay(old self, change)
+pub fn Entry.overlay(edit self, new_values: Entry) {
+  claim @is_overlay(old self, new_values)
 
-  @wind = change.wind else @wind
-  @waves = change.waves else @waves
-  @visibility = change.visibility else @visibility
+  @wind = new_values.wind else @wind
+  @waves = new_values.waves else @waves
+  @visibility = new_values.visibility else @visibility
 }
