@@ -41,8 +41,8 @@ pub fn Issued.latest(self, office: Office, now: Hour) -> Latest {
   }
 
   claim (result is :outdated | :early) == @is_incomparable(office, now)
-  claim if result is :comparable(rest) {
-    every mark: Mark { rest.gives(mark) == @has_in_force(mark, now) }
+  claim every mark: Mark {
+    result.gives(mark) == (@has_in_force(mark, now) and not @is_incomparable(office, now))
   }
 
   stored = @baselines.get(baseline_key) else return :absent

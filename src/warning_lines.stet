@@ -15,11 +15,14 @@ data Charts { issued: Chart, unissued: Chart }
 
 fn charts_of(warning: Warning, latest: Latest, draft: Draft, office: Office, now: Hour) -> Charts {
   proved require warning.is_gathered_from(office.thresholds) and latest.can_chart(warning, now)
+  claim result.issued.name == warning.name and result.unissued.name == warning.name
+  claim every mark: Mark {
+    result.issued.has(mark) == (mark.name == warning.name and latest.gives(mark))
+  }
+
   claim every mark: Mark {
     result.unissued.has(mark)
-      == (mark.name == warning.name
-        and draft.reaches(mark, office, now)
-        and not result.issued.has(mark))
+      == (mark.name == warning.name and draft.reaches(mark, office, now) and not latest.gives(mark))
   }
 
   issued = latest.chart(warning, now)
@@ -65,9 +68,34 @@ pub fn overview(issued: Issued, draft: Draft, office: Office, now: Hour) -> Over
     }
   }
 
+  // Every threshold belongs to a warning, so none that's in force or reached lacks its charts.
+  prove every threshold in office.thresholds {
+    any pair in charts { pair.issued.name == threshold.name }
+  }
+
+  prove every mark: Mark {
+    if issued.has_in_force(mark, now) or draft.reaches(mark, office, now) {
+      any pair in charts { pair.issued.name == mark.name }
+    }
+  }
+
+  prove every pair in charts {
+    every mark: Mark {
+      pair.unissued.has(mark)
+        == (mark.name == pair.issued.name
+          and draft.reaches(mark, office, now)
+          and not issued.has_in_force(mark, now))
+    }
+  }
+
+  unissued = charts.flat_map(pair => pair.unissued.patches())
+  prove every mark: Mark {
+    (any patch in unissued { patch.has(mark) }) == any pair in charts { pair.unissued.has(mark) }
+  }
+
   Overview {
     issued: charts.flat_map(pair => pair.issued.outlines()),
-    unissued: charts.flat_map(pair => pair.unissued.patches()),
+    unissued,
     number: if latest is :absent { none } else { issued.last_number },
   }
 }
@@ -88,10 +116,25 @@ pub fn overwritten(
   // An edit isn't refused for a bulletin that can't be compared with. None of its warnings then
   // counts as in force, so the forecaster hears of all that the edit takes away.
   latest = issued.latest(office, now)
-  office.warnings.flat_map(warning => {
+  lost = office.warnings.map(warning => {
     unissued = charts_of(warning, latest, before, office, now).unissued
-    unissued.without(after.chart(warning, office, now)).patches()
+    unissued.without(after.chart(warning, office, now))
   })
+
+  prove every chart in lost {
+    every mark: Mark {
+      chart.has(mark)
+        == (mark.name == chart.name
+          and issued.is_unissued(mark, before, office, now)
+          and not after.reaches(mark, office, now))
+    }
+  }
+
+  prove every threshold in office.thresholds {
+    any chart in lost { chart.name == threshold.name }
+  }
+
+  lost.flat_map(chart => chart.patches())
 }
 
 // The block of a bulletin that would leave `next` as the baseline.
