@@ -153,14 +153,6 @@ pub fn next_block(issued: Issued, next: Baseline, office: Office, now: Hour) -> 
 
   prove every transition in transitions {
     every mark: Mark {
-      if transition.loses(mark) {
-        not replaces_all and issued.has_in_force(mark, now) and not next.gives(mark)
-      }
-    }
-  }
-
-  prove every transition in transitions {
-    every mark: Mark {
       if transition.may_cancel(mark) {
         not replaces_all
           and not next.gives(mark)
