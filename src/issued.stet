@@ -61,16 +61,16 @@ pub fn Issued.latest(self, office: Office, now: Hour) -> Latest {
 
 // Returns the first of the span's hours that no bulletin has reached, if there is one.
 pub fn Issued.first_uncovered(self, span: Span) -> Hour? {
-  latest = @baselines.get(baseline_key) else return span.from
-  if latest.span.until < span.until { max(span.from, latest.span.until) } else { none }
+  stored = @baselines.get(baseline_key) else return span.from
+  if stored.span.until < span.until { max(span.from, stored.span.until) } else { none }
 }
 
 // A full bulletin replaces the latest one, so it has to reach as far, even if the settings have
 // changed. One that begins after the current hour is let off, or a wrong clock could lock the desk.
 pub fn Issued.check_length(self, span: Span) {
-  latest = @baselines.get(baseline_key) else return
-  if latest.span.from <= span.from and span.until < latest.span.until {
-    fail Refusal.short(latest.number, latest.span.until)
+  stored = @baselines.get(baseline_key) else return
+  if stored.span.from <= span.from and span.until < stored.span.until {
+    fail Refusal.short(stored.number, stored.span.until)
   }
 }
 
