@@ -78,7 +78,6 @@
   it's `outdated` and can't be amended. Nor can it if the clock has been put back to before the
   latest bulletin's first hour, which is `early`. Either way, each SET asks for a full bulletin.
 - An approved bulletin is saved, and can be read at the console. Nothing broadcasts it.
-- Old bulletins don't give way to a new one when memory is full.
 
 ### SET's reply
 - If a SET's own values reach a warning, and it set an hour past the latest bulletin's end or none
