@@ -153,10 +153,6 @@ pub proof fn no_warning_is_left_out(
   } by {
     prove areas.count(area => area.has(stretch)) == 1
     if areas.find_where(area => area.has(stretch)) is some(at) {
-      // What holds of every area holds of this one. The proof is slow without this step.
-      prove areas[at].has_each_hour_once(grid)
-        and areas[at].hides_nothing(grid, office.thresholds)
-        and is_paragraph(paragraphs[at], areas[at], span, office)
       area_warns(areas[at], grid, office.thresholds, stretch, hour, threshold)
       paragraph_warns(paragraphs[at], areas[at], span, office, threshold)
       join_contains(opening(span, block), paragraphs, at, phrases.notice(threshold.name))
